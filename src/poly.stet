@@ -1,0 +1,191 @@
+// Polynomials in any letters, with whole-number coefficients of any size.
+import big { Integer }
+import ./monomial { Monomial, Point }
+import ./numbers { whole }
+import ./work { Budget }
+
+pub data Term { coefficient: Integer, letters: Monomial }
+
+// The terms are in the order of `Monomial.compare`, with like terms combined and none that's 0. So
+// there's one way to write each polynomial, and `==` compares them.
+pub type Poly { pub readonly terms: List<Term> }
+
+// The steps that it takes to copy or compare a term, apart from its digits.
+const term_steps = 30
+
+pub spec fn Term.value(self, point: Point) -> Int { @coefficient.value() * @letters.value(point) }
+
+pub spec fn terms_value(terms: [Term], point: Point) -> Int { terms.sum(term => term.value(point)) }
+
+// What the polynomial comes to when its letters have the numbers in `point`.
+pub spec fn Poly.value(self, point: Point) -> Int { terms_value(@terms, point) }
+
+pub fn Term.mul(self, other: Term) -> Term {
+  claim every point: Point { result.value(point) == @value(point) * other.value(point) }
+
+  Term { coefficient: @coefficient.mul(other.coefficient), letters: @letters.mul(other.letters) }
+}
+
+pub fn Term.poly(take self) -> Poly {
+  claim every point: Point { result.value(point) == (old self).value(point) }
+
+  Poly { terms: if @coefficient.is_zero() { [] } else { [self] } }
+}
+
+pub fn Poly.zero() -> Poly { Poly { terms: [] } }
+
+pub fn Poly.constant(take n: Integer) -> Poly {
+  claim every point: Point { result.value(point) == (old n).value() }
+
+  Term { coefficient: n, letters: Monomial.one() }.poly()
+}
+
+pub fn Poly.one() -> Poly {
+  claim every point: Point { result.value(point) == 1 }
+
+  Poly.constant(whole(1))
+}
+
+pub fn Poly.letter(letter: Char) -> Poly {
+  Term { coefficient: whole(1), letters: Monomial.of(letter) }.poly()
+}
+
+pub fn Poly.is_zero(self) -> Bool { @terms.is_empty() }
+
+// The highest degree of a term. It's 0 for any number, even 0.
+pub fn Poly.degree(self) -> Size { @terms.first()?.letters.degree() else 0 }
+
+// The length of the largest coefficient, in machine words.
+pub fn Poly.words(self) -> Size {
+  @terms.map(term => numbers.words(term.coefficient)).max() else 0
+}
+
+pub fn Poly.neg(self) -> Poly {
+  Poly { terms: @terms.map(term => Term { ..term, coefficient: term.coefficient.neg() }) }
+}
+
+pub fn Poly.add(self, other: Poly) -> Poly {
+  claim every point: Point { result.value(point) == @value(point) + other.value(point) }
+
+  var terms = List<Term>(), i: Size = 0, j: Size = 0
+  while i < @terms.size and j < other.terms.size {
+    invariant i <= @terms.size and j <= other.terms.size
+    invariant every point: Point {
+      terms_value(terms, point)
+        == terms_value(@terms[..i], point) + terms_value(other.terms[..j], point)
+    }
+
+    a = @terms[i]
+    b = other.terms[j]
+    if a.letters == b.letters {
+      coefficient = a.coefficient.add(b.coefficient)
+      if not coefficient.is_zero() { terms.push(Term { coefficient, letters: a.letters }) }
+      i += 1
+      j += 1
+    } else if a.letters.compare(b.letters) < 0 {
+      terms.push(a)
+      i += 1
+    } else {
+      terms.push(b)
+      j += 1
+    }
+  }
+
+  terms.extend(@terms[i..])
+  terms.extend(other.terms[j..])
+  Poly { terms }
+}
+
+pub fn Poly.sub(self, other: Poly) -> Poly { @add(other.neg()) }
+
+pub fn Poly.mul(self, other: Poly, edit budget: Budget) -> Poly {
+  claim if succeeds {
+    every point: Point { result.value(point) == @value(point) * other.value(point) }
+  }
+
+  // Paying for the degree keeps every exponent within the work limit, so none can overflow.
+  budget.spend(@degree() + other.degree())
+  if @terms.size <= other.terms.size { return other.times_terms(@terms, edit budget) }
+  @times_terms(other.terms, edit budget)
+}
+
+// Splits `terms` in half, so that the lists that are added up are of like lengths.
+fn Poly.times_terms(self, terms: [Term], edit budget: Budget) -> Poly {
+  claim if succeeds {
+    every point: Point {
+      result.value(point) == @value(point) * terms_value(terms, point)
+    }
+  }
+
+  if terms.is_empty() { return Poly.zero() }
+  if terms is [term] { return @times_term(term, edit budget) }
+
+  half = terms.size / 2
+  first = @times_terms(terms[..half], edit budget)
+  second = @times_terms(terms[half..], edit budget)
+  first.pay_to_copy(edit budget)
+  second.pay_to_copy(edit budget)
+  first.add(second)
+}
+
+// `factor` isn't 0.
+fn Poly.times_term(self, factor: Term, edit budget: Budget) -> Poly {
+  claim if succeeds {
+    every point: Point { result.value(point) == @value(point) * factor.value(point) }
+  }
+
+  steps = numbers.product_steps(@words(), numbers.words(factor.coefficient))
+  budget.spend(@terms.size, term_steps + steps)
+  var terms = List<Term>()
+  for at, term in @terms {
+    invariant every point: Point {
+      terms_value(terms, point) == terms_value(@terms[..at], point) * factor.value(point)
+    }
+
+    terms.push(term.mul(factor))
+  }
+
+  Poly { terms }
+}
+
+pub fn Poly.pay_to_copy(self, edit budget: Budget) {
+  budget.spend(@terms.size, term_steps + @words())
+}
+
+pub fn Poly.pow(self, n: Size, edit budget: Budget) -> Poly {
+  claim if succeeds {
+    every point: Point { result.value(point) == @value(point).power(n) }
+  }
+
+  if n == 0 { return Poly.one() }
+  if n == 1 { return copy self }
+
+  root = @pow(n / 2, edit budget)
+  square = root.mul(root, edit budget)
+  prove every point: Point { square.value(point) == @value(point).power(n / 2 + n / 2) } by {
+    power_of_sum(@value(point), n / 2, n / 2)
+  }
+
+  if n % 2 == 0 { square } else { square.mul(self, edit budget) }
+}
+
+pub fn Term.text(self) -> Text {
+  if @letters.is_one() { return "{@coefficient}" }
+  match @coefficient.to_int() {
+    some(1) => @letters.text()
+    some(-1) => "-{@letters.text()}"
+    else => "{@coefficient}{@letters.text()}"
+  }
+}
+
+pub fn Poly.text(self) -> Text { sum_text(@terms.map(term => term.text())) }
+
+// Joins the parts of a sum, writing "a - b" for "a" and "-b".
+pub fn sum_text(parts: [Text]) -> Text {
+  var text: Text = parts.first() else return "0"
+  for part in parts[1..] {
+    text.add(if part.strip_prefix("-") is some(rest) { " - {rest}" } else { " + {part}" })
+  }
+
+  text
+}
