@@ -60,6 +60,24 @@ pub fn Poly.words(self) -> Size {
   @terms.map(term => numbers.words(term.coefficient)).max() else 0
 }
 
+// The order in which factors are written: numbers, then letters, then sums by rising degree.
+// Returns -1 if this one comes first, 1 if `other` does, and 0 if they're equal.
+pub fn Poly.compare(self, other: Poly) -> Int {
+  mine = (@terms.size > 1, @degree(), @terms.size)
+  theirs = (other.terms.size > 1, other.degree(), other.terms.size)
+  if mine != theirs {
+    return if mine < theirs { -1 } else { 1 }
+  }
+
+  for at, a in @terms {
+    b = other.terms[at]
+    if a.letters != b.letters { return a.letters.compare(b.letters) }
+    if a.coefficient != b.coefficient { return a.coefficient.compare(b.coefficient) }
+  }
+
+  0
+}
+
 pub fn Poly.neg(self) -> Poly {
   Poly { terms: @terms.map(term => Term { ..term, coefficient: term.coefficient.neg() }) }
 }

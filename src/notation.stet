@@ -1,0 +1,169 @@
+// Reads a polynomial as a textbook prints it, such as 3x^2 - 2(x + 1) or 3x² − 2[x + 1].
+import big { Integer }
+import scan { Scanner }
+import system
+import ./numbers { whole }
+
+pub type Expression =
+  | number(Integer)
+  | letter(Char)
+  | sum(List<Expression>)
+  | product(List<Expression>)
+  | power(Expression, Size)
+
+// `column` counts characters from 1.
+pub data Unreadable { column: Int, message: Text }
+
+const digits = ascii_set("0123456789")
+const raised_digits: List<Char> = "⁰¹²³⁴⁵⁶⁷⁸⁹".char_list()
+const brackets: List<(Text, Text)> = [("(", ")"), ("[", "]"), ("\{", "}")]
+
+// Reads one expression, and stops at the first thing that can't continue it.
+pub fn read_expression(edit input: Scanner) -> Expression {
+  read_sum(edit input) catch TooDeep {} {
+    fail problem(input, "the brackets are nested too deeply")
+  }
+}
+
+pub fn expect_end(edit input: Scanner) {
+  skip_spaces(edit input)
+  next = input.peek() else return
+  fail problem(input, "didn't expect {described(next)}")
+}
+
+fn problem(input: Scanner, message: Str) -> Unreadable {
+  Unreadable { column: input.text_since(0).char_count() + 1, message }
+}
+
+fn described(c: Char) -> Text {
+  if c is '/' | '.' { return "'{c}', since only whole numbers are allowed" }
+  if c.is_unsafe_to_print() { "the character U+{Int(c).hex(4)}" } else { "'{c}'" }
+}
+
+// Typeset text has no-break and thin spaces too.
+fn skip_spaces(edit input: Scanner) { _ = input.eat_chars_while(c => c.is_space()) }
+
+pub fn eat(edit input: Scanner, spellings: [Str]) -> Bool {
+  skip_spaces(edit input)
+  for spelling in spellings {
+    if input.eat(spelling) { return true }
+  }
+
+  false
+}
+
+fn eat_minus(edit input: Scanner) -> Bool { eat(edit input, ["-", "−", "–"]) }
+
+fn negated(take expression: Expression) -> Expression { :product([:number(whole(-1)), expression]) }
+
+fn read_sum(edit input: Scanner) -> Expression {
+  max_depth 500
+
+  var terms: List<Expression> = [read_product(edit input)]
+  loop {
+    if eat(edit input, ["+"]) {
+      terms.push(read_product(edit input))
+    } else if eat_minus(edit input) {
+      terms.push(negated(read_product(edit input)))
+    } else {
+      return if terms.size == 1 { terms.remove(0) } else { :sum(terms) }
+    }
+  }
+}
+
+fn read_product(edit input: Scanner) -> Expression {
+  var factors: List<Expression> = [read_signed(edit input)]
+  loop {
+    if eat(edit input, ["*", "·", "⋅", "×"]) {
+      factors.push(read_signed(edit input))
+    } else if input.peek() is some(next)
+        and (is_letter(next) or next is '0'..='9' | '(' | '[' | '{') {
+      factors.push(read_power(edit input))
+    } else {
+      return :product(factors)
+    }
+  }
+}
+
+fn read_signed(edit input: Scanner) -> Expression {
+  if eat_minus(edit input) { return negated(read_power(edit input)) }
+  _ = eat(edit input, ["+"])
+  read_power(edit input)
+}
+
+fn read_power(edit input: Scanner) -> Expression {
+  base = read_atom(edit input)
+  if eat(edit input, ["^", "**"]) { return :power(base, read_exponent(edit input)) }
+
+  raised = input.eat_chars_while(c => raised_digits.has(c))
+  if raised.is_empty() { return base }
+
+  lowered = raised.char_list().filter_map(c => raised_digits.find(c)).map(digit => "{digit}")
+  :power(base, to_exponent(lowered.join(""), input))
+}
+
+fn read_exponent(edit input: Scanner) -> Size {
+  closer = eat_opener(edit input)
+  written = input.eat_word(digits)
+  if written.is_empty() {
+    fail problem(input, "expected an exponent that's a whole number, 0 or more")
+  }
+
+  exponent = to_exponent(written, input)
+  if closer is some(bracket) { expect_closer(edit input, bracket) }
+  exponent
+}
+
+fn to_exponent(written: Str, input: Scanner) -> Size {
+  if written.to_int() is some(n) and Size.of(n) is some(exponent) { return exponent }
+  fail problem(input, "the exponent is too large")
+}
+
+fn is_letter(c: Char) -> Bool { c is 'a'..='z' | 'A'..='Z' | 'α'..='ω' }
+
+fn is_at_digit(input: Scanner) -> Bool { input.peek() is some('0'..='9') }
+
+fn read_atom(edit input: Scanner) -> Expression {
+  if eat_opener(edit input) is some(closer) {
+    inside = read_sum(edit input)
+    expect_closer(edit input, closer)
+    return inside
+  }
+
+  if Integer.parse_decimal(input.eat_while(digits), system.no_limit) is some(number) {
+    // "1 000" could be a thousand or a product, so it isn't guessed at.
+    skip_spaces(edit input)
+    if is_at_digit(input) {
+      fail problem(input, "expected an operator between two numbers")
+    }
+
+    return :number(number)
+  }
+
+  next = input.peek() else fail problem(input, "expected a number, a letter or a bracket")
+  if not is_letter(next) { fail problem(input, "didn't expect {described(next)}") }
+
+  // "x2" is more likely to be a lost exponent or a subscript than a product.
+  _ = input.next()
+  if is_at_digit(input) {
+    fail problem(input, "expected ^ or * between a letter and a number")
+  }
+
+  :letter(next)
+}
+
+// Returns the bracket that has to close it.
+fn eat_opener(edit input: Scanner) -> Text? {
+  for (opener, closer) in brackets {
+    if eat(edit input, [opener]) { return closer }
+  }
+
+  none
+}
+
+fn expect_closer(edit input: Scanner, closer: Str) {
+  if eat(edit input, [closer]) { return }
+
+  next = input.peek() else fail problem(input, "expected '{closer}'")
+  fail problem(input, "expected '{closer}' and not {described(next)}")
+}
