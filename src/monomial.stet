@@ -67,6 +67,21 @@ fn prepended(first: Power, take rest: List<Power>) -> List<Power> {
   rest
 }
 
+// Returns none unless `divisor` goes into this one.
+pub fn Monomial.div(self, divisor: Monomial) -> Monomial? {
+  if divisor.powers.any(power => @exponent_of(power.letter) < power.exponent) { return none }
+  @with_exponents(power => power.exponent - divisor.exponent_of(power.letter))
+}
+
+pub fn Monomial.gcd(self, other: Monomial) -> Monomial {
+  @with_exponents(power => min(power.exponent, other.exponent_of(power.letter)))
+}
+
+fn Monomial.with_exponents(self, exponent: fn(Power) -> Size) -> Monomial {
+  powers = @powers.map(power => Power { ..power, exponent: exponent(power) })
+  Monomial { powers: powers.filter(power => power.exponent > 0) }
+}
+
 // Returns -1 if this one is written before `other`, 1 if after, and 0 if they're the same. Higher
 // degrees come first, and then the dictionary's order: x^2, xy, y^2, x, y, 1. Multiplying both
 // sides by a monomial keeps this order, which multiplication and division rely on.

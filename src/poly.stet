@@ -26,6 +26,12 @@ pub fn Term.mul(self, other: Term) -> Term {
   Term { coefficient: @coefficient.mul(other.coefficient), letters: @letters.mul(other.letters) }
 }
 
+// Returns none unless `divisor` goes into this term.
+pub fn Term.div(self, divisor: Term) -> Term? {
+  letters = try @letters.div(divisor.letters)
+  Term { coefficient: try numbers.exact_quotient(@coefficient, divisor.coefficient), letters }
+}
+
 pub fn Term.poly(take self) -> Poly {
   claim every point: Point { result.value(point) == (old self).value(point) }
 
@@ -51,6 +57,12 @@ pub fn Poly.letter(letter: Char) -> Poly {
 }
 
 pub fn Poly.is_zero(self) -> Bool { @terms.is_empty() }
+
+pub fn Poly.is_one(self) -> Bool { self == Poly.one() }
+
+pub fn Poly.starts_negative(self) -> Bool { @terms.first()?.coefficient.negative else false }
+
+pub fn Poly.coefficients(self) -> List<Integer> { @terms.map(term => term.coefficient) }
 
 // The highest degree of a term. It's 0 for any number, even 0.
 pub fn Poly.degree(self) -> Size { @terms.first()?.letters.degree() else 0 }
@@ -185,6 +197,21 @@ pub fn Poly.pow(self, n: Size, edit budget: Budget) -> Poly {
   }
 
   if n % 2 == 0 { square } else { square.mul(self, edit budget) }
+}
+
+// Returns the largest term that goes into all the terms, with the sign of the first, and what's
+// left when it's taken out.
+pub fn Poly.take_out_common_term(self, edit budget: Budget) -> (Term, Poly) {
+  require not @is_zero()
+
+  @pay_to_copy(edit budget)
+  number = numbers.gcd(@coefficients(), edit budget)
+  var letters = @terms[0].letters
+  for term in @terms { letters = letters.gcd(term.letters) }
+
+  common = Term { coefficient: if @starts_negative() { number.neg() } else { number }, letters }
+  budget.spend(@terms.size, numbers.product_steps(@words(), numbers.words(number)))
+  (common, Poly { terms: @terms.map(term => term.div(common) else panic("a gcd divides")) })
 }
 
 pub fn Term.text(self) -> Text {

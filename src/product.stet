@@ -27,6 +27,81 @@ pub fn multiply_out(factors: [Factor], edit budget: Budget) -> Poly {
   total
 }
 
+// Multiplies a sorted list by one more factor. If its base is there already, the powers are added.
+pub fn with_factor(take factors: List<Factor>, take new: Factor) -> List<Factor> {
+  claim every point: Point {
+    value(result, point) == value(old factors, point) * (old new).value(point)
+  }
+
+  last = factors.pop() else return [new]
+  if last.base == new.base {
+    prove every point: Point {
+      last.base.value(point).power(last.power + new.power) == last.value(point) * new.value(point)
+    } by {
+      power_of_sum(last.base.value(point), last.power, new.power)
+    }
+
+    return factors + [Factor { base: new.base, power: last.power + new.power }]
+  }
+
+  if last.is_before(new) { factors + [last] + [new] } else { with_factor(factors, new) + [last] }
+}
+
+// Multiplies a sorted list by the product of `parts`, raised to `power`.
+pub fn with_parts(take factors: List<Factor>, parts: [Factor], power: Size) -> List<Factor> {
+  claim every point: Point {
+    value(result, point) == value(old factors, point) * value(parts, point).power(power)
+  }
+
+  proof power_of_one(power)
+  for at, part in parts {
+    invariant every point: Point {
+      value(factors, point) == value(old factors, point) * value(parts[..at], point).power(power)
+    }
+
+    raised = Factor { base: part.base, power: part.power * power }
+    prove every point: Point {
+      value(parts[..at + 1], point).power(power)
+        == value(parts[..at], point).power(power) * raised.value(point)
+    } by {
+      power_of_product(value(parts[..at], point), part.value(point), power)
+      power_of_power(part.base.value(point), part.power, power)
+    }
+
+    factors = with_factor(factors, raised)
+  }
+
+  factors
+}
+
+proof fn power_of_one(n: Int) {
+  claim 1.power(n) == 1
+
+  if n > 0 { power_of_one(n - 1) }
+}
+
+pub fn take_first(edit factors: List<Factor>) -> Factor {
+  require not factors.is_empty()
+  claim every point: Point {
+    result.value(point) * value(factors, point) == value(old factors, point)
+  }
+
+  prove every point: Point {
+    value(factors, point) == factors[0].value(point) * value(factors[1..], point)
+  } by {
+    value_from_the_front(factors, point)
+  }
+
+  factors.remove(0)
+}
+
+proof fn value_from_the_front(factors: [Factor], point: Point) {
+  require factors.size > 0
+  claim value(factors, point) == factors[0].value(point) * value(factors[1..], point)
+
+  if factors.size > 1 { value_from_the_front(factors[..factors.size - 1], point) }
+}
+
 pub fn Factor.is_before(self, other: Factor) -> Bool {
   order = @base.compare(other.base)
   order < 0 or (order == 0 and @power < other.power)

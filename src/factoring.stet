@@ -1,0 +1,88 @@
+// Splits a polynomial a move at a time, until each piece is proved unsplittable or is undecided.
+import ./evidence { Reason, Unsplittable }
+import ./monomial { Point }
+import ./moves { Move, Split }
+import ./poly { Poly }
+import ./product { Factor }
+import ./work { Budget, OutOfWork }
+
+pub type Step = split(Split) | unsplittable(Unsplittable) | undecided(Poly)
+
+pub type Factorization {
+  pub readonly original: Poly,
+  pub readonly factors: List<Factor>,
+  pub readonly steps: List<Step>,
+}
+  // The factors multiply back to the original, whatever numbers its letters stand for.
+  claim every point: Point { product.value(@factors, point) == @original.value(point) }
+
+// What a method proposes. Nothing is believed until it has been checked.
+pub type Finding = move(Move) | reason(Reason)
+
+pub fn factor(original: Poly, edit budget: Budget) -> Factorization {
+  claim result.original == original
+
+  var waiting: List<Factor> = [Factor { base: original }], factors = List<Factor>()
+  var steps = List<Step>()
+  while not waiting.is_empty() {
+    invariant every point: Point {
+      product.value(waiting, point) * product.value(factors, point) == original.value(point)
+    }
+
+    // The lowest degree goes first, so that a stubborn piece doesn't use up an easy one's work.
+    next = product.take_first(edit waiting)
+    if is_number_or_letter(next.base) or proof_among(steps, next.base) is not none {
+      factors = product.with_factor(factors, next)
+      continue
+    }
+
+    step = settle(next.base, edit budget) catch OutOfWork {} { Step.undecided(next.base) }
+    if step is :split(split) {
+      waiting = product.with_parts(waiting, split.move.parts, next.power)
+    } else {
+      factors = product.with_factor(factors, next)
+    }
+
+    steps.push(step)
+  }
+
+  Factorization { original, factors, steps }
+}
+
+fn is_number_or_letter(piece: Poly) -> Bool {
+  if piece.degree() == 0 { return true }
+  piece.terms is [term] and piece.degree() == 1 and term.coefficient.to_int() == 1
+}
+
+fn proof_among(steps: [Step], piece: Poly) -> Unsplittable? {
+  claim if result is some(proved) { proved.piece == piece }
+
+  for step in steps {
+    if step is :unsplittable(proved) and proved.piece == piece { return proved }
+  }
+
+  none
+}
+
+// The factors that are neither numbers, nor letters, nor proved unsplittable.
+pub fn Factorization.undecided(self) -> List<Poly> {
+  pieces = @factors.map(factor => factor.base)
+  pieces.filter(piece => not is_number_or_letter(piece) and proof_among(@steps, piece) is none)
+}
+
+fn settle(piece: Poly, edit budget: Budget) -> Step {
+  claim if succeeds and result is :split(split) { split.piece == piece }
+
+  match examine(piece, edit budget) {
+    :move(move) => :split(moves.check(piece, move, edit budget) else panic("a move was false"))
+    :reason(reason) =>
+      :unsplittable(evidence.check(piece, reason, edit budget) else panic("a reason was false"))
+  }
+}
+
+// Tries the methods, from the most familiar to the least.
+fn examine(piece: Poly, edit budget: Budget) -> Finding {
+  if moves.common_factor(piece, edit budget) is some(move) { return :move(move) }
+  if piece.degree() == 1 { return :reason(:degree_one) }
+  fail OutOfWork {}
+}
