@@ -1,10 +1,13 @@
 // The reasons why a piece can't be split, and the check that each has to pass. Other modules search
 // for reasons, but only this one can call a piece unsplittable.
+import big { Integer }
 import ./numbers
 import ./poly { Poly }
 import ./work { Budget }
 
-pub type Reason = degree_one
+pub type Reason =
+  | degree_one
+  | discriminant(Integer)  // A quadratic's discriminant isn't a square.
 
 pub type Unsplittable { pub readonly piece: Poly, pub readonly reason: Reason }
 
@@ -23,5 +26,18 @@ fn holds(piece: Poly, reason: Reason, edit budget: Budget) -> Bool {
 
   match reason {
     :degree_one => piece.degree() == 1
+    :discriminant(value) =>
+      quadratic_discriminant(piece) == value and not is_square(value, edit budget)
   }
+}
+
+// Returns none unless the piece is a quadratic in one letter.
+pub fn quadratic_discriminant(piece: Poly) -> Integer? {
+  if piece.degree() != 2 or piece.letters().size != 1 { return none }
+  numbers.discriminant(piece.coefficient(2), piece.coefficient(1), piece.coefficient(0))
+}
+
+fn is_square(n: Integer, edit budget: Budget) -> Bool {
+  budget.spend(8, numbers.product_steps(numbers.words(n), numbers.words(n)))
+  not n.negative and n.magnitude.sqrt().pow(2) == n.magnitude
 }

@@ -1,5 +1,6 @@
 // Splits a polynomial a move at a time, until each piece is proved unsplittable or is undecided.
 import ./evidence { Reason, Unsplittable }
+import ./identities
 import ./monomial { Point }
 import ./moves { Move, Split }
 import ./poly { Poly }
@@ -84,5 +85,7 @@ fn settle(piece: Poly, edit budget: Budget) -> Step {
 fn examine(piece: Poly, edit budget: Budget) -> Finding {
   if moves.common_factor(piece, edit budget) is some(move) { return :move(move) }
   if piece.degree() == 1 { return :reason(:degree_one) }
+  if identities.find(piece, edit budget) is some(move) { return :move(move) }
+  if evidence.quadratic_discriminant(piece) is some(value) { return :reason(:discriminant(value)) }
   fail OutOfWork {}
 }

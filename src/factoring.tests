@@ -28,3 +28,29 @@ test "with no work allowed, the polynomial is kept whole and is undecided" {
   expect found.undecided() == [poly_of("2x + 2")]
   expect product.text(found.factors) == "2x + 2"
 }
+
+test "pieces are split again, and equal ones are gathered" {
+  expect factored("2x^5 - 2x") == "2x(x - 1)(x + 1)(x^2 + 1)"
+  expect factored("x^6 - 1") == "(x - 1)(x + 1)(x^2 - x + 1)(x^2 + x + 1)"
+  expect factored("x^4 - 8x^2 + 16") == "(x - 2)^2(x + 2)^2"
+}
+
+type Coefficient = Int where -12 <= it <= 12
+
+test "a quadratic splits exactly when it has a rational root" (
+  a: Coefficient,
+  b: Coefficient,
+  c: Coefficient,
+) {
+  if a == 0 { return }
+  var has_root = false
+  for q in 1..=12 {
+    for p in -12..=12 {
+      has_root = has_root or a * p * p + b * p * q + c * q * q == 0
+    }
+  }
+
+  found = factorization_of("{a}x^2 + {b}x + {c}")
+  expect found.undecided().is_empty()
+  expect found.factors.all(factor => factor.base.degree() <= 1) == has_root
+}

@@ -77,6 +77,12 @@ pub fn Monomial.gcd(self, other: Monomial) -> Monomial {
   @with_exponents(power => min(power.exponent, other.exponent_of(power.letter)))
 }
 
+// Returns the monomial whose `k`th power is this one, if there is one.
+pub fn Monomial.root(self, k: Size) -> Monomial? {
+  if @powers.any(power => power.exponent % k != 0) { return none }
+  @with_exponents(power => power.exponent / k)
+}
+
 fn Monomial.with_exponents(self, exponent: fn(Power) -> Size) -> Monomial {
   powers = @powers.map(power => Power { ..power, exponent: exponent(power) })
   Monomial { powers: powers.filter(power => power.exponent > 0) }

@@ -35,3 +35,40 @@ pub fn gcd(all: [Integer], edit budget: Budget) -> Integer {
 
   common.to_integer()
 }
+
+// Returns the number, 0 or more, whose `k`th power is `n`, if there is one.
+pub fn exact_root(n: Integer, k: Size, edit budget: Budget) -> Integer? {
+  require k >= 2
+
+  if n.negative { return none }
+  bits = n.magnitude.bit_length()
+  if bits <= 1 { return n }
+  if bits <= k { return none }
+
+  // Newton's method, which comes down to the root from above.
+  var root = whole(1).shl(bits.ceil_div(k))
+  loop {
+    budget.spend(8, product_steps(words(n), words(n)))
+    division = n.div_rem_floor(root.pow(k - 1)) else panic("the root is positive")
+    if division.quotient.compare(root) >= 0 {
+      return if root.pow(k) == n { root } else { none }
+    }
+
+    next =
+      root.mul_int(k - 1).add(division.quotient).div_rem_floor(whole(k)) else panic("k isn't 0")
+    root = next.quotient
+  }
+}
+
+pub fn discriminant(a: Integer, b: Integer, c: Integer) -> Integer {
+  claim result.value() == b.value() * b.value() - 4 * a.value() * c.value()
+
+  b.mul(b).sub(a.mul(c).mul_int(4))
+}
+
+test "a power has its root, and its neighbors have none" (base: u32, small: u8) {
+  var budget = Budget()
+  (root, k) = (whole(Int(base) + 2), Int(small) % 9 + 2)
+  expect exact_root(root.pow(k), k, edit budget) == root
+  expect exact_root(root.pow(k).add_int(each(-1, 1)), k, edit budget) is none
+}

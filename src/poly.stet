@@ -32,6 +32,16 @@ pub fn Term.div(self, divisor: Term) -> Term? {
   Term { coefficient: try numbers.exact_quotient(@coefficient, divisor.coefficient), letters }
 }
 
+pub fn Term.scaled(self, by: Integer) -> Term { Term { ..self, coefficient: @coefficient.mul(by) } }
+
+pub fn Term.abs(self) -> Term { Term { ..self, coefficient: @coefficient.abs() } }
+
+// Returns the positive term whose `k`th power is this one, if there is one.
+pub fn Term.root(self, k: Size, edit budget: Budget) -> Term? {
+  letters = try @letters.root(k)
+  Term { coefficient: try numbers.exact_root(@coefficient, k, edit budget), letters }
+}
+
 pub fn Term.poly(take self) -> Poly {
   claim every point: Point { result.value(point) == (old self).value(point) }
 
@@ -56,6 +66,13 @@ pub fn Poly.letter(letter: Char) -> Poly {
   Term { coefficient: whole(1), letters: Monomial.of(letter) }.poly()
 }
 
+// The terms may be in any order, and may be alike.
+pub fn Poly.sum_of(terms: [Term]) -> Poly {
+  if terms.is_empty() { return Poly.zero() }
+  if terms is [term] { return (copy term).poly() }
+  Poly.sum_of(terms[..terms.size / 2]).add(Poly.sum_of(terms[terms.size / 2..]))
+}
+
 pub fn Poly.is_zero(self) -> Bool { @terms.is_empty() }
 
 pub fn Poly.is_one(self) -> Bool { self == Poly.one() }
@@ -63,6 +80,21 @@ pub fn Poly.is_one(self) -> Bool { self == Poly.one() }
 pub fn Poly.starts_negative(self) -> Bool { @terms.first()?.coefficient.negative else false }
 
 pub fn Poly.coefficients(self) -> List<Integer> { @terms.map(term => term.coefficient) }
+
+// The letters that it uses, in alphabetical order.
+pub fn Poly.letters(self) -> List<Char> {
+  var letters = List<Char>()
+  for term in @terms {
+    for power in term.letters.powers { letters.push_unique(power.letter) }
+  }
+
+  letters.sorted()
+}
+
+// For a polynomial in one letter, the coefficient of that power of it.
+pub fn Poly.coefficient(self, degree: Size) -> Integer {
+  @terms.first_where(term => term.letters.degree() == degree)?.coefficient else whole(0)
+}
 
 // The highest degree of a term. It's 0 for any number, even 0.
 pub fn Poly.degree(self) -> Size { @terms.first()?.letters.degree() else 0 }
@@ -197,6 +229,25 @@ pub fn Poly.pow(self, n: Size, edit budget: Budget) -> Poly {
   }
 
   if n % 2 == 0 { square } else { square.mul(self, edit budget) }
+}
+
+// Long division. Returns none unless the quotient has whole coefficients, with nothing left over.
+pub fn Poly.div(self, divisor: Poly, edit budget: Budget) -> Poly? {
+  require not @is_zero(), not divisor.is_zero()
+
+  // The last terms rule out most divisors, which could otherwise take many rounds to fail.
+  @pay_to_copy(edit budget)
+  _ = try @terms[@terms.size - 1].div(divisor.terms[divisor.terms.size - 1])
+
+  var remainder = copy self, terms = List<Term>()
+  while remainder.terms.first() is some(first) {
+    term = try first.div(divisor.terms[0])
+    remainder = remainder.add(divisor.times_term(term.scaled(whole(-1)), edit budget))
+    remainder.pay_to_copy(edit budget)
+    terms.push(term)
+  }
+
+  Poly { terms }
 }
 
 // Returns the largest term that goes into all the terms, with the sign of the first, and what's

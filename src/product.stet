@@ -1,6 +1,6 @@
 // A product of polynomials that hasn't been multiplied out, such as 2x(x + 1)^2.
 import ./monomial { Point, exponent_text }
-import ./poly { Poly }
+import ./poly { Poly, Term }
 import ./work { Budget }
 
 pub data Factor { base: Poly, power: Size = 1 }
@@ -124,6 +124,16 @@ pub fn text(factors: [Factor]) -> Text {
   }
 
   written
+}
+
+// Writes a term in front of something in brackets, leaving out a 1.
+pub fn multiple_text(term: Term, bracketed: Str) -> Text {
+  written = term.text()
+  if written == "1" or written == "-1" {
+    written.trim_suffix("1") + bracketed
+  } else {
+    written + bracketed
+  }
 }
 
 fn can_go_without_brackets(factor: Factor, is_first: Bool) -> Bool {
