@@ -1,5 +1,6 @@
 // Splits a polynomial a move at a time, until each piece is proved unsplittable or is undecided.
 import ./evidence { Reason, Unsplittable }
+import ./grouping
 import ./identities
 import ./monomial { Point }
 import ./moves { Move, Split }
@@ -86,6 +87,7 @@ fn examine(piece: Poly, edit budget: Budget) -> Finding {
   if moves.common_factor(piece, edit budget) is some(move) { return :move(move) }
   if piece.degree() == 1 { return :reason(:degree_one) }
   if identities.find(piece, edit budget) is some(move) { return :move(move) }
+  if grouping.find(piece, edit budget) is some(move) { return :move(move) }
   if evidence.quadratic_discriminant(piece) is some(value) { return :reason(:discriminant(value)) }
   fail OutOfWork {}
 }

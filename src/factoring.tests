@@ -32,6 +32,7 @@ test "with no work allowed, the polynomial is kept whole and is undecided" {
 test "pieces are split again, and equal ones are gathered" {
   expect factored("2x^5 - 2x") == "2x(x - 1)(x + 1)(x^2 + 1)"
   expect factored("x^6 - 1") == "(x - 1)(x + 1)(x^2 - x + 1)(x^2 + x + 1)"
+  expect factored("x^3 + x^2 - x - 1") == "(x - 1)(x + 1)^2"
   expect factored("x^4 - 8x^2 + 16") == "(x - 2)^2(x + 2)^2"
 }
 
