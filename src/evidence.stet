@@ -3,11 +3,14 @@
 import big { Integer }
 import ./numbers
 import ./poly { Poly }
+import ./roots { Fraction }
 import ./work { Budget }
 
 pub type Reason =
   | degree_one
-  | discriminant(Integer)  // A quadratic's discriminant isn't a square.
+  | discriminant(Integer)                    // A quadratic's discriminant isn't a square.
+  | no_rational_root(tried: List<Fraction>)  // A cubic that splits has a factor of degree 1.
+  | eisenstein(prime: Int)
 
 pub type Unsplittable { pub readonly piece: Poly, pub readonly reason: Reason }
 
@@ -28,7 +31,26 @@ fn holds(piece: Poly, reason: Reason, edit budget: Budget) -> Bool {
     :degree_one => piece.degree() == 1
     :discriminant(value) =>
       quadratic_discriminant(piece) == value and not is_square(value, edit budget)
+    :no_rational_root(tried) => is_cubic_without_root(piece, tried, edit budget)
+    :eisenstein(prime) => meets_eisenstein(piece, prime, edit budget)
   }
+}
+
+fn is_cubic_without_root(piece: Poly, tried: [Fraction], edit budget: Budget) -> Bool {
+  piece.degree() == 3
+    and piece.letters().size == 1
+    and roots.candidates(piece, edit budget) is some(all)
+    and all == tried
+    and roots.first_root(piece, all, edit budget) is none
+}
+
+pub fn meets_eisenstein(piece: Poly, prime: Int, edit budget: Budget) -> Bool {
+  piece.pay_to_copy(edit budget)
+  piece.letters().size == 1
+    and numbers.is_prime(prime)
+    and not numbers.divides(prime, piece.terms[0].coefficient)
+    and piece.terms[1..].all(term => numbers.divides(prime, term.coefficient))
+    and not numbers.divides(prime * prime, piece.coefficient(0))
 }
 
 // Returns none unless the piece is a quadratic in one letter.

@@ -20,3 +20,18 @@ test "a discriminant" {
     :discriminant(numbers.whole(each(-4, 0, 1))),
   )
 }
+
+test "a cubic with no rational root" {
+  (one, half) = (Fraction { top: 1, bottom: 1 }, Fraction { top: 1, bottom: 2 })
+  expect is_believed("2x^3 + x + 1", :no_rational_root([one, half]))
+  expect not is_believed("(2x + 1)(x^2 + 1)", :no_rational_root([one, half]))
+  expect not is_believed("(2x + 1)(x^2 + 1)", :no_rational_root([one]))
+  expect not is_believed("(x^2 + 1)^2", :no_rational_root([one]))
+  expect not is_believed("x^3 + x", :no_rational_root([]))
+}
+
+test "Eisenstein's criterion" {
+  expect is_believed("x^4 + 10x + 5", :eisenstein(5))
+  expect not is_believed("x^4 + 4", :eisenstein(each(-2, 0, 1, 2, 4)))
+  expect not is_believed(each("x^2 + 3x + 2", "x^2 + 2x", "x^2 + 2y + 2"), :eisenstein(2))
+}

@@ -1,9 +1,10 @@
 // Splits a polynomial a move at a time, until each piece is proved unsplittable or is undecided.
-import ./evidence { Reason, Unsplittable }
+import ./evidence { Unsplittable }
 import ./grouping
 import ./identities
 import ./monomial { Point }
-import ./moves { Move, Split }
+import ./moves { Finding, Split }
+import ./one_letter
 import ./poly { Poly }
 import ./product { Factor }
 import ./work { Budget, OutOfWork }
@@ -17,9 +18,6 @@ pub type Factorization {
 }
   // The factors multiply back to the original, whatever numbers its letters stand for.
   claim every point: Point { product.value(@factors, point) == @original.value(point) }
-
-// What a method proposes. Nothing is believed until it has been checked.
-pub type Finding = move(Move) | reason(Reason)
 
 pub fn factor(original: Poly, edit budget: Budget) -> Factorization {
   claim result.original == original
@@ -88,6 +86,6 @@ fn examine(piece: Poly, edit budget: Budget) -> Finding {
   if piece.degree() == 1 { return :reason(:degree_one) }
   if identities.find(piece, edit budget) is some(move) { return :move(move) }
   if grouping.find(piece, edit budget) is some(move) { return :move(move) }
-  if evidence.quadratic_discriminant(piece) is some(value) { return :reason(:discriminant(value)) }
+  if piece.letters() is [letter] { return one_letter.examine(piece, letter, edit budget) }
   fail OutOfWork {}
 }

@@ -55,3 +55,12 @@ test "a quadratic splits exactly when it has a rational root" (
   expect found.undecided().is_empty()
   expect found.factors.all(factor => factor.base.degree() <= 1) == has_root
 }
+
+test "rational roots are divided out" {
+  expect factored("x^3 - 6x^2 + 11x - 6") == "(x - 3)(x - 2)(x - 1)"
+  expect factored("(3t + 2)(t - 5)(t^3 + t + 1)") == "(t - 5)(3t + 2)(t^3 + t + 1)"
+}
+
+test "Eisenstein's criterion needs no list of coefficients" {
+  expect factored("x^1000003 + 15x + 45") == "x^1000003 + 15x + 45"
+}

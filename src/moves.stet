@@ -1,4 +1,5 @@
 // A move splits one piece into parts. The methods only propose moves, and this module checks them.
+import ./evidence { Reason }
 import ./monomial { Point }
 import ./poly { Poly }
 import ./product { Factor }
@@ -6,6 +7,9 @@ import ./work { Budget }
 
 // `working` has the lines that show how the parts were found.
 pub data Move { title: Text, working: List<Text> = [], parts: List<Factor> }
+
+// What a method proposes. Nothing is believed until it has been checked.
+pub type Finding = move(Move) | reason(Reason)
 
 pub type Split { pub readonly piece: Poly, pub readonly move: Move }
   claim every point: Point { product.value(@move.parts, point) == @piece.value(point) }

@@ -72,3 +72,21 @@ test "a power has its root, and its neighbors have none" (base: u32, small: u8) 
   expect exact_root(root.pow(k), k, edit budget) == root
   expect exact_root(root.pow(k).add_int(each(-1, 1)), k, edit budget) is none
 }
+
+pub fn is_prime(n: Int) -> Bool {
+  if n < 2 { return false }
+  for d in 2..=n.isqrt() {
+    if n % d == 0 { return false }
+  }
+
+  true
+}
+
+// Returns `n` modulo `m`, from 0 to m - 1.
+pub fn remainder(n: Integer, m: Integer) -> Integer {
+  (n.div_rem_floor(m) else panic("a modulus isn't 0")).remainder
+}
+
+pub fn divides(d: Int, n: Integer) -> Bool { remainder(n, whole(d)).is_zero() }
+
+expect [0, 1, 2, 3, 4, 9, 25, 29, 91, 97].filter(n => is_prime(n)) == [2, 3, 29, 97]

@@ -74,7 +74,7 @@ fn described(step: Step) -> (Text, List<Text>) {
       (split.move.title, split.move.working + [equation])
     }
     :unsplittable(proved) =>
-      ("{proved.piece.text()} is unsplittable", wording.explain(proved.reason))
+      ("{proved.piece.text()} is unsplittable", wording.explain(proved.piece, proved.reason))
     :undecided(piece) => (
       "{piece.text()} is undecided",
       ["The work limit ran out before a split or a proof was found."],
