@@ -1,8 +1,10 @@
 // The reasons why a piece can't be split, and the check that each has to pass. Other modules search
 // for reasons, but only this one can call a piece unsplittable.
 import big { Integer }
+import ./dense
 import ./numbers
 import ./poly { Poly }
+import ./remainders { Remainders }
 import ./roots { Fraction }
 import ./work { Budget }
 
@@ -11,6 +13,7 @@ pub type Reason =
   | discriminant(Integer)                    // A quadratic's discriminant isn't a square.
   | no_rational_root(tried: List<Fraction>)  // A cubic that splits has a factor of degree 1.
   | eisenstein(prime: Int)
+  | degrees(List<Remainders>)  // No degree of a factor is allowed by all of these primes.
 
 pub type Unsplittable { pub readonly piece: Poly, pub readonly reason: Reason }
 
@@ -33,6 +36,7 @@ fn holds(piece: Poly, reason: Reason, edit budget: Budget) -> Bool {
       quadratic_discriminant(piece) == value and not is_square(value, edit budget)
     :no_rational_root(tried) => is_cubic_without_root(piece, tried, edit budget)
     :eisenstein(prime) => meets_eisenstein(piece, prime, edit budget)
+    :degrees(all) => has_no_allowed_degree(piece, all, edit budget)
   }
 }
 
@@ -51,6 +55,14 @@ pub fn meets_eisenstein(piece: Poly, prime: Int, edit budget: Budget) -> Bool {
     and not numbers.divides(prime, piece.terms[0].coefficient)
     and piece.terms[1..].all(term => numbers.divides(prime, term.coefficient))
     and not numbers.divides(prime * prime, piece.coefficient(0))
+}
+
+fn has_no_allowed_degree(piece: Poly, all: [Remainders], edit budget: Budget) -> Bool {
+  if piece.letters().size != 1 or all.is_empty() { return false }
+
+  f = dense.of(piece, edit budget)
+  all.all(found => found.is_true_of(f, edit budget))
+    and remainders.degrees_allowed_by(all).is_empty()
 }
 
 // Returns none unless the piece is a quadratic in one letter.

@@ -35,3 +35,28 @@ test "Eisenstein's criterion" {
   expect not is_believed("x^4 + 4", :eisenstein(each(-2, 0, 1, 2, 4)))
   expect not is_believed(each("x^2 + 3x + 2", "x^2 + 2x", "x^2 + 2y + 2"), :eisenstein(2))
 }
+
+fn by_degrees(all: [(Int, List<List<Int>>)]) -> Reason {
+  :degrees(all.map(((prime, factors)) => Remainders { prime, factors }))
+}
+
+test "the degrees of the factors modulo primes" {
+  expect is_believed("x^4 + x + 1", by_degrees([(2, [[1, 1, 0, 0, 1]])]))
+
+  // These are another piece's remainders, and x^4 + 1 splits modulo 3.
+  expect not is_believed("x^4 - 1", by_degrees([(2, [[1, 1, 0, 0, 1]])]))
+  expect not is_believed("x^4 + 1", by_degrees([(3, [[1, 0, 0, 0, 1]])]))
+
+  // The prime hides a factor, the modulus isn't prime, and there's no prime at all.
+  expect not is_believed("(2x + 1)(x^2 + x + 1)", by_degrees([(2, [[1, 1, 1]])]))
+  expect not is_believed("x^2 + x + 1", by_degrees([(4, [[1, 1, 1]])]))
+  expect not is_believed("x^2 - 1", by_degrees([]))
+}
+
+test "two primes may rule out what neither does alone" {
+  one_and_three: (Int, List<List<Int>>) = (3, [[1, 1], [1, 2, 1, 1]])
+  two_and_two: (Int, List<List<Int>>) = (5, [[2, 0, 1], [3, 0, 1]])
+  piece = "x^4 + 5x^3 + 1"
+  expect is_believed(piece, by_degrees([one_and_three, two_and_two]))
+  expect not is_believed(piece, by_degrees([each(one_and_three, two_and_two)]))
+}

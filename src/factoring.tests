@@ -64,3 +64,10 @@ test "rational roots are divided out" {
 test "Eisenstein's criterion needs no list of coefficients" {
   expect factored("x^1000003 + 15x + 45") == "x^1000003 + 15x + 45"
 }
+
+test "remainders prove a piece unsplittable" {
+  text = each("x^5 - x - 1", "3x^6 + x^2 + 7", "x^3 + x + 10000000000000000000001")
+  expect factored(text) == text
+}
+
+test "repeated factors are found" { expect factored("(x^3 + x + 1)^4") == "(x^3 + x + 1)^4" }

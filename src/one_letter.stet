@@ -1,13 +1,18 @@
 // The methods for a piece in one letter, once identities and grouping have failed.
+import ./dense
 import ./evidence
 import ./moves { Finding }
 import ./numbers
 import ./poly { Poly }
+import ./remainders { Remainders }
+import ./repeated
 import ./roots
 import ./work { Budget, OutOfWork }
 
 // Eisenstein's criterion is only a shortcut, so larger primes aren't looked for.
 const largest_eisenstein_prime = 1000
+
+const primes_to_compare = 5
 
 pub fn examine(piece: Poly, letter: Char, edit budget: Budget) -> Finding {
   // Had it been a square, the identities would have split the piece.
@@ -22,7 +27,52 @@ pub fn examine(piece: Poly, letter: Char, edit budget: Budget) -> Finding {
   }
 
   if eisenstein_prime(piece, edit budget) is some(prime) { return :reason(:eisenstein(prime)) }
+  examine_modulo_primes(piece, letter, edit budget)
+}
+
+fn examine_modulo_primes(piece: Poly, letter: Char, edit budget: Budget) -> Finding {
+  f = dense.of(piece, edit budget)
+  var all = List<Remainders>(), prime = 1, useless = 0
+  while all.size < primes_to_compare {
+    prime = next_prime(prime, edit budget)
+    if remainders.find(f, prime, edit budget) is some(found) {
+      all.push(found)
+      if remainders.degrees_allowed_by(all).is_empty() {
+        return :reason(:degrees(those_needed(all)))
+      }
+
+      continue
+    }
+
+    // Every prime is useless if there's a repeated factor, and only a few are if there isn't.
+    useless += 1
+    if useless == primes_to_compare
+        and all.is_empty()
+        and repeated.find(piece, letter, edit budget) is some(move) {
+      return :move(move)
+    }
+  }
+
   fail OutOfWork {}
+}
+
+fn next_prime(after: Int, edit budget: Budget) -> Int {
+  var n = after
+  loop {
+    n += 1
+    budget.spend(n.isqrt())
+    if numbers.is_prime(n) { return n }
+  }
+}
+
+// Leaves out the primes that the proof can do without.
+fn those_needed(take all: List<Remainders>) -> List<Remainders> {
+  for at in reverse 0..all.size - 1 {
+    others = all[..at] + all[at + 1..]
+    if remainders.degrees_allowed_by(others).is_empty() { all = others }
+  }
+
+  all
 }
 
 fn eisenstein_prime(piece: Poly, edit budget: Budget) -> Int? {

@@ -2,6 +2,7 @@
 // hand.
 import ./evidence { Reason }
 import ./poly { Poly }
+import ./remainders { Remainders }
 import ./roots
 
 pub fn explain(piece: Poly, reason: Reason) -> List<Text> {
@@ -20,5 +21,20 @@ pub fn explain(piece: Poly, reason: Reason) -> List<Text> {
       "Eisenstein's criterion: the prime {prime} divides every coefficient but the first, "
         + "and {prime * prime} doesn't divide the constant term.",
     ]
+    :degrees(all) => explain_degrees(piece, all)
   }
+}
+
+fn explain_degrees(piece: Poly, all: [Remainders]) -> List<Text> {
+  (leading, letter) = (piece.terms[0].coefficient, piece.letters()[0])
+  if all is [only] {
+    return ["{only.text(leading, letter)}, which has no factors there, by Ben-Or's test."]
+  }
+
+  lines = all.map(found => {
+    degrees = found.degrees().map(degree => "{degree}").join(" or ")
+    "{found.text(leading, letter)}, so a factor would have degree {degrees}."
+  })
+
+  lines + ["No degree fits all of these primes."]
 }
