@@ -94,6 +94,20 @@ pub fn Field.gcd(self, f: [Int], g: [Int], edit budget: Budget) -> Residues {
   @monic(a)
 }
 
+// Returns 1 / f modulo a polynomial with which it shares no factor, by Euclid's algorithm.
+pub fn Field.inverse_mod(self, f: [Int], modulus: [Int], edit budget: Budget) -> Residues {
+  // a is s times f, and b is t times f.
+  var a = copy modulus, b = copy f, s: Residues = [], t: Residues = [1]
+  while not b.is_empty() {
+    (quotient, remainder) = @div_rem(a, b, edit budget)
+    a = replace(edit b, remainder)
+    s = replace(edit t, @sub(s, @mul(quotient, t, edit budget)))
+  }
+
+  [unit] = a else panic("they share no factor")
+  @scale(s, @reciprocal(unit))
+}
+
 pub fn Field.has_repeated_factor(self, f: [Int], edit budget: Budget) -> Bool {
   derivative = trimmed(List.filled_by(f.size - 1, at => f[at + 1] * (at + 1) % @prime))
   @gcd(f, derivative, edit budget).size > 1

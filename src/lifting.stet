@@ -1,0 +1,143 @@
+// Hensel lifting: turns factors modulo a prime p into factors modulo p^2, then p^4, and so on.
+import big { Integer }
+import ./field { Field }
+import ./numbers { whole }
+import ./remainders { Remainders }
+import ./work { Budget }
+
+// Each factor has a leading coefficient of 1.
+pub data Lift { modulus: Integer, factors: List<List<Integer>> }
+
+// Polynomials in one letter modulo a number. Coefficients are kept as near to 0 as they can be, so
+// a small negative number is recognized as itself.
+pub data Ring { modulus: Integer }
+
+pub fn Ring.reduce(self, n: Integer) -> Integer {
+  remainder = numbers.remainder(n, @modulus)
+  if remainder.shl(1).compare(@modulus) > 0 { remainder.sub(@modulus) } else { remainder }
+}
+
+// The steps that it takes to multiply two remainders, and to add the result to a third.
+pub fn Ring.steps(self) -> Size {
+  numbers.product_steps(numbers.words(@modulus), numbers.words(@modulus)) + 10
+}
+
+pub fn Ring.reduce_all(self, f: [Integer], edit budget: Budget) -> List<Integer> {
+  budget.spend(3 * f.size, @steps())
+  var reduced = f.map(n => @reduce(n))
+  while reduced.last() is some(n) and n.is_zero() { _ = reduced.pop() }
+  reduced
+}
+
+// Returns `start` plus `f` times `g`.
+fn Ring.add_product(
+  self,
+  start: [Integer],
+  f: [Integer],
+  g: [Integer],
+  edit budget: Budget,
+) -> List<Integer> {
+  budget.spend(f.size * g.size, @steps())
+  var total = copy start
+  total.grow_to(f.size + g.size, whole(0))
+  for i, a in f {
+    for j, b in g { total[i + j] = total[i + j].add(a.mul(b)) }
+  }
+
+  @reduce_all(total, edit budget)
+}
+
+// Returns `scale` times all the factors.
+pub fn Ring.product(
+  self,
+  scale: Integer,
+  factors: [List<Integer>],
+  edit budget: Budget,
+) -> List<Integer> {
+  var total = @reduce_all([scale], edit budget)
+  for factor in factors { total = @add_product([], total, factor, edit budget) }
+  total
+}
+
+// Returns the quotient and the remainder. The divisor's leading coefficient is 1.
+fn Ring.div_rem(
+  self,
+  f: [Integer],
+  divisor: [Integer],
+  edit budget: Budget,
+) -> (List<Integer>, List<Integer>) {
+  degree = divisor.size - 1
+  var rest = copy f, quotient = List.filled(max(f.size - degree, 0), whole(0))
+  budget.spend(quotient.size * (degree + 3), @steps())
+  for at in reverse 0..quotient.size {
+    quotient[at] = @reduce(rest[at + degree])
+    for j in 0..degree {
+      rest[at + j] = rest[at + j].sub(quotient[at].mul(divisor[j]))
+    }
+  }
+
+  (quotient, @reduce_all(rest.first_items(degree), edit budget))
+}
+
+// Returns `start` plus `f` times `g`, modulo `divisor`.
+fn Ring.add_product_mod(
+  self,
+  start: [Integer],
+  f: [Integer],
+  g: [Integer],
+  divisor: [Integer],
+  edit budget: Budget,
+) -> List<Integer> {
+  @div_rem(@add_product(start, f, g, edit budget), divisor, edit budget).1
+}
+
+// A factor g, and 1 / (f / g) modulo g, which is one lift behind.
+data Approximation { factor: List<Integer>, inverse: List<Integer> }
+
+// Lifts the factors until the modulus is above `target`, and returns each stage, from the prime on.
+pub fn lift(f: [Integer], start: Remainders, target: Integer, edit budget: Budget) -> List<Lift> {
+  field = Field { prime: start.prime }
+  reduced = field.reduce(f, edit budget)
+  var ring = Ring { modulus: whole(start.prime) }, lifts = List<Lift>()
+  var all = start.factors.map(factor => {
+    inverse = field.inverse_mod(field.div_rem(reduced, factor, edit budget).0, factor, edit budget)
+    Approximation { factor: factor.map(n => whole(n)), inverse: inverse.map(n => whole(n)) }
+  })
+
+  loop {
+    lifts.push(Lift { modulus: ring.modulus, factors: all.map(each => each.factor) })
+    if ring.modulus.compare(target) > 0 { return lifts }
+
+    budget.spend(ring.steps())
+    ring = Ring { modulus: ring.modulus.pow(2) }
+    for edit each in all { each = improved(ring, f, each, edit budget) }
+  }
+}
+
+// Newton's method. If f = qg + r, then g + r/q is a factor to twice as many digits.
+fn improved(ring: Ring, f: [Integer], last: Approximation, edit budget: Budget) -> Approximation {
+  g = last.factor
+  (q, r) = ring.div_rem(f, g, edit budget)
+  error = ring.add_product_mod([whole(2)], last.inverse.map(n => n.neg()), q, g, edit budget)
+  inverse = ring.add_product_mod([], last.inverse, error, g, edit budget)
+  correction = ring.add_product_mod([], r, inverse, g, edit budget)
+  Approximation { factor: ring.add_product(g, correction, [whole(1)], edit budget), inverse }
+}
+
+// Tests that the modulus is a power of the prime, that the factors are those of `start` when
+// they're taken modulo the prime, and that they multiply to `f`.
+pub fn Lift.is_true_of(self, f: [Integer], start: Remainders, edit budget: Budget) -> Bool {
+  ring = Ring { modulus: @modulus }
+  field = Field { prime: start.prime }
+  var power = whole(start.prime)
+  while power.compare(@modulus) < 0 { power = power.pow(2) }
+  power == @modulus
+    and @factors.all(factor => factor.last() is some(n) and numbers.is_one(n))
+    and @factors.map(factor => field.reduce(factor, edit budget)) == start.factors
+    and ring.product(f[f.size - 1], @factors, edit budget) == ring.reduce_all(f, edit budget)
+}
+
+pub fn Lift.text(self, leading: Integer, letter: Char) -> Text {
+  scale = Ring { modulus: @modulus }.reduce(leading)
+  "Lifted to modulo {@modulus}: {remainders.scaled_product_text(scale, @factors, letter)}"
+}
