@@ -2,8 +2,10 @@
 // for reasons, but only this one can call a piece unsplittable.
 import big { Integer }
 import ./dense
+import ./lifting { Lift }
 import ./numbers
 import ./poly { Poly }
+import ./recombination
 import ./remainders { Remainders }
 import ./roots { Fraction }
 import ./work { Budget }
@@ -14,6 +16,7 @@ pub type Reason =
   | no_rational_root(tried: List<Fraction>)  // A cubic that splits has a factor of degree 1.
   | eisenstein(prime: Int)
   | degrees(List<Remainders>)  // No degree of a factor is allowed by all of these primes.
+  | no_recombination(start: Remainders, lifts: List<Lift>, bound: Integer)
 
 pub type Unsplittable { pub readonly piece: Poly, pub readonly reason: Reason }
 
@@ -37,6 +40,8 @@ fn holds(piece: Poly, reason: Reason, edit budget: Budget) -> Bool {
     :no_rational_root(tried) => is_cubic_without_root(piece, tried, edit budget)
     :eisenstein(prime) => meets_eisenstein(piece, prime, edit budget)
     :degrees(all) => has_no_allowed_degree(piece, all, edit budget)
+    :no_recombination(start, lifts, bound) =>
+      has_no_recombination(piece, start, lifts, bound, edit budget)
   }
 }
 
@@ -63,6 +68,24 @@ fn has_no_allowed_degree(piece: Poly, all: [Remainders], edit budget: Budget) ->
   f = dense.of(piece, edit budget)
   all.all(found => found.is_true_of(f, edit budget))
     and remainders.degrees_allowed_by(all).is_empty()
+}
+
+fn has_no_recombination(
+  piece: Poly,
+  start: Remainders,
+  lifts: [Lift],
+  bound: Integer,
+  edit budget: Budget,
+) -> Bool {
+  [letter] = piece.letters() else return false
+  last = lifts.last() else return false
+  f = dense.of(piece, edit budget)
+  not f[0].is_zero()
+    and start.is_true_of(f, edit budget)
+    and lifts.all(lift => lift.is_true_of(f, start, edit budget))
+    and bound == recombination.coefficient_bound(f, edit budget)
+    and last.modulus.compare(bound.mul_int(2)) > 0
+    and recombination.first_divisor(piece, letter, last, 1, edit budget) is none
 }
 
 // Returns none unless the piece is a quadratic in one letter.

@@ -60,3 +60,31 @@ test "two primes may rule out what neither does alone" {
   expect is_believed(piece, by_degrees([one_and_three, two_and_two]))
   expect not is_believed(piece, by_degrees([each(one_and_three, two_and_two)]))
 }
+
+// The reason that the search would give, if it had stopped lifting at `target` and missed every
+// split.
+fn by_recombination(text: Str, prime: Int, target: Int, stated_bound: Int? = none) -> Reason {
+  var budget = Budget()
+  f = dense.of(poly_of(text), edit budget)
+  start = remainders.find(f, prime, edit budget) else panic("choose another prime")
+  lifts = lifting.lift(f, start, numbers.whole(target), edit budget)
+  bound = if stated_bound is some(n) {
+    numbers.whole(n)
+  } else {
+    recombination.coefficient_bound(f, edit budget)
+  }
+
+  :no_recombination(start, lifts, bound)
+}
+
+test "no product of the lifted factors divides it" {
+  expect is_believed("x^4 + 1", by_recombination("x^4 + 1", 3, 64))
+  expect not is_believed("x^4 + 4", by_recombination("x^4 + 1", 3, 1000))
+  expect not is_believed("x^4 + 4", by_recombination("x^4 + 4", each(3, 5), 1000))
+  expect not is_believed("x^3 + x", by_recombination("x^3 + x", 3, 1000))
+
+  // The modulus is too small to show the factors.
+  hidden = "(x^2 + 100)(x^2 + 101)"
+  expect not is_believed(hidden, by_recombination(hidden, 3, 3))
+  expect not is_believed(hidden, by_recombination(hidden, 3, 3, stated_bound: 1))
+}

@@ -70,4 +70,75 @@ test "remainders prove a piece unsplittable" {
   expect factored(text) == text
 }
 
-test "repeated factors are found" { expect factored("(x^3 + x + 1)^4") == "(x^3 + x + 1)^4" }
+test "repeated factors are found" {
+  expect factored("(x^3 + x + 1)^4") == "(x^3 + x + 1)^4"
+  expect factored("(x^3 + x + 1)^2(2x^4 + x + 5)^3") == "(x^3 + x + 1)^2(2x^4 + x + 5)^3"
+}
+
+test "stubborn pieces are lifted and recombined" {
+  expect factored("x^5 + x + 1") == "(x^2 + x + 1)(x^3 - x^2 + 1)"
+  text = each(
+    "(6x^2 + 35x - 1001)(10x^3 - 21x + 999)",
+    "(x - 10000000000)(3x + 10000000001)(x^2 + 10000000002)",
+    "(x^4 + 1)(x^4 - 10x^2 + 1)",
+  )
+  expect factored(text) == text
+}
+
+test "a piece that splits modulo every prime is still proved unsplittable" {
+  text = each("x^4 + 1", "x^8 - 40x^6 + 352x^4 - 960x^2 + 576")
+  expect factored(text) == text
+}
+
+test "x^n - 1 has a factor for each divisor of n" {
+  n = each(1..=48)
+  found = factorization_of("x^{n} - 1")
+  expect found.undecided().is_empty()
+  expect found.factors.size == List.filled_by(n, at => at + 1).count(d => n % d == 0)
+}
+
+// Eisenstein's criterion makes this unsplittable, and the shift hides that from the program.
+data Planted { prime: Prime, middle: List<Coefficient>, shift: Coefficient, is_squared: Bool }
+
+table Prime | number: Int {
+  two       | 2
+  three     | 3
+  seven     | 7
+}
+
+fn Planted.text(self) -> Text {
+  var text: Text = "{@prime.number + 1}"
+  for n in @middle.first_items(3) + [1] { text = "({text})(x + {@shift}) + {n * @prime.number}" }
+  "({text})"
+}
+
+test "planted factors are found again, and none is split" (planted: List<Planted>) {
+  var budget = Budget(), problem = "1", expected = List<Factor>()
+  for each in planted.first_items(4) {
+    power: Size = if each.is_squared { 2 } else { 1 }
+    problem.add("{each.text()}^{power}")
+    piece = poly_of(each.text())
+    base = if piece.terms.size == 1 {
+      poly_of("x")
+    } else {
+      piece.take_out_common_term(edit budget).1
+    }
+
+    expected = product.with_factor(expected, Factor { base, power })
+  }
+
+  found = factorization_of(problem)
+  expect found.undecided().is_empty()
+  expect found.factors.filter(factor => factor.base.degree() > 0) == expected
+}
+
+test "whatever the limit, the factors multiply back and no proof is false" {
+  problem = "2(x - 3)(x^2 + x + 1)(x^4 + 1)(x^3 - x^2 + 1)"
+  found = factorization_of(problem, limit: 1 << each(0..22))
+  var budget = Budget()
+  expect product.multiply_out(found.factors, edit budget) == poly_of(problem)
+  true_factors = helpers.factors_of(problem).map(factor => factor.base)
+  for factor in found.factors {
+    expect true_factors.has(factor.base) or found.undecided().has(factor.base)
+  }
+}

@@ -139,5 +139,5 @@ pub fn Lift.is_true_of(self, f: [Integer], start: Remainders, edit budget: Budge
 
 pub fn Lift.text(self, leading: Integer, letter: Char) -> Text {
   scale = Ring { modulus: @modulus }.reduce(leading)
-  "Lifted to modulo {@modulus}: {remainders.scaled_product_text(scale, @factors, letter)}"
+  "Lifted to modulo {@modulus}, it is {remainders.scaled_product_text(scale, @factors, letter)}"
 }

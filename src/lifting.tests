@@ -11,8 +11,10 @@ fn lifted(text: Str, prime: Int, target: Int) -> (List<Integer>, Remainders, Lis
 
 test "the square root of 2 modulo 7 gains digits" {
   (_, _, lifts) = lifted("x^2 - 2", 7, 49)
-  expect lifts[1..].map(each => each.text(whole(1), 'x'))
-    == ["Lifted to modulo 49: (x + 10)(x - 10)", "Lifted to modulo 2401: (x - 235)(x + 235)"]
+  expect lifts[1..].map(each => each.text(whole(1), 'x')) == [
+    "Lifted to modulo 49, it is (x + 10)(x - 10)",
+    "Lifted to modulo 2401, it is (x - 235)(x + 235)",
+  ]
 }
 
 test "every stage multiplies back" (coefficients: List<i16>) {

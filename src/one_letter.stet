@@ -1,13 +1,15 @@
 // The methods for a piece in one letter, once identities and grouping have failed.
 import ./dense
 import ./evidence
+import ./lifting
 import ./moves { Finding }
 import ./numbers
 import ./poly { Poly }
+import ./recombination
 import ./remainders { Remainders }
 import ./repeated
 import ./roots
-import ./work { Budget, OutOfWork }
+import ./work { Budget }
 
 // Eisenstein's criterion is only a shortcut, so larger primes aren't looked for.
 const largest_eisenstein_prime = 1000
@@ -53,7 +55,15 @@ fn examine_modulo_primes(piece: Poly, letter: Char, edit budget: Budget) -> Find
     }
   }
 
-  fail OutOfWork {}
+  // The fewer the factors, the fewer the ways to recombine them.
+  start = all.min_by(found => found.factors.size) else panic("several primes were tried")
+  bound = recombination.coefficient_bound(f, edit budget)
+  lifts = lifting.lift(f, start, bound.mul_int(2), edit budget)
+  if recombination.split(piece, letter, start, lifts, edit budget) is some(move) {
+    return :move(move)
+  }
+
+  :reason(:no_recombination(start, lifts, bound))
 }
 
 fn next_prime(after: Int, edit budget: Budget) -> Int {

@@ -2,6 +2,7 @@
 // hand.
 import ./evidence { Reason }
 import ./poly { Poly }
+import ./recombination
 import ./remainders { Remainders }
 import ./roots
 
@@ -22,6 +23,12 @@ pub fn explain(piece: Poly, reason: Reason) -> List<Text> {
         + "and {prime * prime} doesn't divide the constant term.",
     ]
     :degrees(all) => explain_degrees(piece, all)
+    :no_recombination(start, lifts, bound) => recombination.lifting_lines(piece, start, lifts) + [
+      "By Mignotte's bound, a factor that's scaled to the same leading coefficient has no "
+        + "coefficient beyond ±{bound}, which is under half the modulus.",
+      "So any split would show among the products of up to {start.factors.size / 2} of these "
+        + "{start.factors.size} factors. All were tried, and none divides it.",
+    ]
   }
 }
 
