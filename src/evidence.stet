@@ -8,6 +8,7 @@ import ./poly { Poly }
 import ./recombination
 import ./remainders { Remainders }
 import ./roots { Fraction }
+import ./substitution { Replacement }
 import ./work { Budget }
 
 pub type Reason =
@@ -17,6 +18,8 @@ pub type Reason =
   | eisenstein(prime: Int)
   | degrees(List<Remainders>)  // No degree of a factor is allowed by all of these primes.
   | no_recombination(start: Remainders, lifts: List<Lift>, bound: Integer)
+  | linear_in(Char)
+  | after_substituting(List<Replacement>, image: Poly, Reason)  // The reason is about the image.
 
 pub type Unsplittable { pub readonly piece: Poly, pub readonly reason: Reason }
 
@@ -42,7 +45,23 @@ fn holds(piece: Poly, reason: Reason, edit budget: Budget) -> Bool {
     :degrees(all) => has_no_allowed_degree(piece, all, edit budget)
     :no_recombination(start, lifts, bound) =>
       has_no_recombination(piece, start, lifts, bound, edit budget)
+    :linear_in(letter) => is_simply_linear(piece, letter, edit budget)
+    :after_substituting(replacements, image, inner) => substitution.image_of_same_degree(
+      piece,
+      replacements,
+      edit budget,
+    ) == image and holds(image, inner, edit budget)
   }
+}
+
+// Whether the piece is Ax + B with no common factor, where A or B is a single term. One part of a
+// split would have no x, so it would divide both, and so be a common factor.
+pub fn is_simply_linear(piece: Poly, letter: Char, edit budget: Budget) -> Bool {
+  piece.pay_to_copy(edit budget)
+  with_letter = piece.terms.count(term => term.letters.exponent_of(letter) > 0)
+  piece.degree_in(letter) == 1
+    and (with_letter == 1 or with_letter == piece.terms.size - 1)
+    and piece.take_out_common_term(edit budget).0.abs().poly().is_one()
 }
 
 fn is_cubic_without_root(piece: Poly, tried: [Fraction], edit budget: Budget) -> Bool {

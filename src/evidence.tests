@@ -88,3 +88,27 @@ test "no product of the lifted factors divides it" {
   expect not is_believed(hidden, by_recombination(hidden, 3, 3))
   expect not is_believed(hidden, by_recombination(hidden, 3, 3, stated_bound: 1))
 }
+
+test "degree one in a letter" {
+  expect is_believed(each("xy + z^2 + 1", "xy + xz + 2"), :linear_in('x'))
+  expect not is_believed(
+    each("xy + y", "xy", "(x + 1)(y + 1)", "x^2 - y^2", "y^2 - 1"),
+    :linear_in('x'),
+  )
+}
+
+fn by_putting(y: Str, image: Str, inner: Reason) -> Reason {
+  :after_substituting([Replacement { letter: 'y', by: poly_of(y) }], poly_of(image), inner)
+}
+
+test "a substitution that keeps the degree" {
+  negative: Reason = :discriminant(numbers.whole(-4))
+  expect is_believed("x^2 + y^2", by_putting("1", "x^2 + 1", negative))
+  expect not is_believed("x^2 - y^2", by_putting("1", each("x^2 + 1", "x^2 - 1"), negative))
+
+  // The substitution turns one factor into a number, or into a letter that's taken out.
+  expect not is_believed("(x^2 + 1)(y + 1)", by_putting(each("0", "x - 1"), "x^2 + 1", negative))
+
+  // One factor loses the degree that the other gains.
+  expect not is_believed("(y - x^2 + 1)(y^2 + 2)", by_putting("x^2", "x^4 + 2", :eisenstein(2)))
+}

@@ -7,6 +7,7 @@ import ./moves { Finding, Split }
 import ./one_letter
 import ./poly { Poly }
 import ./product { Factor }
+import ./several_letters
 import ./work { Budget, OutOfWork }
 
 pub type Step = split(Split) | unsplittable(Unsplittable) | undecided(Poly)
@@ -81,11 +82,11 @@ fn settle(piece: Poly, edit budget: Budget) -> Step {
 }
 
 // Tries the methods, from the most familiar to the least.
-fn examine(piece: Poly, edit budget: Budget) -> Finding {
+pub fn examine(piece: Poly, edit budget: Budget) -> Finding {
   if moves.common_factor(piece, edit budget) is some(move) { return :move(move) }
   if piece.degree() == 1 { return :reason(:degree_one) }
   if identities.find(piece, edit budget) is some(move) { return :move(move) }
   if grouping.find(piece, edit budget) is some(move) { return :move(move) }
   if piece.letters() is [letter] { return one_letter.examine(piece, letter, edit budget) }
-  fail OutOfWork {}
+  several_letters.examine(piece, edit budget)
 }

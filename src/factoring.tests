@@ -142,3 +142,9 @@ test "whatever the limit, the factors multiply back and no proof is false" {
     expect true_factors.has(factor.base) or found.undecided().has(factor.base)
   }
 }
+
+test "pieces in several letters are proved unsplittable" {
+  text = each("x^2 + y^2", "xy + 1", "y^3 - x^2", "x^2y^2 + x^2 + y^2 + z^2", "ab + ac + bd - cd")
+  expect factored(text) == text
+  expect factored("x^6 - y^6") == "(x - y)(x + y)(x^2 - xy + y^2)(x^2 + xy + y^2)"
+}

@@ -77,6 +77,10 @@ pub fn Monomial.gcd(self, other: Monomial) -> Monomial {
   @with_exponents(power => min(power.exponent, other.exponent_of(power.letter)))
 }
 
+pub fn Monomial.without(self, letter: Char) -> Monomial {
+  Monomial { powers: @powers.filter(power => power.letter != letter) }
+}
+
 // Returns the monomial whose `k`th power is this one, if there is one.
 pub fn Monomial.root(self, k: Size) -> Monomial? {
   if @powers.any(power => power.exponent % k != 0) { return none }

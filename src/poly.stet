@@ -99,6 +99,10 @@ pub fn Poly.coefficient(self, degree: Size) -> Integer {
 // The highest degree of a term. It's 0 for any number, even 0.
 pub fn Poly.degree(self) -> Size { @terms.first()?.letters.degree() else 0 }
 
+pub fn Poly.degree_in(self, letter: Char) -> Size {
+  @terms.map(term => term.letters.exponent_of(letter)).max() else 0
+}
+
 // The length of the largest coefficient, in machine words.
 pub fn Poly.words(self) -> Size {
   @terms.map(term => numbers.words(term.coefficient)).max() else 0

@@ -5,6 +5,7 @@ import ./poly { Poly }
 import ./recombination
 import ./remainders { Remainders }
 import ./roots
+import ./substitution
 
 pub fn explain(piece: Poly, reason: Reason) -> List<Text> {
   match reason {
@@ -29,6 +30,15 @@ pub fn explain(piece: Poly, reason: Reason) -> List<Text> {
       "So any split would show among the products of up to {start.factors.size / 2} of these "
         + "{start.factors.size} factors. All were tried, and none divides it.",
     ]
+    :linear_in(letter) => [
+      "It has degree 1 in {letter}, so one part of a split would have no {letter}, and would divide "
+        + "both the terms with {letter} and those without.",
+      "One of those groups is a single term, and the terms have no common factor.",
+    ]
+    :after_substituting(replacements, image, inner) => [
+      "Put {substitution.text(replacements)}, and take out any common number. That leaves {image.text()}.",
+      "The degree is still {image.degree()}, so a split would split this too. But this is unsplittable:",
+    ] + explain(image, inner).map(line => "  {line}")
   }
 }
 
