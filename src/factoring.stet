@@ -65,6 +65,11 @@ fn proof_among(steps: [Step], piece: Poly) -> Unsplittable? {
   none
 }
 
+// The factors that aren't numbers, without their powers.
+pub fn Factorization.pieces(self) -> List<Poly> {
+  @factors.map(factor => factor.base).filter(base => base.degree() > 0)
+}
+
 // The factors that are neither numbers, nor letters, nor proved unsplittable.
 pub fn Factorization.undecided(self) -> List<Poly> {
   pieces = @factors.map(factor => factor.base)

@@ -148,3 +148,45 @@ test "pieces in several letters are proved unsplittable" {
   expect factored(text) == text
   expect factored("x^6 - y^6") == "(x - y)(x + y)(x^2 - xy + y^2)(x^2 + xy + y^2)"
 }
+
+test "stubborn pieces in several letters are split" {
+  expect factored("a^3 + b^3 + c^3 - 3abc") == "(a + b + c)(a^2 - ab - ac + b^2 - bc + c^2)"
+  expect factored("a^2(b - c) + b^2(c - a) + c^2(a - b)") == "(a - b)(a - c)(b - c)"
+  text = each(
+    "(x - 3y)(x - 2y)(x - y)",
+    "(a + b + c)(x + y + z)",
+    "(xy + 2x + 3)(2xy - y^2 + 5)",
+    "(x + y + 1)^3(x^2 - y)^2",
+    "(x^2 + x + 2y)(x^2 + 3x + 2y + 2)",
+  )
+  expect factored(text) == text
+}
+
+// ax^i y^j z - bxy^k + 1 is unsplittable, as one term has z and nothing divides the others too. So
+// it's still unsplittable when z is shifted by a multiple of x.
+data PlantedInThree {
+  a: Positive,
+  b: Positive,
+  i: Exponent,
+  j: Exponent,
+  k: Exponent,
+  shift: Coefficient,
+}
+
+type Positive = Int where 1 <= it <= 5
+type Exponent = Int where 0 <= it <= 2
+
+test "planted factors in three letters are found again" (planted: List<PlantedInThree>) {
+  var problem = "1", expected = List<Factor>()
+  for each in planted.first_items(3) {
+    text = "({each.a}x^{each.i}y^{each.j + 1}(z + {each.shift}x) - {each.b}xy^{each.k} + 1)"
+    piece = poly_of(text)
+    base = if piece.starts_negative() { piece.neg() } else { piece }
+    problem.add(text)
+    expected = product.with_factor(expected, Factor { base })
+  }
+
+  found = factorization_of(problem)
+  expect found.undecided().is_empty()
+  expect found.factors.filter(factor => factor.base.degree() > 0) == expected
+}

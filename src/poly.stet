@@ -254,6 +254,19 @@ pub fn Poly.div(self, divisor: Poly, edit budget: Budget) -> Poly? {
   Poly { terms }
 }
 
+// Divides as often as it can, and returns how often that was.
+pub fn Poly.divide_out(edit self, divisor: Poly, edit budget: Budget) -> Size {
+  require divisor.degree() > 0
+
+  var times: Size = 0
+  while @div(divisor, edit budget) is some(quotient) {
+    self = quotient
+    times += 1
+  }
+
+  times
+}
+
 // Returns the largest term that goes into all the terms, with the sign of the first, and what's
 // left when it's taken out.
 pub fn Poly.take_out_common_term(self, edit budget: Budget) -> (Term, Poly) {

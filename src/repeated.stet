@@ -14,12 +14,8 @@ pub fn find(piece: Poly, letter: Char, edit budget: Budget) -> Move? {
 
   // A factor that appears n times in the piece appears n - 1 times in `shared`.
   once = piece.div(shared, edit budget) else panic("a gcd divides")
-  var rest = copy shared, power: Size = 1
-  while rest.div(once, edit budget) is some(quotient) {
-    rest = quotient
-    power += 1
-  }
-
+  var rest = copy shared
+  power = 1 + rest.divide_out(once, edit budget)
   Move {
     title: "Repeated factor",
     working: [

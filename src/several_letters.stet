@@ -1,9 +1,10 @@
-// The methods for a piece in several letters, once identities and grouping have failed. Both bring
-// it down to one letter.
+// The methods for a piece in several letters, once identities and grouping have failed. It's
+// brought down to one letter, by turns to prove it unsplittable and to split it.
 import random { Rng }
 import ./dense
 import ./evidence { Reason }
 import ./factoring
+import ./large_numbers
 import ./moves { Finding }
 import ./numbers { whole }
 import ./poly { Poly }
@@ -18,12 +19,15 @@ pub fn examine(piece: Poly, edit budget: Budget) -> Finding {
   }
 
   // The seed is fixed so that every run prints the same evidence.
-  var rng = random.new(1), reach = 2
+  var rng = random.new(1), reach = 2, round: Size = 0
   loop {
     for _ in 0..lines_in_a_round {
       if try_a_line(piece, reach, edit rng, edit budget) is some(reason) { return :reason(reason) }
       reach += 2
     }
+
+    if large_numbers.split(piece, round, edit budget) is some(move) { return :move(move) }
+    round += 1
   }
 }
 
