@@ -3,7 +3,7 @@ import ./evidence { Unsplittable }
 import ./grouping
 import ./identities
 import ./monomial { Point }
-import ./moves { Finding, Split }
+import ./moves { Finding, Move, Split }
 import ./one_letter
 import ./poly { Poly }
 import ./product { Factor }
@@ -20,7 +20,8 @@ pub type Factorization {
   // The factors multiply back to the original, whatever numbers its letters stand for.
   claim every point: Point { product.value(@factors, point) == @original.value(point) }
 
-pub fn factor(original: Poly, edit budget: Budget) -> Factorization {
+// Pieces that are `known` already are divided out first, and aren't proved again.
+pub fn factor(original: Poly, edit budget: Budget, known: [Unsplittable] = []) -> Factorization {
   claim result.original == original
 
   var waiting: List<Factor> = [Factor { base: original }], factors = List<Factor>()
@@ -37,7 +38,7 @@ pub fn factor(original: Poly, edit budget: Budget) -> Factorization {
       continue
     }
 
-    step = settle(next.base, edit budget) catch OutOfWork {} { Step.undecided(next.base) }
+    step = settle(next.base, known, edit budget) catch OutOfWork {} { Step.undecided(next.base) }
     if step is :split(split) {
       waiting = product.with_parts(waiting, split.move.parts, next.power)
     } else {
@@ -70,20 +71,46 @@ pub fn Factorization.pieces(self) -> List<Poly> {
   @factors.map(factor => factor.base).filter(base => base.degree() > 0)
 }
 
+pub fn Factorization.proofs(self) -> List<Unsplittable> {
+  @steps.filter_map(step => if step is :unsplittable(proved) { proved } else { none })
+}
+
+// Whether there are two or more factors, counting repeats but not counting 1 and -1.
+pub fn Factorization.is_proper(self) -> Bool {
+  real = @factors.filter(factor => not factor.base.is_one() and not factor.base.neg().is_one())
+  real.size > 1 or real.any(factor => factor.power > 1)
+}
+
 // The factors that are neither numbers, nor letters, nor proved unsplittable.
 pub fn Factorization.undecided(self) -> List<Poly> {
   pieces = @factors.map(factor => factor.base)
   pieces.filter(piece => not is_number_or_letter(piece) and proof_among(@steps, piece) is none)
 }
 
-fn settle(piece: Poly, edit budget: Budget) -> Step {
+fn settle(piece: Poly, known: [Unsplittable], edit budget: Budget) -> Step {
   claim if succeeds and result is :split(split) { split.piece == piece }
 
-  match examine(piece, edit budget) {
+  if known.first_where(proved => proved.piece == piece) is some(proved) {
+    return :unsplittable(proved)
+  }
+
+  match divide_by_known(piece, known, edit budget) else examine(piece, edit budget) {
     :move(move) => :split(moves.check(piece, move, edit budget) else panic("a move was false"))
     :reason(reason) =>
       :unsplittable(evidence.check(piece, reason, edit budget) else panic("a reason was false"))
   }
+}
+
+fn divide_by_known(piece: Poly, known: [Unsplittable], edit budget: Budget) -> Finding? {
+  for proved in known {
+    quotient = piece.div(proved.piece, edit budget) else continue
+    return :move(Move {
+      title: "Divide by a known factor",
+      parts: moves.parts([proved.piece, quotient]),
+    })
+  }
+
+  none
 }
 
 // Tries the methods, from the most familiar to the least.

@@ -102,6 +102,31 @@ proof fn value_from_the_front(factors: [Factor], point: Point) {
   if factors.size > 1 { value_from_the_front(factors[..factors.size - 1], point) }
 }
 
+pub proof fn order_is_ignored(factors: [Factor], reordered: [Factor], point: Point) {
+  require is_permutation(factors, reordered)
+  claim value(factors, point) == value(reordered, point)
+
+  permutation_size(factors, reordered)
+  if factors.last() is some(last) {
+    prove reordered.has(last)
+    at = reordered.find(last) else 0
+    prove is_permutation(factors[..factors.size - 1], reordered.without(at))
+    order_is_ignored(factors[..factors.size - 1], reordered.without(at), point)
+    value_without(reordered, at, point)
+  }
+}
+
+proof fn value_without(factors: [Factor], at: Int, point: Point) {
+  require 0 <= at < factors.size
+  claim value(factors, point) == value(factors.without(at), point) * factors[at].value(point)
+
+  rest = factors[..factors.size - 1]
+  if at < rest.size {
+    value_without(rest, at, point)
+    prove factors.without(at)[..rest.size - 1] == rest.without(at)
+  }
+}
+
 pub fn Factor.is_before(self, other: Factor) -> Bool {
   order = @base.compare(other.base)
   order < 0 or (order == 0 and @power < other.power)

@@ -1,0 +1,104 @@
+// Judges a book's answer. Each of its factors is judged alone, so their order can't matter.
+import ./difference { Difference }
+import ./evidence { Unsplittable }
+import ./factoring { Factorization }
+import ./monomial { Point }
+import ./poly { Poly }
+import ./product { Factor }
+import ./work { Budget, Limit }
+
+pub type Verdict =
+  | right(List<Unsplittable>)
+  | unfinished(List<Factorization>)  // how the factors that can be split do split
+  | wrong(multiplied: Poly, Difference)
+  | undecided(List<Poly>)  // the factors that were neither split nor proved unsplittable
+
+// A factor's sign doesn't matter, and a single term such as 6x^2 counts as factored.
+pub spec fn is_finished(base: Poly, proofs: [Unsplittable]) -> Bool {
+  base.terms.size <= 1 or any proved in proofs { is_about(proved, base) }
+}
+
+pub fn is_about(proved: Unsplittable, base: Poly) -> Bool {
+  proved.piece == base or proved.piece == base.neg()
+}
+
+// `budget` pays for multiplying the answer out. Each factor gets a `limit` of its own, so that one
+// can't use up another's.
+pub fn judge(
+  problem: Factorization,
+  answer: [Factor],
+  limit: Limit,
+  edit budget: Budget,
+) -> Verdict {
+  // An answer is wrong only if some numbers for its letters show it. By `product.order_is_ignored`,
+  // they show it for every order of its factors.
+  claim if succeeds and result is :wrong(_, shown) {
+    product.value(answer, shown.point) != problem.original.value(shown.point)
+  }
+
+  // Any other verdict means that it equals the problem.
+  claim if succeeds and result is not :wrong(_, _) {
+    every point: Point {
+      product.value(answer, point) == problem.original.value(point)
+    }
+  }
+
+  // It's right only with a proof for each of its factors.
+  claim if succeeds and result is :right(proofs) {
+    every factor in answer { is_finished(factor.base, proofs) }
+  }
+
+  // It's unfinished only if one of its factors was split.
+  claim if succeeds and result is :unfinished(splits) {
+    splits.size > 0 and every split in splits {
+      split.is_proper() and any factor in answer { factor.base == split.original }
+    }
+  }
+
+  multiplied = product.multiply_out(answer, edit budget)
+  if multiplied != problem.original {
+    shown = difference.find(multiplied, problem.original, edit budget)
+    return :wrong(multiplied, shown)
+  }
+
+  known = problem.proofs()
+  var proofs = List<Unsplittable>(), splits = List<Factorization>(), undecided = List<Poly>()
+  for at, factor in answer {
+    invariant if splits.is_empty() and undecided.is_empty() {
+      every done in answer[..at] { is_finished(done.base, proofs) }
+    }
+
+    invariant every split in splits {
+      split.is_proper() and any listed in answer { listed.base == split.original }
+    }
+
+    match standing(factor.base, known, limit) {
+      :single_term => {}
+      :unsplittable(proved) => proofs.push(proved)
+      :splits(found) => splits.push(found)
+      :undecided => undecided.push(factor.base)
+    }
+  }
+
+  if not splits.is_empty() { return :unfinished(splits) }
+  if undecided.is_empty() { :right(proofs) } else { :undecided(undecided) }
+}
+
+type Standing = single_term | unsplittable(Unsplittable) | splits(Factorization) | undecided
+
+fn standing(base: Poly, known: [Unsplittable], limit: Limit) -> Standing {
+  claim (result is :single_term) == (base.terms.size <= 1)
+  claim if result is :unsplittable(proved) { is_about(proved, base) }
+  claim if result is :splits(found) { found.is_proper() and found.original == base }
+
+  if base.terms.size <= 1 { return :single_term }
+
+  var budget = Budget(limit)
+  found = factoring.factor(base, edit budget, known)
+  if found.is_proper() { return :splits(found) }
+  for proved in found.proofs() {
+    if is_about(proved, base) { return :unsplittable(proved) }
+  }
+
+  :undecided
+}
