@@ -6,8 +6,8 @@ import ./work
 
 // Factors a polynomial with whole-number coefficients, and shows why.
 data Options {
-  problem: cli.AnyText,                   // a polynomial in quotes, such as "x^2 - 1"
-  brief: Bool,                            // leave out the moves and the evidence
+  problem: cli.AnyText,  // in quotes: "x^2 - 1", or "x^2 - 1 = (x - 1)(x + 1)" to check an answer
+  brief: Bool,  // leave out the moves and the evidence
   work: work.Limit = work.default_limit,  // give up on a problem after this many steps
 }
 

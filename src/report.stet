@@ -1,18 +1,26 @@
 // Works one problem, and writes out what was found.
 import scan
+import ./difference { Difference }
+import ./evidence { Unsplittable }
 import ./expansion
 import ./factoring { Factorization, Step }
-import ./notation { Unreadable }
+import ./notation { Expression, Unreadable }
+import ./poly { Poly }
 import ./product
+import ./verdict
 import ./wording
 import ./work { Budget, OutOfWork }
 
 // Run-wide choices. With `is_brief`, the moves and the evidence are left out.
 pub data Settings { limit: work.Limit = work.default_limit, is_brief: Bool = false }
 
+// `factored` is for a problem that came without an answer.
 pub table Outcome | exit_code: u8 {
   unreadable      | 2
+  wrong           | 1
+  unfinished      | 1
   undecided       | 3
+  right           | 0
   factored        | 0
 }
 
@@ -33,16 +41,103 @@ pub fn solve(text: Str, settings: Settings) -> Report {
   }
 }
 
-fn work_through(text: Str, settings: Settings) -> Report {
-  var input = scan.new(text)
-  problem = notation.read_expression(edit input)
-  notation.expect_end(edit input)
+// The book's answer is kept as it was written too, to be shown back.
+data Answer { expression: Expression, text: Text }
 
-  // A low limit cuts the search short, but shouldn't stop a problem from being read.
-  var reading = Budget(max(settings.limit, work.default_limit)), search = Budget(settings.limit)
+// Reads "PROBLEM" or "PROBLEM = ANSWER".
+fn read_problem(text: Str) -> (Expression, Answer?) {
+  var input = scan.new(text), answer: Answer? = none
+  problem = notation.read_expression(edit input)
+  if notation.eat(edit input, ["="]) {
+    start = input.offset()
+    expression = notation.read_expression(edit input)
+    answer = Answer { expression, text: with_plain_spaces(input.text_since(start)) }
+  }
+
+  notation.expect_end(edit input)
+  (problem, answer)
+}
+
+fn with_plain_spaces(text: Str) -> Text {
+  var plain = ""
+  for c in text.chars {
+    plain.push_char(if c.is_space() { ' ' } else { c })
+  }
+
+  plain.trim()
+}
+
+// A low limit cuts the search short, but shouldn't stop what was written from being multiplied out.
+fn Settings.reading_budget(self) -> Budget { Budget(max(@limit, work.default_limit)) }
+
+fn work_through(text: Str, settings: Settings) -> Report {
+  (problem, given) = read_problem(text)
+  var reading = settings.reading_budget(), search = Budget(settings.limit)
   found = factoring.factor(expansion.expand(problem, edit reading), edit search)
-  outcome: Outcome = if found.undecided().is_empty() { :factored } else { :undecided }
-  Report { outcome, lines: factorization_lines(found, settings) }
+  lines = factorization_lines(found, settings)
+  answer = given else return Report {
+    outcome: if found.undecided().is_empty() { :factored } else { :undecided },
+    lines,
+  }
+
+  judged = judge_answer(found, answer.expression, settings) catch OutOfWork {} {
+    Report { outcome: :undecided, lines: ["It's too large to compare within the work limit."] }
+  }
+
+  heading: List<Text> = ["Book:     {answer.text}", "Verdict:  {judged.outcome.name}"]
+  Report { outcome: judged.outcome, lines: lines + heading + judged.lines.map(line => "  {line}") }
+}
+
+fn judge_answer(found: Factorization, answer: Expression, settings: Settings) -> Report {
+  var reading = settings.reading_budget()
+  factors = expansion.factors(answer, edit reading)
+  match verdict.judge(found, factors, settings.limit, edit reading) {
+    :right(proofs) => Report {
+      outcome: :right,
+      lines: if settings.is_brief { [] } else { further_evidence(found, proofs) },
+    }
+    :unfinished(splits) => Report {
+      outcome: :unfinished,
+      lines: splits.map(
+        split => "{split.original.text()} still splits, into {product.text(split.factors)}."
+      ),
+    }
+    :wrong(multiplied, shown) => Report {
+      outcome: :wrong,
+      lines: difference_lines(found.original, multiplied, shown),
+    }
+    :undecided(pieces) => Report {
+      outcome: :undecided,
+      lines: pieces.map(
+        piece => "It multiplies back, but the work limit ran out on {piece.text()}."
+      ),
+    }
+  }
+}
+
+// A book may have split a piece that was left undecided here. Its parts' proofs are new, then.
+fn further_evidence(found: Factorization, proofs: [Unsplittable]) -> List<Text> {
+  var shown = found.proofs().map(proved => proved.piece), steps = List<Step>()
+  for proved in proofs {
+    if shown.has(proved.piece) { continue }
+    shown.push(proved.piece)
+    steps.push(:unsplittable(proved))
+  }
+
+  working_lines(steps)
+}
+
+fn difference_lines(problem: Poly, multiplied: Poly, shown: Difference) -> List<Text> {
+  excess = multiplied.sub(problem)
+  var lines: List<Text> = [
+    "It multiplies out to {multiplied.text()}, which is off by {excess.text()}.",
+  ]
+  if not shown.point.is_empty() {
+    point = shown.point.map((letter, n) => "{letter} = {n}").join(", ")
+    lines.push("At {point} it is {shown.first}, but the problem is {shown.second}.")
+  }
+
+  lines
 }
 
 fn factorization_lines(found: Factorization, settings: Settings) -> List<Text> {
