@@ -1,5 +1,5 @@
 // These tests run the real main on a simulated machine.
-import server/scenarios { CommandResult, run_command }
+import server/scenarios { CommandResult, run_command, write_file }
 
 fn with_tool(scene: fn()) { scenarios.run(main, autostart: false, scene) }
 
@@ -127,5 +127,69 @@ test "an answer that can't be judged within the limit is undecided" with scenari
     huge = run_command("'x = x^99999999999'")
     expect huge.exit_code == 3
     expect huge.stdout.ends_with("undecided\n  It's too large to compare within the work limit.\n")
+  })
+}
+
+test "every line of a key is accounted for" with scenarios {
+  key = """
+    # Chapter 4
+    1. 2x + 2 = 2(x + 1)
+
+    2a) x^2 - 1 = x^2 - 1
+    Review: x/2
+    x^2 + x
+    """
+  stdout = """
+    Line 2, exercise 1
+    Problem:  2x + 2
+    Factored: 2(x + 1)
+    Book:     2(x + 1)
+    Verdict:  right
+
+    Line 4, exercise 2a
+    Problem:  x^2 - 1
+    Factored: (x - 1)(x + 1)
+    Book:     x^2 - 1
+    Verdict:  unfinished
+      x^2 - 1 still splits, into (x - 1)(x + 1).
+
+    Line 5, exercise Review
+    Unreadable at column 10: didn't expect '/', since only whole numbers are allowed
+
+    Line 6
+    Problem:  x^2 + x
+    Factored: x(x + 1)
+
+    Summary of 4 problems
+      1 unreadable: line 5
+      1 unfinished: line 4
+      1 right
+      1 factored, with no answer to check: line 6
+
+    """
+  with_tool(() => {
+    write_file("key.txt", key)
+    expect run_command("--brief --key key.txt") == CommandResult { exit_code: 2, stdout }
+    expect run_command("--brief --key -", input: key.replace("\n", "\r\n"))
+      == CommandResult { exit_code: 2, stdout }
+  })
+}
+
+test "a key's exit code is that of its worst line" with scenarios {
+  with_tool(() => {
+    expect run_command("--key -", input: "x = x\nx + 1").exit_code == 0
+    expect run_command("--work 0 --key -", input: "x = x\nx^2 + 1").exit_code == 3
+    expect run_command("--work 0 --key -", input: "x = y\nx^2 + 1").exit_code == 1
+    expect run_command("--key -", input: ['x', 0xff, '\n', 'x']).exit_code == 2
+  })
+}
+
+test "a key that's missing or empty is refused" with scenarios {
+  with_tool(() => {
+    expect run_command("--key nothing")
+      == CommandResult { exit_code: 2, stderr: "factorit: \"nothing\": no such file or folder\n" }
+    expect run_command("--key -", input: "# to do\n")
+      == CommandResult { exit_code: 2, stderr: "factorit: the key has no problems in it\n" }
+    expect run_command("--key - x").exit_code == 2
   })
 }

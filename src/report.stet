@@ -14,7 +14,8 @@ import ./work { Budget, OutOfWork }
 // Run-wide choices. With `is_brief`, the moves and the evidence are left out.
 pub data Settings { limit: work.Limit = work.default_limit, is_brief: Bool = false }
 
-// `factored` is for a problem that came without an answer.
+// Those that most need attention come first. `factored` is for a problem that came without an
+// answer.
 pub table Outcome | exit_code: u8 {
   unreadable      | 2
   wrong           | 1

@@ -1,0 +1,72 @@
+// An answer key has a problem on each line, such as "12. x^2 - 1 = (x - 1)(x + 1)".
+import printf
+import ./report { Outcome, Settings }
+
+// The line numbers that had each outcome.
+pub type Tally { lines: Map<Outcome, List<Int>> = Map() }
+
+pub fn Tally.new() -> Tally { Tally {} }
+
+// Returns what to print for the line, or none if it's blank or a comment.
+pub fn Tally.check_line(edit self, number: Int, line: [u8], settings: Settings) -> Text? {
+  // A byte that isn't UTF-8 becomes a character that no polynomial has, so it's refused there.
+  text = line.utf8_lossy()
+  if is_skipped(text) { return none }
+
+  // The label turns into spaces, so that the column of a mistake is counted from the line's start.
+  label = label_of(text)
+  solved = report.solve(" ".repeat(label.char_count()) + text[label.size..], settings)
+  @lines.get_or_insert(solved.outcome, []).push(number)
+  name =
+    printf.replace_control_chars(label.trim().trim_suffix(":").trim_suffix(".").trim_suffix(")"))
+  heading = if name.is_empty() { "Line {number}" } else { "Line {number}, exercise {name}" }
+  "{heading}\n{solved.lines.join("\n")}\n"
+}
+
+// "#12" is more likely an exercise's number than a comment, so a comment needs its space.
+fn is_skipped(line: Str) -> Bool {
+  first = line.words().first() else return true
+  first.bytes.all(byte => byte == '#')
+}
+
+// The start of the line, up to the end of a label such as "12.", "3a)" or "Review 4:".
+fn label_of(line: Str) -> Str {
+  if line.find(':') is some(at) and not line[..at].has('=') { return line[..=at] }
+
+  word = line.words().first() else return ""
+  name = word.strip_suffix(".") else word.strip_suffix(")") else return ""
+  is_label = word[0].is_digit()
+    and name.bytes.all(byte => byte.is_digit() or byte.is_letter() or byte == '.')
+  if is_label { line[..line.size - line.trim_start().size + word.size] } else { "" }
+}
+
+// The outcome that most needs attention, or none if the key had no problems in it.
+pub fn Tally.worst(self) -> Outcome? { Outcome.all.first_where(outcome => @lines.has(outcome)) }
+
+pub fn Tally.summary(self) -> Text {
+  var text =
+    "Summary of {@lines.values().sum(numbers => numbers.size).with_noun("problem", "problems")}"
+  for outcome in Outcome.all {
+    numbers = @lines.get(outcome) else continue
+    text.add("\n  {numbers.size} {outcome.name}")
+    if outcome is :factored { text.add(", with no answer to check") }
+    if outcome is not :right {
+      text.add(
+        ": {if numbers.size == 1 { "line" } else { "lines" }} {numbers.map(n => "{n}").join(", ")}"
+      )
+    }
+  }
+
+  text
+}
+
+test "labels" {
+  label = each("12.", "  3a)", "4.2.", "Review 4:", "#12:", "")
+  expect label_of("{label} (x + 1) = x + 1") == label
+  expect label_of(each("2(x+1) = 2x + 2", "1.5x", "x = x : 2", "(a) x")) == ""
+}
+
+test "comments" {
+  expect is_skipped(each("", " \t", "#", "## Chapter 4", " # 1. x = x"))
+  expect not is_skipped(each("#12 x = x", "x # 2"))
+}
