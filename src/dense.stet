@@ -9,7 +9,7 @@ import ./work { Budget }
 pub fn of(poly: Poly, edit budget: Budget) -> List<Integer> {
   require not poly.is_zero()
 
-  budget.spend(poly.degree() + 1, 50)
+  budget.spend(poly.degree() + 1, 200)
   var coefficients = List.filled(poly.degree() + 1, whole(0))
   for term in poly.terms { coefficients[term.letters.degree()] = term.coefficient }
   coefficients

@@ -54,7 +54,7 @@ fn evaluate_powers(powers: [Power], point: Point, edit budget: Budget) -> Intege
   base = whole(point.get(power.letter) else 0)
   rest = evaluate_powers(powers[1..], point, edit budget)
   words = numbers.words(rest) + power.exponent / 32 * max(base.magnitude.bit_length() - 1, 0)
-  budget.spend(words + 10, words + 10)
+  budget.spend(words + 10, words / 8 + 10)
   proof powers_agree(base.value(), power.exponent)
   base.pow(power.exponent).mul(rest)
 }

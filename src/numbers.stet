@@ -13,7 +13,7 @@ pub fn words(n: Integer) -> Size { n.magnitude.limbs.size }
 
 // The steps that it takes to multiply or divide numbers of these lengths, and to store the result.
 pub fn product_steps(a_words: Size, b_words: Size) -> Size {
-  20 + a_words + b_words + a_words * b_words / 2
+  20 + a_words + b_words + a_words * b_words / 8
 }
 
 pub fn is_one(n: Integer) -> Bool { n.to_int() == 1 }
@@ -28,7 +28,7 @@ pub fn exact_quotient(n: Integer, divisor: Integer) -> Integer? {
 pub fn gcd(all: [Integer], edit budget: Budget) -> Integer {
   var common = big.Nat.zero()
   for n in all {
-    budget.spend(10, product_steps(common.limbs.size, words(n)))
+    budget.spend(20, product_steps(common.limbs.size, words(n)))
     common = common.gcd(n.magnitude)
     if common.to_u64() == 1 { break }
   }

@@ -10,9 +10,6 @@ pub data Term { coefficient: Integer, letters: Monomial }
 // there's one way to write each polynomial, and `==` compares them.
 pub type Poly { pub readonly terms: List<Term> }
 
-// The steps that it takes to copy or compare a term, apart from its digits.
-const term_steps = 30
-
 pub spec fn Term.value(self, point: Point) -> Int { @coefficient.value() * @letters.value(point) }
 
 pub spec fn terms_value(terms: [Term], point: Point) -> Int { terms.sum(term => term.value(point)) }
@@ -201,7 +198,7 @@ fn Poly.times_term(self, factor: Term, edit budget: Budget) -> Poly {
   }
 
   steps = numbers.product_steps(@words(), numbers.words(factor.coefficient))
-  budget.spend(@terms.size, term_steps + steps)
+  budget.spend(@terms.size, @term_steps() + letter_steps * factor.letters.powers.size + steps)
   var terms = List<Term>()
   for at, term in @terms {
     invariant every point: Point {
@@ -214,9 +211,15 @@ fn Poly.times_term(self, factor: Term, edit budget: Budget) -> Poly {
   Poly { terms }
 }
 
-pub fn Poly.pay_to_copy(self, edit budget: Budget) {
-  budget.spend(@terms.size, term_steps + @words())
+const letter_steps = 8
+
+// The most steps that it takes to copy or compare one of the terms.
+fn Poly.term_steps(self) -> Size {
+  letters = @terms.map(term => term.letters.powers.size).max() else 0
+  30 + letter_steps * letters + @words()
 }
+
+pub fn Poly.pay_to_copy(self, edit budget: Budget) { budget.spend(@terms.size, @term_steps()) }
 
 pub fn Poly.pow(self, n: Size, edit budget: Budget) -> Poly {
   claim if succeeds {
