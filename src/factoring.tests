@@ -1,4 +1,5 @@
 import ./helpers { poly_of }
+import ./report
 
 fn factorization_of(text: Str, limit: work.Limit = work.default_limit) -> Factorization {
   var budget = Budget(limit)
@@ -189,4 +190,18 @@ test "planted factors in three letters are found again" (planted: List<PlantedIn
   found = factorization_of(problem)
   expect found.undecided().is_empty()
   expect found.factors.filter(factor => factor.base.degree() > 0) == expected
+}
+
+data Sample { coefficient: Coefficient, x: Exponent, y: Exponent }
+
+test "what's printed reads back as the problem, and is judged right" (sums: List<List<Sample>>) {
+  var problem = "1"
+  for sum in sums.first_items(3) {
+    terms = sum.first_items(4).map(term => " + {term.coefficient}x^{term.x}y^{term.y}")
+    problem.add("(0{terms.join("")})")
+  }
+
+  printed = factored(problem)
+  expect poly_of(printed) == poly_of(problem)
+  expect report.solve("{problem} = {printed}", report.Settings {}).outcome == :right
 }

@@ -124,7 +124,18 @@ pub fn Poly.compare(self, other: Poly) -> Int {
 }
 
 pub fn Poly.neg(self) -> Poly {
-  Poly { terms: @terms.map(term => Term { ..term, coefficient: term.coefficient.neg() }) }
+  claim every point: Point { result.value(point) == -@value(point) }
+
+  var terms = List<Term>()
+  for at, term in @terms {
+    invariant every point: Point {
+      terms_value(terms, point) == -terms_value(@terms[..at], point)
+    }
+
+    terms.push(Term { ..term, coefficient: term.coefficient.neg() })
+  }
+
+  Poly { terms }
 }
 
 pub fn Poly.add(self, other: Poly) -> Poly {
