@@ -17,3 +17,15 @@
 6. An answer is called wrong only if it differs from the problem, and unfinished only if one of its
    factors really splits.
 7. No line of my answer key is passed over in silence.
+
+## Other rules
+- Signs may sit anywhere in an answer, and a repeated factor may be written out: `-(1 - x)(x - 1)`
+  is as right as `(x - 1)^2`.
+- Each sum in an answer is judged once it's simplified, so `(x + 1 + 1)` counts as `(x + 2)`. An
+  answer that's a sum, such as `x(x + 1) + 2(x + 1)`, is one factor.
+- An answer is unfinished if one factor splits, even if another is undecided.
+- `x2` and `1 000` are refused as unclear. `x*2`, `x 2` and `(x + 1)2` are products.
+- Anything to the power 0 is 1, and capital letters differ from small ones.
+- An unreadable line of a key doesn't stop the others. A key with no problems in it is an error.
+- `--work` can raise the limit on multiplying out a problem or an answer, but can't lower it.
+- Brackets may be nested about 500 deep.
