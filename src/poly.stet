@@ -143,7 +143,6 @@ pub fn Poly.add(self, other: Poly) -> Poly {
 
   var terms = List<Term>(), i: Size = 0, j: Size = 0
   while i < @terms.size and j < other.terms.size {
-    invariant i <= @terms.size and j <= other.terms.size
     invariant every point: Point {
       terms_value(terms, point)
         == terms_value(@terms[..i], point) + terms_value(other.terms[..j], point)

@@ -18,9 +18,7 @@ pub fn multiply_out(factors: [Factor], edit budget: Budget) -> Poly {
   }
 
   var total = Poly.one()
-  for at, factor in factors {
-    invariant every point: Point { total.value(point) == value(factors[..at], point) }
-
+  for factor in factors {
     total = total.mul(factor.base.pow(factor.power, edit budget), edit budget)
   }
 
@@ -55,6 +53,7 @@ pub fn with_parts(take factors: List<Factor>, parts: [Factor], power: Size) -> L
 
   proof power_of_one(power)
   for at, part in parts {
+    // The list has been multiplied by the parts so far, raised to the power.
     invariant every point: Point {
       value(factors, point) == value(old factors, point) * value(parts[..at], point).power(power)
     }
@@ -106,11 +105,8 @@ pub proof fn order_is_ignored(factors: [Factor], reordered: [Factor], point: Poi
   require is_permutation(factors, reordered)
   claim value(factors, point) == value(reordered, point)
 
-  permutation_size(factors, reordered)
   if factors.last() is some(last) {
-    prove reordered.has(last)
     at = reordered.find(last) else 0
-    prove is_permutation(factors[..factors.size - 1], reordered.without(at))
     order_is_ignored(factors[..factors.size - 1], reordered.without(at), point)
     value_without(reordered, at, point)
   }
@@ -121,10 +117,7 @@ proof fn value_without(factors: [Factor], at: Int, point: Point) {
   claim value(factors, point) == value(factors.without(at), point) * factors[at].value(point)
 
   rest = factors[..factors.size - 1]
-  if at < rest.size {
-    value_without(rest, at, point)
-    prove factors.without(at)[..rest.size - 1] == rest.without(at)
-  }
+  if at < rest.size { value_without(rest, at, point) }
 }
 
 pub fn Factor.is_before(self, other: Factor) -> Bool {

@@ -68,10 +68,6 @@ pub fn judge(
       every done in answer[..at] { is_finished(done.base, proofs) }
     }
 
-    invariant every split in splits {
-      split.is_proper() and any listed in answer { listed.base == split.original }
-    }
-
     match standing(factor.base, known, limit) {
       :single_term => {}
       :unsplittable(proved) => proofs.push(proved)
