@@ -1,10 +1,27 @@
 // Turns an expression as it was written into a polynomial, or into a list of factors.
+import ./monomial { Point }
 import ./notation { Expression }
 import ./poly { Poly }
 import ./product { Factor }
 import ./work { Budget, OutOfWork }
 
+pub spec fn is_expansion(poly: Poly, expression: Expression) -> Bool {
+  every point: Point { poly.value(point) == expression.value(point) }
+}
+
+// The factors are the written ones, so that none is lost, merged or split before it's judged.
+pub spec fn are_as_written(found: [Factor], written: [Expression]) -> Bool {
+  (every factor in found {
+    any each in written { is_expansion(factor.base, each) }
+  })
+    and (every each in written {
+      any factor in found { is_expansion(factor.base, each) }
+    })
+}
+
 pub fn expand(expression: Expression, edit budget: Budget) -> Poly {
+  claim if succeeds { is_expansion(result, expression) }
+
   match expression {
     :number(n) => Poly.constant(n)
     :letter(letter) => Poly.letter(letter)
@@ -16,6 +33,10 @@ pub fn expand(expression: Expression, edit budget: Budget) -> Poly {
 
 // Splits the terms in half, so that a long sum doesn't take quadratic time.
 fn add_up(terms: [Expression], edit budget: Budget) -> Poly {
+  claim if succeeds {
+    every point: Point { result.value(point) == terms.sum(term => term.value(point)) }
+  }
+
   if terms.is_empty() { return Poly.zero() }
   if terms is [term] { return expand(term, edit budget) }
 
@@ -29,18 +50,73 @@ fn add_up(terms: [Expression], edit budget: Budget) -> Poly {
 // They're sorted, so that nothing that follows can depend on the order in which they were written,
 // not even the work that it takes to multiply them.
 pub fn factors(expression: Expression, edit budget: Budget) -> List<Factor> {
+  claim if succeeds {
+    every point: Point { product.value(result, point) == expression.value(point) }
+  }
+
+  claim if succeeds { are_as_written(result, expression.factors()) }
+
   var found = List<Factor>()
   collect(expression, 1, edit found, edit budget)
+  spec as_written = found
   found.sort_with((a, b) => a.is_before(b))
+  prove every point: Point {
+    product.value(found, point) == product.value(as_written, point)
+  } by {
+    product.order_is_ignored(found, as_written, point)
+  }
+
   found
 }
 
+spec fn are_added(before: [Factor], after: [Factor], written: [Expression]) -> Bool {
+  after.size == before.size + written.size
+    and before.is_prefix_of(after)
+    and every at, each in written { is_expansion(after[before.size + at].base, each) }
+}
+
 fn collect(expression: Expression, power: Size, edit found: List<Factor>, edit budget: Budget) {
+  claim if succeeds {
+    every point: Point {
+      product.value(found, point)
+        == product.value(old found, point) * expression.value(point).power(power)
+    }
+  }
+
+  claim if power == 0 { found == old found }
+  claim if succeeds and power > 0 { are_added(old found, found, expression.factors()) }
+
   if power == 0 { return }
   match expression {
-    :product(parts) => for part in parts { collect(part, power, edit found, edit budget) }
+    :product(parts) => {
+      proof product.power_of_one(power)
+      for at, part in parts {
+        invariant are_added(old found, found, parts[..at].flat_map(each => each.factors()))
+        invariant every point: Point {
+          product.value(found, point)
+            == product.value(old found, point)
+              * notation.product_value(parts, at, point).power(power)
+        }
+
+        prove every point: Point {
+          notation.product_value(parts, at + 1, point).power(power)
+            == notation.product_value(parts, at, point).power(power)
+              * part.value(point).power(power)
+        } by {
+          power_of_product(notation.product_value(parts, at, point), part.value(point), power)
+        }
+
+        collect(part, power, edit found, edit budget)
+      }
+    }
     :power(base, exponent) => {
       total = power.checked_mul(exponent) else fail OutOfWork {}
+      prove every point: Point {
+        expression.value(point).power(power) == base.value(point).power(total)
+      } by {
+        power_of_power(base.value(point), exponent, power)
+      }
+
       collect(base, Size.of(total) else fail OutOfWork {}, edit found, edit budget)
     }
     :number(_) | :letter(_) | :sum(_) =>

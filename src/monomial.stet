@@ -23,6 +23,10 @@ pub fn Monomial.one() -> Monomial {
 }
 
 pub fn Monomial.of(letter: Char, exponent: Size = 1) -> Monomial {
+  claim every point: Point {
+    result.value(point) == (point.get(letter) else 0).power(exponent)
+  }
+
   Monomial { powers: if exponent == 0 { [] } else { [Power { letter, exponent }] } }
 }
 

@@ -2,6 +2,7 @@
 import big { Integer }
 import scan { Scanner }
 import system
+import ./monomial { Point }
 import ./numbers { whole }
 
 pub type Expression =
@@ -10,6 +11,33 @@ pub type Expression =
   | sum(List<Expression>)
   | product(List<Expression>)
   | power(Expression, Size)
+
+// What the expression comes to, just as it's written, when its letters have the numbers in `point`.
+pub spec fn Expression.value(self, point: Point) -> Int {
+  match self {
+    :number(n) => n.value()
+    :letter(letter) => point.get(letter) else 0
+    :sum(terms) => terms.sum(term => term.value(point))
+    :product(parts) => product_value(parts, parts.size, point)
+    :power(base, exponent) => base.value(point).power(exponent)
+  }
+}
+
+// The product of the first `count` parts.
+pub spec fn product_value(parts: [Expression], count: Int, point: Point) -> Int {
+  if not 0 < count <= parts.size { return 1 }
+  product_value(parts, count - 1, point) * parts[count - 1].value(point)
+}
+
+// The numbers, letters and sums that it multiplies together, as they're written. A power of 0 hides
+// what's under it.
+pub spec fn Expression.factors(self) -> [Expression] {
+  match self {
+    :product(parts) => parts.flat_map(part => part.factors())
+    :power(base, exponent) => if exponent == 0 { [] } else { base.factors() }
+    :number(_) | :letter(_) | :sum(_) => [self]
+  }
+}
 
 // `column` counts characters from 1.
 pub data Unreadable { column: Int, message: Text }

@@ -60,6 +60,8 @@ pub fn Poly.one() -> Poly {
 }
 
 pub fn Poly.letter(letter: Char) -> Poly {
+  claim every point: Point { result.value(point) == (point.get(letter) else 0) }
+
   Term { coefficient: whole(1), letters: Monomial.of(letter) }.poly()
 }
 

@@ -73,7 +73,7 @@ pub fn with_parts(take factors: List<Factor>, parts: [Factor], power: Size) -> L
   factors
 }
 
-proof fn power_of_one(n: Int) {
+pub proof fn power_of_one(n: Int) {
   claim 1.power(n) == 1
 
   if n > 0 { power_of_one(n - 1) }
