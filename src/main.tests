@@ -95,6 +95,21 @@ test "a wrong answer" with scenarios {
   })
 }
 
+test "a wrong answer that agrees at 1 is shown at other numbers" with scenarios {
+  stdout = """
+    Problem:  x^2 - y^2
+    Factored: (x - y)(x + y)
+    Book:     (x - y)^2
+    Verdict:  wrong
+      It multiplies out to x^2 - 2xy + y^2, which is off by -2xy + 2y^2.
+      At x = 3, y = 1 it is 4, but the problem is 8.
+
+    """
+  with_tool(() => {
+    expect run_command("--brief 'x^2 - y^2 = (x - y)^2'") == CommandResult { exit_code: 1, stdout }
+  })
+}
+
 test "a book's answer is proved right even where the search for it ran out" with scenarios {
   stdout = """
     Problem:  x^4 + x^3 + 3x^2 + x + 2

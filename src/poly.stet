@@ -171,7 +171,11 @@ pub fn Poly.add(self, other: Poly) -> Poly {
   Poly { terms }
 }
 
-pub fn Poly.sub(self, other: Poly) -> Poly { @add(other.neg()) }
+pub fn Poly.sub(self, other: Poly) -> Poly {
+  claim every point: Point { result.value(point) == @value(point) - other.value(point) }
+
+  @add(other.neg())
+}
 
 pub fn Poly.mul(self, other: Poly, edit budget: Budget) -> Poly {
   claim if succeeds {

@@ -36,6 +36,13 @@ pub fn judge(
     product.value(answer, shown.point) != problem.original.value(shown.point)
   }
 
+  // What's printed with it is true: the value of each side, and the answer multiplied out.
+  claim if succeeds and result is :wrong(multiplied, shown) {
+    shown.first.value() == product.value(answer, shown.point)
+      and shown.second.value() == problem.original.value(shown.point)
+      and every point: Point { multiplied.value(point) == product.value(answer, point) }
+  }
+
   // Any other verdict means that it equals the problem.
   claim if succeeds and result is not :wrong(_, _) {
     every point: Point {
