@@ -22,6 +22,52 @@ pub fn is_about(proved: Unsplittable, base: Poly) -> Bool {
   proved.piece == base or proved.piece == base.neg()
 }
 
+// Which of the four verdicts an answer is due.
+pub spec fn is_due(
+  verdict: Verdict,
+  problem: Factorization,
+  answer: [Factor],
+  limit: Limit,
+) -> Bool {
+  is_equal = every point: Point {
+    product.value(answer, point) == problem.original.value(point)
+  }
+
+  has_split = any factor in answer { standing(factor.base, problem.proofs(), limit) is :splits(_) }
+  has_doubt = any factor in answer { standing(factor.base, problem.proofs(), limit) is :undecided }
+  match verdict {
+    :wrong(_, _) => not is_equal
+    :unfinished(_) => is_equal and has_split
+    :undecided(_) => is_equal and not has_split and has_doubt
+    :right(_) => is_equal and not has_split and not has_doubt
+  }
+}
+
+// The same factors get the same verdict in any order, whatever the work limit.
+pub proof fn order_is_ignored(
+  problem: Factorization,
+  limit: Limit,
+  answer: [Factor],
+  verdict: Verdict,
+  reordered: [Factor],
+  other: Verdict,
+) {
+  require is_permutation(answer, reordered)
+  require is_due(verdict, problem, answer, limit), is_due(other, problem, reordered, limit)
+  claim match verdict {
+    :right(_) => other is :right(_)
+    :unfinished(_) => other is :unfinished(_)
+    :wrong(_, _) => other is :wrong(_, _)
+    :undecided(_) => other is :undecided(_)
+  }
+
+  prove every point: Point {
+    product.value(answer, point) == product.value(reordered, point)
+  } by {
+    product.order_is_ignored(answer, reordered, point)
+  }
+}
+
 // `budget` pays for multiplying the answer out. Each factor gets a `limit` of its own, so that one
 // can't use up another's.
 pub fn judge(
@@ -30,8 +76,7 @@ pub fn judge(
   limit: Limit,
   edit budget: Budget,
 ) -> Verdict {
-  // An answer is wrong only if some numbers for its letters show it. By `product.order_is_ignored`,
-  // they show it for every order of its factors.
+  // An answer is wrong only if some numbers for its letters show it.
   claim if succeeds and result is :wrong(_, shown) {
     product.value(answer, shown.point) != problem.original.value(shown.point)
   }
@@ -62,6 +107,9 @@ pub fn judge(
     }
   }
 
+  // Nothing else decides the verdict, and `order_is_ignored` rests on that.
+  claim if succeeds { is_due(result, problem, answer, limit) }
+
   multiplied = product.multiply_out(answer, edit budget)
   if multiplied != problem.original {
     shown = difference.find(multiplied, problem.original, edit budget)
@@ -74,6 +122,11 @@ pub fn judge(
     invariant if splits.is_empty() and undecided.is_empty() {
       every done in answer[..at] { is_finished(done.base, proofs) }
     }
+
+    invariant splits.is_empty()
+      == every done in answer[..at] { standing(done.base, known, limit) is not :splits(_) }
+    invariant undecided.is_empty()
+      == every done in answer[..at] { standing(done.base, known, limit) is not :undecided }
 
     match standing(factor.base, known, limit) {
       :single_term => {}
