@@ -20,6 +20,8 @@ pub fn is_one(n: Integer) -> Bool { n.to_int() == 1 }
 
 // Returns none unless `divisor` goes into `n` exactly.
 pub fn exact_quotient(n: Integer, divisor: Integer) -> Integer? {
+  claim if result is some(quotient) { quotient.value() * divisor.value() == n.value() }
+
   division = try n.div_rem_truncated(divisor)
   if division.remainder.is_zero() { division.quotient } else { none }
 }

@@ -1,4 +1,6 @@
 // Polynomials in any letters, with whole-number coefficients of any size.
+part proofs/poly
+
 import big { Integer }
 import ./monomial { Monomial, Point }
 import ./numbers { whole }
@@ -6,9 +8,16 @@ import ./work { Budget }
 
 pub data Term { coefficient: Integer, letters: Monomial }
 
-// The terms are in the order of `Monomial.compare`, with like terms combined and none that's 0. So
-// there's one way to write each polynomial, and `==` compares them.
+// There's one way to write each polynomial, so `==` compares them.
 pub type Poly { pub readonly terms: List<Term> }
+  claim are_standard(@terms)
+
+// The terms are in order, with like terms combined and none that's 0.
+pub spec fn are_standard(terms: [Term]) -> Bool {
+  (every term in terms { term.coefficient.value() != 0 }) and every j in 0..terms.size {
+    every i in 0..j { terms[i].letters.is_before(terms[j].letters) }
+  }
+}
 
 pub spec fn Term.value(self, point: Point) -> Int { @coefficient.value() * @letters.value(point) }
 
@@ -17,14 +26,22 @@ pub spec fn terms_value(terms: [Term], point: Point) -> Int { terms.sum(term => 
 // What the polynomial comes to when its letters have the numbers in `point`.
 pub spec fn Poly.value(self, point: Point) -> Int { terms_value(@terms, point) }
 
+pub spec fn Term.is_product_of(self, a: Term, b: Term) -> Bool {
+  @coefficient.value() == a.coefficient.value() * b.coefficient.value()
+    and @letters.is_product_of(a.letters, b.letters)
+}
+
 pub fn Term.mul(self, other: Term) -> Term {
   claim every point: Point { result.value(point) == @value(point) * other.value(point) }
+  claim result.is_product_of(self, other)
 
   Term { coefficient: @coefficient.mul(other.coefficient), letters: @letters.mul(other.letters) }
 }
 
 // Returns none unless `divisor` goes into this term.
 pub fn Term.div(self, divisor: Term) -> Term? {
+  claim if result is some(quotient) { @is_product_of(quotient, divisor) }
+
   letters = try @letters.div(divisor.letters)
   Term { coefficient: try numbers.exact_quotient(@coefficient, divisor.coefficient), letters }
 }
@@ -134,14 +151,36 @@ pub fn Poly.neg(self) -> Poly {
       terms_value(terms, point) == -terms_value(@terms[..at], point)
     }
 
+    invariant terms.size == at and every i in 0..at {
+      terms[i].letters == @terms[i].letters and terms[i].coefficient.value() != 0
+    }
+
     terms.push(Term { ..term, coefficient: term.coefficient.neg() })
   }
 
   Poly { terms }
 }
 
+pub spec fn has_letters(terms: [Term], letters: Monomial) -> Bool {
+  any term in terms { term.letters == letters }
+}
+
+pub spec fn precedes(letters: Monomial, terms: [Term]) -> Bool {
+  every term in terms { letters.is_before(term.letters) }
+}
+
 pub fn Poly.add(self, other: Poly) -> Poly {
   claim every point: Point { result.value(point) == @value(point) + other.value(point) }
+  claim every term in result.terms {
+    has_letters(@terms, term.letters) or has_letters(other.terms, term.letters)
+  }
+
+  claim if @terms is [a, ..]
+      and other.terms is [b, ..]
+      and a.letters == b.letters
+      and a.coefficient.value() == -b.coefficient.value() {
+    precedes(a.letters, result.terms)
+  }
 
   var terms = List<Term>(), i: Size = 0, j: Size = 0
   while i < @terms.size and j < other.terms.size {
@@ -150,8 +189,29 @@ pub fn Poly.add(self, other: Poly) -> Poly {
         == terms_value(@terms[..i], point) + terms_value(other.terms[..j], point)
     }
 
+    invariant are_standard(terms)
+    invariant every term in terms {
+      precedes(term.letters, @terms[i..]) and precedes(term.letters, other.terms[j..])
+    }
+
+    invariant every term in terms {
+      has_letters(@terms, term.letters) or has_letters(other.terms, term.letters)
+    }
+
+    invariant if @terms is [x, ..]
+        and other.terms is [y, ..]
+        and x.letters == y.letters
+        and x.coefficient.value() == -y.coefficient.value() {
+      (i == 0) == (j == 0) and precedes(x.letters, terms)
+    }
+
     a = @terms[i]
     b = other.terms[j]
+    proof {
+      precedes_the_rest(a.letters, other.terms[j..])
+      precedes_the_rest(b.letters, @terms[i..])
+    }
+
     if a.letters == b.letters {
       coefficient = a.coefficient.add(b.coefficient)
       if not coefficient.is_zero() { terms.push(Term { coefficient, letters: a.letters }) }
@@ -190,6 +250,7 @@ pub fn Poly.mul(self, other: Poly, edit budget: Budget) -> Poly {
 
 // Splits `terms` in half, so that the lists that are added up are of like lengths.
 fn Poly.times_terms(self, terms: [Term], edit budget: Budget) -> Poly {
+  proved require every term in terms { term.coefficient.value() != 0 }
   claim if succeeds {
     every point: Point {
       result.value(point) == @value(point) * terms_value(terms, point)
@@ -207,8 +268,9 @@ fn Poly.times_terms(self, terms: [Term], edit budget: Budget) -> Poly {
   first.add(second)
 }
 
-// `factor` isn't 0.
 fn Poly.times_term(self, factor: Term, edit budget: Budget) -> Poly {
+  proved require factor.coefficient.value() != 0
+  claim if succeeds { are_multiples(result.terms, @terms, factor) }
   claim if succeeds {
     every point: Point { result.value(point) == @value(point) * factor.value(point) }
   }
@@ -221,10 +283,19 @@ fn Poly.times_term(self, factor: Term, edit budget: Budget) -> Poly {
       terms_value(terms, point) == terms_value(@terms[..at], point) * factor.value(point)
     }
 
+    invariant are_multiples(terms, @terms[..at], factor)
+
     terms.push(term.mul(factor))
   }
 
+  proof multiples_are_standard(terms, @terms, factor)
   Poly { terms }
+}
+
+// Each of the `multiples` is `factor` times the term in the same place.
+pub spec fn are_multiples(multiples: [Term], terms: [Term], factor: Term) -> Bool {
+  multiples.size == terms.size
+    and every at, term in terms { multiples[at].is_product_of(term, factor) }
 }
 
 const letter_steps = 8
@@ -263,13 +334,33 @@ pub fn Poly.div(self, divisor: Poly, edit budget: Budget) -> Poly? {
   _ = try @terms[@terms.size - 1].div(divisor.terms[divisor.terms.size - 1])
 
   var remainder = copy self, terms = List<Term>()
+  spec var tops: [Term] = []  // the first terms of the remainders so far
   while remainder.terms.first() is some(first) {
+    invariant are_multiples(tops, terms, divisor.terms[0])
+    invariant are_standard(tops)
+    invariant every top in tops { precedes(top.letters, remainder.terms) }
+
     term = try first.div(divisor.terms[0])
-    remainder = remainder.add(divisor.times_term(term.scaled(whole(-1)), edit budget))
+    spec tops = tops + [first]
+    spec gone = first.letters
+    taken = divisor.times_term(term.scaled(whole(-1)), edit budget)
+    proof monomial.products_agree(
+      taken.terms[0].letters,
+      first.letters,
+      term.letters,
+      divisor.terms[0].letters,
+    )
+    remainder = remainder.add(taken)
+    prove precedes(gone, remainder.terms)
+    prove every top in tops { precedes(top.letters, remainder.terms) } by {
+      precedes_in_turn(top.letters, gone, remainder.terms)
+    }
+
     remainder.pay_to_copy(edit budget)
     terms.push(term)
   }
 
+  proof multiples_are_standard(tops, terms, divisor.terms[0])
   Poly { terms }
 }
 
@@ -298,7 +389,9 @@ pub fn Poly.take_out_common_term(self, edit budget: Budget) -> (Term, Poly) {
 
   common = Term { coefficient: if @starts_negative() { number.neg() } else { number }, letters }
   budget.spend(@terms.size, numbers.product_steps(@words(), numbers.words(number)))
-  (common, Poly { terms: @terms.map(term => term.div(common) else panic("a gcd divides")) })
+  terms = @terms.map(term => term.div(common) else panic("a gcd divides"))
+  proof multiples_are_standard(@terms, terms, common)
+  (common, Poly { terms })
 }
 
 pub fn Term.text(self) -> Text {

@@ -117,3 +117,28 @@ pub proof fn order_is_kept(
     leads_at(a.powers, b.powers, letter) == leads_at(a_times.powers, b_times.powers, letter)
   }
 }
+
+pub proof fn products_agree(first: Monomial, second: Monomial, a: Monomial, b: Monomial) {
+  require first.is_product_of(a, b) or first.is_product_of(b, a), second.is_product_of(a, b)
+  claim first == second
+
+  exponents_decide(first.powers, second.powers)
+}
+
+pub proof fn exponents_decide(a: [Power], b: [Power]) {
+  require are_standard(a),
+    are_standard(b),
+    every letter: Char { exponent(a, letter) == exponent(b, letter) }
+  decreases a.size
+  claim a == b
+
+  exponents_are_listed(a)
+  exponents_are_listed(b)
+  if a.size > 0 { prove exponent(b, a[0].letter) > 0 }
+  if b.size > 0 { prove exponent(a, b[0].letter) > 0 }
+  if a.size > 0 {
+    split_off(a, a[0].letter)
+    split_off(b, a[0].letter)
+    exponents_decide(a[1..], b[1..])
+  }
+}
