@@ -77,7 +77,9 @@ pub fn Factorization.proofs(self) -> List<Unsplittable> {
 
 // Whether there are two or more factors, counting repeats but not counting 1 and -1.
 pub fn Factorization.is_proper(self) -> Bool {
-  real = @factors.filter(factor => not factor.base.is_one() and not factor.base.neg().is_one())
+  claim result == (product.real_count(@factors) >= 2)
+
+  real = @factors.filter(factor => factor.power > 0 and not factor.base.is_one_or_minus_one())
   real.size > 1 or real.any(factor => factor.power > 1)
 }
 

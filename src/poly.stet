@@ -31,6 +31,11 @@ pub spec fn Term.is_product_of(self, a: Term, b: Term) -> Bool {
     and @letters.is_product_of(a.letters, b.letters)
 }
 
+// 1 and -1 go into everything, so they don't count as parts of a split.
+pub spec fn Poly.is_unit(self) -> Bool {
+  @terms is [term] and term.letters.powers.size == 0 and term.coefficient.value() is 1 | -1
+}
+
 pub fn Term.mul(self, other: Term) -> Term {
   claim every point: Point { result.value(point) == @value(point) * other.value(point) }
   claim result.is_product_of(self, other)
@@ -92,6 +97,12 @@ pub fn Poly.sum_of(terms: [Term]) -> Poly {
 pub fn Poly.is_zero(self) -> Bool { @terms.is_empty() }
 
 pub fn Poly.is_one(self) -> Bool { self == Poly.one() }
+
+pub fn Poly.is_one_or_minus_one(self) -> Bool {
+  claim result == @is_unit()
+
+  @terms is [term] and term.letters.is_one() and numbers.is_one(term.coefficient.abs())
+}
 
 pub fn Poly.starts_negative(self) -> Bool { @terms.first()?.coefficient.negative else false }
 

@@ -12,6 +12,11 @@ pub spec fn value(factors: [Factor], point: Point) -> Int {
   value(factors[..factors.size - 1], point) * last.value(point)
 }
 
+// How many factors there are, counting repeats but not counting 1 and -1.
+pub spec fn real_count(factors: [Factor]) -> Int {
+  factors.sum(factor => if factor.base.is_unit() { 0 } else { Int(factor.power) })
+}
+
 pub fn multiply_out(factors: [Factor], edit budget: Budget) -> Poly {
   claim if succeeds {
     every point: Point { result.value(point) == value(factors, point) }

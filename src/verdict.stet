@@ -15,10 +15,17 @@ pub type Verdict =
 
 // A factor's sign doesn't matter, and a single term such as 6x^2 counts as factored.
 pub spec fn is_finished(base: Poly, proofs: [Unsplittable]) -> Bool {
-  base.terms.size <= 1 or any proved in proofs { is_about(proved, base) }
+  base.terms.size <= 1 or any proved in proofs { is_same_but_for_sign(proved.piece, base) }
 }
 
-pub fn is_about(proved: Unsplittable, base: Poly) -> Bool {
+spec fn is_same_but_for_sign(a: Poly, b: Poly) -> Bool {
+  (every point: Point { a.value(point) == b.value(point) })
+    or (every point: Point { a.value(point) == -b.value(point) })
+}
+
+fn is_about(proved: Unsplittable, base: Poly) -> Bool {
+  claim if result { is_same_but_for_sign(proved.piece, base) }
+
   proved.piece == base or proved.piece == base.neg()
 }
 
@@ -100,10 +107,11 @@ pub fn judge(
     every factor in answer { is_finished(factor.base, proofs) }
   }
 
-  // It's unfinished only if one of its factors was split.
+  // It's unfinished only if one of its factors is a product of two or more, other than 1 and -1.
   claim if succeeds and result is :unfinished(splits) {
     splits.size > 0 and every split in splits {
-      split.is_proper() and any factor in answer { factor.base == split.original }
+      product.real_count(split.factors) >= 2
+        and any factor in answer { factor.base == split.original }
     }
   }
 
@@ -144,8 +152,10 @@ type Standing = single_term | unsplittable(Unsplittable) | splits(Factorization)
 
 fn standing(base: Poly, known: [Unsplittable], limit: Limit) -> Standing {
   claim (result is :single_term) == (base.terms.size <= 1)
-  claim if result is :unsplittable(proved) { is_about(proved, base) }
-  claim if result is :splits(found) { found.is_proper() and found.original == base }
+  claim if result is :unsplittable(proved) { is_same_but_for_sign(proved.piece, base) }
+  claim if result is :splits(found) {
+    product.real_count(found.factors) >= 2 and found.original == base
+  }
 
   if base.terms.size <= 1 { return :single_term }
 

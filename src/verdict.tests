@@ -48,6 +48,11 @@ test "an answer that multiplies to something else is wrong, however finished it 
   expect verdict_on(quartic, factors_of(answer)) == "wrong"
 }
 
+test "a minus sign doesn't count as a split, and a repeat does" {
+  expect verdict_on("1 - x", factors_of(each("1 - x", "-(x - 1)", "(-1)^3(x - 1)"))) == "right"
+  expect verdict_on("-(x + 1)^2", factors_of("-x^2 - 2x - 1")) == "unfinished"
+}
+
 test "numbers and single terms" {
   expect verdict_on("0", factors_of("0")) == "right"
   expect verdict_on("12x^2", factors_of("12x^2")) == "right"
