@@ -1,18 +1,19 @@
 // Shows that two polynomials differ, by finding numbers for their letters at which they do.
 import big { Integer }
 import random
-import ./monomial { Point, Power }
+import ./monomial { Power }
 import ./numbers { whole }
+import ./points { Point }
 import ./poly { Poly, terms_value }
 import ./work { Budget }
 
-pub data Difference { point: Point, first: Integer, second: Integer }
+pub data Difference { point: Map<Char, Int>, first: Integer, second: Integer }
 
 // Two different polynomials agree at few points, so a short search finds one where they don't.
 pub fn find(first: Poly, second: Poly, edit budget: Budget) -> Difference {
   claim if succeeds {
-    result.first.value() == first.value(result.point)
-      and result.second.value() == second.value(result.point)
+    result.first.value() == first.value(Point.of(result.point))
+      and result.second.value() == second.value(Point.of(result.point))
       and result.first.value() != result.second.value()
   }
 
@@ -32,12 +33,12 @@ pub fn find(first: Poly, second: Poly, edit budget: Budget) -> Difference {
   }
 }
 
-fn evaluate(poly: Poly, point: Point, edit budget: Budget) -> Integer {
-  claim if succeeds { result.value() == poly.value(point) }
+fn evaluate(poly: Poly, point: Map<Char, Int>, edit budget: Budget) -> Integer {
+  claim if succeeds { result.value() == poly.value(Point.of(point)) }
 
   var total = whole(0)
   for at, term in poly.terms {
-    invariant total.value() == terms_value(poly.terms[..at], point)
+    invariant total.value() == terms_value(poly.terms[..at], Point.of(point))
 
     letters = evaluate_powers(term.letters.powers, point, edit budget)
     budget.spend(2, numbers.product_steps(numbers.words(letters), numbers.words(term.coefficient)))
@@ -47,8 +48,10 @@ fn evaluate(poly: Poly, point: Point, edit budget: Budget) -> Integer {
   total
 }
 
-fn evaluate_powers(powers: [Power], point: Point, edit budget: Budget) -> Integer {
-  claim if succeeds { result.value() == monomial.powers_value(powers, point) }
+fn evaluate_powers(powers: [Power], point: Map<Char, Int>, edit budget: Budget) -> Integer {
+  claim if succeeds {
+    result.value() == monomial.powers_value(powers, Point.of(point))
+  }
 
   [power, ..] = powers else return whole(1)
   base = whole(point.get(power.letter) else 0)

@@ -1,6 +1,6 @@
 // Turns an expression as it was written into a polynomial, or into a list of factors.
-import ./monomial { Point }
 import ./notation { Expression }
+import ./points { Point }
 import ./poly { Poly }
 import ./product { Factor }
 import ./work { Budget, OutOfWork }

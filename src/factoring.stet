@@ -2,9 +2,9 @@
 import ./evidence { Unsplittable }
 import ./grouping
 import ./identities
-import ./monomial { Point }
 import ./moves { Finding, Move, Split }
 import ./one_letter
+import ./points { Point }
 import ./poly { Poly }
 import ./product { Factor }
 import ./several_letters

@@ -1,8 +1,7 @@
 // The letters of a term, such as x^2y.
 part proofs/monomial
 
-// A number for each letter. A letter that's left out stands for 0.
-pub type Point = Map<Char, Int>
+import ./points { Point }
 
 pub data Power { letter: Char, exponent: Size }
 
@@ -50,7 +49,7 @@ pub spec fn leads_at(a: [Power], b: [Power], letter: Char) -> Bool {
   }
 }
 
-pub spec fn Power.value(self, point: Point) -> Int { (point.get(@letter) else 0).power(@exponent) }
+pub spec fn Power.value(self, point: Point) -> Int { point.number(@letter).power(@exponent) }
 
 pub spec fn powers_value(powers: [Power], point: Point) -> Int {
   if powers.size == 0 { 1 } else { powers[0].value(point) * powers_value(powers[1..], point) }
@@ -65,9 +64,7 @@ pub fn Monomial.one() -> Monomial {
 }
 
 pub fn Monomial.of(letter: Char, exponent: Size = 1) -> Monomial {
-  claim every point: Point {
-    result.value(point) == (point.get(letter) else 0).power(exponent)
-  }
+  claim every point: Point { result.value(point) == point.number(letter).power(exponent) }
 
   Monomial { powers: if exponent == 0 { [] } else { [Power { letter, exponent }] } }
 }
@@ -116,7 +113,7 @@ fn merged(a: [Power], b: [Power]) -> List<Power> {
 
   both = Power { letter: x.letter, exponent: x.exponent + y.exponent }
   prove every point: Point { both.value(point) == x.value(point) * y.value(point) } by {
-    power_of_sum(point.get(x.letter) else 0, x.exponent, y.exponent)
+    power_of_sum(point.number(x.letter), x.exponent, y.exponent)
   }
 
   prepended(both, merged(a[1..], b[1..]))

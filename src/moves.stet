@@ -1,6 +1,6 @@
 // A move splits one piece into parts. The methods only propose moves, and this module checks them.
 import ./evidence { Reason }
-import ./monomial { Point }
+import ./points { Point }
 import ./poly { Poly }
 import ./product { Factor }
 import ./work { Budget }

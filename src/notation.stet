@@ -2,8 +2,8 @@
 import big { Integer }
 import scan { Scanner }
 import system
-import ./monomial { Point }
 import ./numbers { whole }
+import ./points { Point }
 
 pub type Expression =
   | number(Integer)
@@ -16,7 +16,7 @@ pub type Expression =
 pub spec fn Expression.value(self, point: Point) -> Int {
   match self {
     :number(n) => n.value()
-    :letter(letter) => point.get(letter) else 0
+    :letter(letter) => point.number(letter)
     :sum(terms) => terms.sum(term => term.value(point))
     :product(parts) => product_value(parts, parts.size, point)
     :power(base, exponent) => base.value(point).power(exponent)

@@ -2,8 +2,9 @@
 part proofs/poly
 
 import big { Integer }
-import ./monomial { Monomial, Point }
+import ./monomial { Monomial }
 import ./numbers { whole }
+import ./points { Point }
 import ./work { Budget }
 
 pub data Term { coefficient: Integer, letters: Monomial }
@@ -82,7 +83,7 @@ pub fn Poly.one() -> Poly {
 }
 
 pub fn Poly.letter(letter: Char) -> Poly {
-  claim every point: Point { result.value(point) == (point.get(letter) else 0) }
+  claim every point: Point { result.value(point) == point.number(letter) }
 
   Term { coefficient: whole(1), letters: Monomial.of(letter) }.poly()
 }

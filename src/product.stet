@@ -1,5 +1,6 @@
 // A product of polynomials that hasn't been multiplied out, such as 2x(x + 1)^2.
-import ./monomial { Point, exponent_text }
+import ./monomial { exponent_text }
+import ./points { Point }
 import ./poly { Poly, Term }
 import ./work { Budget }
 

@@ -2,7 +2,7 @@
 import ./difference { Difference }
 import ./evidence { Unsplittable }
 import ./factoring { Factorization }
-import ./monomial { Point }
+import ./points { Point }
 import ./poly { Poly }
 import ./product { Factor }
 import ./work { Budget, Limit }
@@ -85,13 +85,13 @@ pub fn judge(
 ) -> Verdict {
   // An answer is wrong only if some numbers for its letters show it.
   claim if succeeds and result is :wrong(_, shown) {
-    product.value(answer, shown.point) != problem.original.value(shown.point)
+    product.value(answer, Point.of(shown.point)) != problem.original.value(Point.of(shown.point))
   }
 
   // What's printed with it is true: the value of each side, and the answer multiplied out.
   claim if succeeds and result is :wrong(multiplied, shown) {
-    shown.first.value() == product.value(answer, shown.point)
-      and shown.second.value() == problem.original.value(shown.point)
+    shown.first.value() == product.value(answer, Point.of(shown.point))
+      and shown.second.value() == problem.original.value(Point.of(shown.point))
       and every point: Point { multiplied.value(point) == product.value(answer, point) }
   }
 

@@ -60,10 +60,10 @@ proof fn powers_multiply(total: [Power], a: [Power], b: [Power]) {
     powers_multiply(total[1..], after(a, letter), after(b, letter))
     prove every point: Point {
       total[0].value(point)
-        == (point.get(letter) else 0).power(exponent(a, letter))
-          * (point.get(letter) else 0).power(exponent(b, letter))
+        == point.number(letter).power(exponent(a, letter))
+          * point.number(letter).power(exponent(b, letter))
     } by {
-      power_of_sum(point.get(letter) else 0, exponent(a, letter), exponent(b, letter))
+      power_of_sum(point.number(letter), exponent(a, letter), exponent(b, letter))
     }
   }
 }
@@ -83,7 +83,7 @@ proof fn split_off(powers: [Power], letter: Char) {
 
   claim every point: Point {
     powers_value(powers, point)
-      == (point.get(letter) else 0).power(exponent(powers, letter))
+      == point.number(letter).power(exponent(powers, letter))
         * powers_value(after(powers, letter), point)
   }
 
