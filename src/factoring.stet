@@ -7,6 +7,7 @@ import ./one_letter
 import ./points { Point }
 import ./poly { Poly }
 import ./product { Factor }
+import ./proofs/identity
 import ./several_letters
 import ./work { Budget, OutOfWork }
 
@@ -19,6 +20,17 @@ pub type Factorization {
 }
   // The factors multiply back to the original, whatever numbers its letters stand for.
   claim every point: Point { product.value(@factors, point) == @original.value(point) }
+
+// Multiplying the factors out gives exactly the original's terms, with the same coefficients.
+pub proof fn coefficients_come_back(found: Factorization, multiplied: Poly) {
+  require every point: Point {
+    multiplied.value(point) == product.value(found.factors, point)
+  }
+
+  claim multiplied == found.original
+
+  identity.equal_values_mean_equal_terms(multiplied, found.original)
+}
 
 // Pieces that are `known` already are divided out first, and aren't proved again.
 pub fn factor(original: Poly, edit budget: Budget, known: [Unsplittable] = []) -> Factorization {

@@ -2,13 +2,13 @@
 
 pub spec data Setting { letter: Char, number: Int }
 
-pub spec data Point { settings: List<Setting> = [] }
+// A letter that's left out stands for `others`.
+pub spec data Point { settings: List<Setting> = [], others: Int = 0 }
 
-// A letter that's left out stands for 0.
 pub spec fn Point.number(self, letter: Char) -> Int {
   opaque
 
-  @settings.first_where(setting => setting.letter == letter)?.number else 0
+  @settings.first_where(setting => setting.letter == letter)?.number else @others
 }
 
 pub spec fn Point.of(numbers: Map<Char, Int>) -> Point {
@@ -17,4 +17,14 @@ pub spec fn Point.of(numbers: Map<Char, Int>) -> Point {
   Point {
     settings: numbers.entry_list().map(entry => Setting { letter: entry.key, number: entry.value }),
   }
+}
+
+pub spec fn Point.setting(self, letter: Char, number: Int) -> Point {
+  opaque
+
+  claim every other: Char {
+    result.number(other) == if other == letter { number } else { @number(other) }
+  }
+
+  Point { ..self, settings: [Setting { letter, number }] + @settings }
 }
