@@ -9,11 +9,14 @@ pub spec fn is_expansion(poly: Poly, expression: Expression) -> Bool {
   every point: Point { poly.value(point) == expression.value(point) }
 }
 
-// The factors are the written ones, so that none is lost, merged or split before it's judged.
-pub spec fn are_as_written(found: [Factor], written: [Expression]) -> Bool {
-  (every factor in found {
-    any each in written { is_expansion(factor.base, each) }
-  })
+// They have the expression's value, and they're the written factors, so that none is lost, merged
+// or split before it's judged.
+pub spec fn are_factors_of(found: [Factor], expression: Expression) -> Bool {
+  written = expression.factors()
+  (every point: Point { product.value(found, point) == expression.value(point) })
+    and (every factor in found {
+      any each in written { is_expansion(factor.base, each) }
+    })
     and (every each in written {
       any factor in found { is_expansion(factor.base, each) }
     })
@@ -50,11 +53,7 @@ fn add_up(terms: [Expression], edit budget: Budget) -> Poly {
 // They're sorted, so that nothing that follows can depend on the order in which they were written,
 // not even the work that it takes to multiply them.
 pub fn factors(expression: Expression, edit budget: Budget) -> List<Factor> {
-  claim if succeeds {
-    every point: Point { product.value(result, point) == expression.value(point) }
-  }
-
-  claim if succeeds { are_as_written(result, expression.factors()) }
+  claim if succeeds { are_factors_of(result, expression) }
 
   var found = List<Factor>()
   collect(expression, 1, edit found, edit budget)

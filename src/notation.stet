@@ -39,6 +39,33 @@ pub spec fn Expression.factors(self) -> [Expression] {
   }
 }
 
+// They have the same value and the same written factors, in any order and any brackets.
+pub spec fn Expression.is_rearrangement_of(self, other: Expression) -> Bool {
+  is_permutation(@factors(), other.factors())
+    and every point: Point { @value(point) == other.value(point) }
+}
+
+// Swapping two neighbors is a rearrangement, and any order can be reached by such swaps.
+pub proof fn swapping_rearranges(parts: List<Expression>, swapped: List<Expression>, at: Int) {
+  require 0 < at < parts.size
+  require identical(swapped[..], parts[..at - 1] + [parts[at], parts[at - 1]] + parts[at + 1..])
+  claim Expression.product(parts).is_rearrangement_of(:product(swapped))
+
+  prove every point: Point {
+    product_value(parts, parts.size, point) == product_value(swapped, parts.size, point)
+  } by {
+    prove every count in 0..at {
+      product_value(parts, count, point) == product_value(swapped, count, point)
+    }
+
+    prove every count in at + 1..parts.size + 1 {
+      product_value(parts, count, point) == product_value(swapped, count, point)
+    }
+  }
+
+  prove identical(parts[..], parts[..at - 1] + [parts[at - 1], parts[at]] + parts[at + 1..])
+}
+
 // `column` counts characters from 1.
 pub data Unreadable { column: Int, message: Text }
 

@@ -7,7 +7,7 @@ import ./factoring { Factorization, Step }
 import ./notation { Expression, Unreadable }
 import ./poly { Poly }
 import ./product
-import ./verdict
+import ./verdict { Verdict }
 import ./wording
 import ./work { Budget, OutOfWork }
 
@@ -89,10 +89,30 @@ fn work_through(text: Str, settings: Settings) -> Report {
   Report { outcome: judged.outcome, lines: lines + heading + judged.lines.map(line => "  {line}") }
 }
 
+spec fn outcome_of(judged: Verdict) -> Outcome {
+  match judged {
+    :right(_) => :right
+    :unfinished(_) => :unfinished
+    :wrong(_, _) => :wrong
+    :undecided(_) => :undecided
+  }
+}
+
 fn judge_answer(found: Factorization, answer: Expression, settings: Settings) -> Report {
+  // An answer is called wrong exactly when, as it's written, it differs from the problem.
+  claim if succeeds {
+    (result.outcome is :wrong) == not expansion.is_expansion(found.original, answer)
+  }
+
+  claim if succeeds {
+    any judged: Verdict {
+      verdict.is_due_as_written(judged, found, answer, settings.limit)
+        and result.outcome == outcome_of(judged)
+    }
+  }
+
   var reading = settings.reading_budget()
-  factors = expansion.factors(answer, edit reading)
-  match verdict.judge(found, factors, settings.limit, edit reading) {
+  match verdict.judge_as_written(found, answer, settings.limit, edit reading) {
     :right(proofs) => Report {
       outcome: :right,
       lines: if settings.is_brief { [] } else { further_evidence(found, proofs) },

@@ -1,10 +1,13 @@
 // Judges a book's answer. Each of its factors is judged alone, so their order can't matter.
 import ./difference { Difference }
 import ./evidence { Unsplittable }
+import ./expansion
 import ./factoring { Factorization }
+import ./notation { Expression }
 import ./points { Point }
 import ./poly { Poly }
 import ./product { Factor }
+import ./proofs/identity
 import ./work { Budget, Limit }
 
 pub type Verdict =
@@ -50,6 +53,15 @@ pub spec fn is_due(
   }
 }
 
+pub spec fn are_alike(verdict: Verdict, other: Verdict) -> Bool {
+  match verdict {
+    :right(_) => other is :right(_)
+    :unfinished(_) => other is :unfinished(_)
+    :wrong(_, _) => other is :wrong(_, _)
+    :undecided(_) => other is :undecided(_)
+  }
+}
+
 // The same factors get the same verdict in any order, whatever the work limit.
 pub proof fn order_is_ignored(
   problem: Factorization,
@@ -61,18 +73,91 @@ pub proof fn order_is_ignored(
 ) {
   require is_permutation(answer, reordered)
   require is_due(verdict, problem, answer, limit), is_due(other, problem, reordered, limit)
-  claim match verdict {
-    :right(_) => other is :right(_)
-    :unfinished(_) => other is :unfinished(_)
-    :wrong(_, _) => other is :wrong(_, _)
-    :undecided(_) => other is :undecided(_)
-  }
+  claim are_alike(verdict, other)
 
   prove every point: Point {
     product.value(answer, point) == product.value(reordered, point)
   } by {
     product.order_is_ignored(answer, reordered, point)
   }
+}
+
+pub spec fn is_due_as_written(
+  verdict: Verdict,
+  problem: Factorization,
+  answer: Expression,
+  limit: Limit,
+) -> Bool {
+  any factors: List<Factor> {
+    expansion.are_factors_of(factors, answer) and is_due(verdict, problem, factors, limit)
+  }
+}
+
+// It's the same from the book's own text on, however its factors are ordered or bracketed.
+pub proof fn written_order_is_ignored(
+  problem: Factorization,
+  limit: Limit,
+  answer: Expression,
+  verdict: Verdict,
+  reordered: Expression,
+  other: Verdict,
+) {
+  require answer.is_rearrangement_of(reordered)
+  require is_due_as_written(verdict, problem, answer, limit),
+    is_due_as_written(other, problem, reordered, limit)
+  claim are_alike(verdict, other)
+
+  prove every first: List<Factor> {
+    every second: List<Factor> {
+      if expansion.are_factors_of(first, answer) and expansion.are_factors_of(second, reordered) {
+        has_bases_of(first, second) and has_bases_of(second, first)
+      }
+    }
+  } by {
+    bases_are_shared(first, answer, second, reordered)
+    bases_are_shared(second, reordered, first, answer)
+  }
+}
+
+spec fn has_bases_of(factors: [Factor], others: [Factor]) -> Bool {
+  every other in others {
+    any factor in factors { factor.base == other.base }
+  }
+}
+
+proof fn bases_are_shared(
+  factors: [Factor],
+  answer: Expression,
+  others: [Factor],
+  reordered: Expression,
+) {
+  require expansion.are_factors_of(factors, answer), expansion.are_factors_of(others, reordered)
+  require every written in reordered.factors() {
+    any each in answer.factors() { identical(each, written) }
+  }
+
+  claim has_bases_of(factors, others)
+
+  prove every factor in factors {
+    every other in others {
+      if every point: Point { factor.base.value(point) == other.base.value(point) } {
+        factor.base == other.base
+      }
+    }
+  } by {
+    identity.equal_values_mean_equal_terms(factor.base, other.base)
+  }
+}
+
+pub fn judge_as_written(
+  problem: Factorization,
+  answer: Expression,
+  limit: Limit,
+  edit budget: Budget,
+) -> Verdict {
+  claim if succeeds { is_due_as_written(result, problem, answer, limit) }
+
+  judge(problem, expansion.factors(answer, edit budget), limit, edit budget)
 }
 
 // `budget` pays for multiplying the answer out. Each factor gets a `limit` of its own, so that one
