@@ -1,6 +1,7 @@
 // The reasons why a piece can't be split, and the check that each has to pass. Other modules search
 // for reasons, but only this one can call a piece unsplittable.
 import big { Integer }
+import ./coprime
 import ./dense
 import ./lifting { Lift }
 import ./numbers
@@ -32,9 +33,7 @@ pub fn check(piece: Poly, take reason: Reason, edit budget: Budget) -> Unsplitta
 
 fn holds(piece: Poly, reason: Reason, edit budget: Budget) -> Bool {
   // With no number to take out, any split has two parts of degree 1 or more.
-  if piece.degree() == 0 or not numbers.is_one(numbers.gcd(piece.coefficients(), edit budget)) {
-    return false
-  }
+  if piece.degree() == 0 or not coprime.holds(piece.coefficients(), edit budget) { return false }
 
   match reason {
     :degree_one => piece.degree() == 1

@@ -1,6 +1,17 @@
 // Whole numbers of any size, and what it costs to work with them.
+part proofs/numbers
+
 import big { Integer }
 import ./work { Budget }
+
+// For claims about every whole number, since `every n: Int` stops at 64 bits.
+pub spec data Whole { value: Int }
+
+pub spec fn divides_exactly(d: Int, n: Int) -> Bool {
+  opaque
+
+  d != 0 and n % d == 0
+}
 
 pub fn whole(n: Int) -> Integer {
   claim result.value() == n
