@@ -3,6 +3,7 @@
 import big { Integer }
 import ./coprime
 import ./dense
+import ./grounds
 import ./lifting { Lift }
 import ./numbers
 import ./poly { Poly }
@@ -23,6 +24,7 @@ pub type Reason =
   | after_substituting(List<Replacement>, image: Poly, Reason)  // The reason is about the image.
 
 pub type Unsplittable { pub readonly piece: Poly, pub readonly reason: Reason }
+  claim grounds.hold(@piece, @reason)
 
 // Returns none unless the reason holds for this piece.
 pub fn check(piece: Poly, take reason: Reason, edit budget: Budget) -> Unsplittable? {
@@ -32,13 +34,15 @@ pub fn check(piece: Poly, take reason: Reason, edit budget: Budget) -> Unsplitta
 }
 
 fn holds(piece: Poly, reason: Reason, edit budget: Budget) -> Bool {
+  claim if succeeds and result { grounds.hold(piece, reason) }
+
   // With no number to take out, any split has two parts of degree 1 or more.
   if piece.degree() == 0 or not coprime.holds(piece.coefficients(), edit budget) { return false }
 
   match reason {
     :degree_one => piece.degree() == 1
     :discriminant(value) =>
-      quadratic_discriminant(piece) == value and not is_square(value, edit budget)
+      quadratic_discriminant(piece) == value and is_no_square(value, edit budget)
     :no_rational_root(tried) => is_cubic_without_root(piece, tried, edit budget)
     :eisenstein(prime) => meets_eisenstein(piece, prime, edit budget)
     :degrees(all) => has_no_allowed_degree(piece, all, edit budget)
@@ -72,6 +76,11 @@ fn is_cubic_without_root(piece: Poly, tried: [Fraction], edit budget: Budget) ->
 }
 
 pub fn meets_eisenstein(piece: Poly, prime: Int, edit budget: Budget) -> Bool {
+  claim if succeeds and result and piece.top_degree() >= 1 {
+    piece.is_in_one_letter() and grounds.meets_eisenstein(piece.as_list(), prime)
+  }
+
+  proof if piece.is_in_one_letter() { poly.each_degree_has_one_term(piece) }
   piece.pay_to_copy(edit budget)
   piece.letters().size == 1
     and numbers.is_prime(prime)
@@ -108,11 +117,26 @@ fn has_no_recombination(
 
 // Returns none unless the piece is a quadratic in one letter.
 pub fn quadratic_discriminant(piece: Poly) -> Integer? {
+  claim if result is some(found) {
+    f = piece.as_list()
+    piece.is_in_one_letter() and f.size == 3 and found.value() == f[1] * f[1] - 4 * f[2] * f[0]
+  }
+
   if piece.degree() != 2 or piece.letters().size != 1 { return none }
   numbers.discriminant(piece.coefficient(2), piece.coefficient(1), piece.coefficient(0))
 }
 
-fn is_square(n: Integer, edit budget: Budget) -> Bool {
+// The library's square root is only tested, so both of the squares around `n` are worked out.
+fn is_no_square(n: Integer, edit budget: Budget) -> Bool {
+  claim if succeeds and result { not numbers.is_square(n.value()) }
+
   budget.spend(8, numbers.product_steps(numbers.words(n), numbers.words(n)))
-  not n.negative and n.magnitude.sqrt().pow(2) == n.magnitude
+  if n.sign() < 0 { return true }
+
+  root = n.magnitude.sqrt().to_integer()
+  below = root.mul(root)
+  above = below.add(root.mul_int(2)).add_int(1)
+  is_between = below.compare(n) < 0 and n.compare(above) < 0
+  proof if is_between { numbers.no_square_between(root.value(), n.value()) }
+  is_between
 }

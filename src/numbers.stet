@@ -13,6 +13,15 @@ pub spec fn divides_exactly(d: Int, n: Int) -> Bool {
   d != 0 and n % d == 0
 }
 
+// What it means to be prime.
+pub spec fn has_no_divisor(n: Int) -> Bool {
+  n >= 2 and every d in 2..n { not divides_exactly(d, n) }
+}
+
+pub spec fn is_square(n: Int) -> Bool {
+  any root: Whole { root.value * root.value == n }
+}
+
 pub fn whole(n: Int) -> Integer {
   claim result.value() == n
 
@@ -87,19 +96,34 @@ test "a power has its root, and its neighbors have none" (base: u32, small: u8) 
 }
 
 pub fn is_prime(n: Int) -> Bool {
+  claim if result { has_no_divisor(n) }
+
   if n < 2 { return false }
   for d in 2..=n.isqrt() {
     if n % d == 0 { return false }
   }
 
+  proof small_divisors_suffice(n, n.isqrt())
   true
 }
 
 // Returns `n` modulo `m`, from 0 to m - 1.
 pub fn remainder(n: Integer, m: Integer) -> Integer {
-  (n.div_rem_floor(m) else panic("a modulus isn't 0")).remainder
+  claim if m.value() > 0 {
+    0 <= result.value() < m.value() and divides_exactly(m.value(), n.value() - result.value())
+  }
+
+  division = n.div_rem_floor(m) else panic("a modulus isn't 0")
+  proof divides_multiple(m.value(), division.quotient.value())
+  division.remainder
 }
 
-pub fn divides(d: Int, n: Integer) -> Bool { remainder(n, whole(d)).is_zero() }
+pub fn divides(d: Int, n: Integer) -> Bool {
+  claim if d > 0 { result == divides_exactly(d, n.value()) }
+
+  left = remainder(n, whole(d))
+  proof if d > 0 { only_zero_is_small(d, n.value(), left.value()) }
+  left.is_zero()
+}
 
 expect [0, 1, 2, 3, 4, 9, 25, 29, 91, 97].filter(n => is_prime(n)) == [2, 3, 29, 97]

@@ -32,6 +32,41 @@ pub spec fn Term.is_product_of(self, a: Term, b: Term) -> Bool {
     and @letters.is_product_of(a.letters, b.letters)
 }
 
+// The highest degree of a term.
+pub spec fn Poly.top_degree(self) -> Int {
+  claim result >= 0, every term in @terms { monomial.degree(term.letters.powers) <= result }
+
+  if @terms.size == 0 { 0 } else { monomial.degree(@terms[0].letters.powers) }
+}
+
+pub spec fn has_only(terms: [Term], letter: Char) -> Bool {
+  every term in terms {
+    every power in term.letters.powers { power.letter == letter }
+  }
+}
+
+pub spec fn Poly.is_in_one_letter(self) -> Bool {
+  any letter: Char { has_only(@terms, letter) }
+}
+
+pub spec fn coefficient_at(terms: [Term], degree: Int) -> Int {
+  terms.sum(term => if monomial.degree(term.letters.powers) == degree {
+    term.coefficient.value()
+  } else {
+    0
+  })
+}
+
+// For a polynomial in one letter, its coefficients, where item i goes with x^i.
+pub spec fn Poly.as_list(self) -> [Int] {
+  opaque
+
+  claim result.size == @top_degree() + 1
+  claim every i in 0..result.size { result[i] == coefficient_at(@terms, i) }
+
+  range_list(0, @top_degree() + 1).map(degree => coefficient_at(@terms, degree))
+}
+
 // 1 and -1 go into everything, so they don't count as parts of a split.
 pub spec fn Poly.is_unit(self) -> Bool {
   @terms is [term] and term.letters.powers.size == 0 and term.coefficient.value() is 1 | -1
@@ -111,8 +146,14 @@ pub fn Poly.coefficients(self) -> List<Integer> { @terms.map(term => term.coeffi
 
 // The letters that it uses, in alphabetical order.
 pub fn Poly.letters(self) -> List<Char> {
+  claim if result is [letter] { has_only(@terms, letter) }
+
   var letters = List<Char>()
-  for term in @terms {
+  for at, term in @terms {
+    invariant every done in @terms[..at] {
+      every power in done.letters.powers { letters.has(power.letter) }
+    }
+
     for power in term.letters.powers { letters.push_unique(power.letter) }
   }
 
@@ -121,11 +162,18 @@ pub fn Poly.letters(self) -> List<Char> {
 
 // For a polynomial in one letter, the coefficient of that power of it.
 pub fn Poly.coefficient(self, degree: Size) -> Integer {
+  claim if @is_in_one_letter() { result.value() == coefficient_at(@terms, degree) }
+
+  proof if @is_in_one_letter() { each_degree_has_one_term(self) }
   @terms.first_where(term => term.letters.degree() == degree)?.coefficient else whole(0)
 }
 
 // The highest degree of a term. It's 0 for any number, even 0.
-pub fn Poly.degree(self) -> Size { @terms.first()?.letters.degree() else 0 }
+pub fn Poly.degree(self) -> Size {
+  claim result == @top_degree()
+
+  @terms.first()?.letters.degree() else 0
+}
 
 pub fn Poly.degree_in(self, letter: Char) -> Size {
   @terms.map(term => term.letters.exponent_of(letter)).max() else 0

@@ -142,3 +142,10 @@ pub proof fn exponents_decide(a: [Power], b: [Power]) {
     exponents_decide(a[1..], b[1..])
   }
 }
+
+pub proof fn one_letter_goes_by_degree(a: Monomial, b: Monomial, letter: Char) {
+  require a.is_before(b), every power in a.powers + b.powers { power.letter == letter }
+  claim degree(a.powers) > degree(b.powers)
+
+  prove a.powers.size <= 1 and b.powers.size <= 1
+}

@@ -1,0 +1,36 @@
+// What each reason says about a piece, in the terms of the theorem that it cites. `evidence.check`
+// is proved to pass a reason only if this is true. Nothing here calls the code that it describes.
+import ./evidence { Reason }
+import ./numbers { Whole, divides_exactly }
+import ./poly { Poly }
+
+pub spec fn hold(piece: Poly, reason: Reason) -> Bool {
+  degree = piece.top_degree()
+  degree >= 1 and has_no_common_number(piece) and match reason {
+    :degree_one => degree == 1
+    :discriminant(stated) =>
+      piece.is_in_one_letter() and lacks_square_discriminant(piece.as_list(), stated.value())
+    :eisenstein(prime) => piece.is_in_one_letter() and meets_eisenstein(piece.as_list(), prime)
+    else => true
+  }
+}
+
+pub spec fn has_no_common_number(piece: Poly) -> Bool {
+  every d: Whole {
+    d.value < 2
+      or any term in piece.terms { not divides_exactly(d.value, term.coefficient.value()) }
+  }
+}
+
+// In each list of coefficients, item i goes with x^i.
+pub spec fn lacks_square_discriminant(f: [Int], stated: Int) -> Bool {
+  f.size == 3 and stated == f[1] * f[1] - 4 * f[2] * f[0] and not numbers.is_square(stated)
+}
+
+pub spec fn meets_eisenstein(f: [Int], prime: Int) -> Bool {
+  f.size >= 2
+    and numbers.has_no_divisor(prime)
+    and not divides_exactly(prime, f[f.size - 1])
+    and (every i in 0..f.size - 1 { divides_exactly(prime, f[i]) })
+    and not divides_exactly(prime * prime, f[0])
+}
