@@ -3,15 +3,33 @@
 import big { Integer }
 import ./monomial { Monomial }
 import ./numbers { whole }
-import ./poly { Poly, Term }
+import ./poly as polys { Poly, Term }
 import ./work { Budget }
+
+pub spec fn values(f: [Integer]) -> [Int] {
+  opaque
+
+  claim result.size == f.size, every at, n in f { result[at] == n.value() }
+
+  f.map(n => n.value())
+}
 
 pub fn of(poly: Poly, edit budget: Budget) -> List<Integer> {
   require not poly.is_zero()
+  claim if succeeds and poly.is_in_one_letter() { values(result) == poly.as_list() }
 
+  proof if poly.is_in_one_letter() { polys.each_degree_has_one_term(poly) }
   budget.spend(poly.degree() + 1, 200)
   var coefficients = List.filled(poly.degree() + 1, whole(0))
-  for term in poly.terms { coefficients[term.letters.degree()] = term.coefficient }
+  for at, term in poly.terms {
+    invariant coefficients.size == poly.top_degree() + 1
+    invariant if poly.is_in_one_letter() {
+      every i, n in coefficients { n.value() == polys.coefficient_at(poly.terms[..at], i) }
+    }
+
+    coefficients[term.letters.degree()] = term.coefficient
+  }
+
   coefficients
 }
 

@@ -68,6 +68,10 @@ pub fn is_simply_linear(piece: Poly, letter: Char, edit budget: Budget) -> Bool 
 }
 
 fn is_cubic_without_root(piece: Poly, tried: [Fraction], edit budget: Budget) -> Bool {
+  claim if succeeds and result {
+    piece.is_in_one_letter() and grounds.is_cubic_without_root(piece.as_list(), tried)
+  }
+
   piece.degree() == 3
     and piece.letters().size == 1
     and roots.candidates(piece, edit budget) is some(all)

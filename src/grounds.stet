@@ -3,6 +3,7 @@
 import ./evidence { Reason }
 import ./numbers { Whole, divides_exactly }
 import ./poly { Poly }
+import ./roots { Fraction }
 
 pub spec fn hold(piece: Poly, reason: Reason) -> Bool {
   degree = piece.top_degree()
@@ -10,6 +11,8 @@ pub spec fn hold(piece: Poly, reason: Reason) -> Bool {
     :degree_one => degree == 1
     :discriminant(stated) =>
       piece.is_in_one_letter() and lacks_square_discriminant(piece.as_list(), stated.value())
+    :no_rational_root(tried) =>
+      piece.is_in_one_letter() and is_cubic_without_root(piece.as_list(), tried)
     :eisenstein(prime) => piece.is_in_one_letter() and meets_eisenstein(piece.as_list(), prime)
     else => true
   }
@@ -25,6 +28,13 @@ pub spec fn has_no_common_number(piece: Poly) -> Bool {
 // In each list of coefficients, item i goes with x^i.
 pub spec fn lacks_square_discriminant(f: [Int], stated: Int) -> Bool {
   f.size == 3 and stated == f[1] * f[1] - 4 * f[2] * f[0] and not numbers.is_square(stated)
+}
+
+pub spec fn is_cubic_without_root(f: [Int], tried: [Fraction]) -> Bool {
+  f.size == 4
+    and f[0] != 0
+    and roots.has_all_candidates(tried, f[0], f[3])
+    and every x in tried { roots.is_no_root(f, x) }
 }
 
 pub spec fn meets_eisenstein(f: [Int], prime: Int) -> Bool {
