@@ -49,22 +49,24 @@ fn holds(piece: Poly, reason: Reason, edit budget: Budget) -> Bool {
     :no_recombination(start, lifts, bound) =>
       has_no_recombination(piece, start, lifts, bound, edit budget)
     :linear_in(letter) => is_simply_linear(piece, letter, edit budget)
-    :after_substituting(replacements, image, inner) => substitution.image_of_same_degree(
-      piece,
-      replacements,
-      edit budget,
-    ) == image and holds(image, inner, edit budget)
+    :after_substituting(replacements, image, inner) => inner is not :linear_in(_)
+        | :after_substituting(_, _, _)
+      and image.letters().size == 1
+      and substitution.image_of_same_degree(piece, replacements, edit budget) == image
+      and holds(image, inner, edit budget)
   }
 }
 
-// Whether the piece is Ax + B with no common factor, where A or B is a single term. One part of a
+// Whether the piece is Ax + B with no common letter, where A or B is a single term. One part of a
 // split would have no x, so it would divide both, and so be a common factor.
 pub fn is_simply_linear(piece: Poly, letter: Char, edit budget: Budget) -> Bool {
+  claim if succeeds and result { grounds.is_simply_linear(piece, letter) }
+
   piece.pay_to_copy(edit budget)
   with_letter = piece.terms.count(term => term.letters.exponent_of(letter) > 0)
   piece.degree_in(letter) == 1
     and (with_letter == 1 or with_letter == piece.terms.size - 1)
-    and piece.take_out_common_term(edit budget).0.abs().poly().is_one()
+    and piece.take_out_common_term(edit budget).0.letters.is_one()
 }
 
 fn is_cubic_without_root(piece: Poly, tried: [Fraction], edit budget: Budget) -> Bool {

@@ -109,6 +109,10 @@ test "a substitution that keeps the degree" {
   // The substitution turns one factor into a number, or into a letter that's taken out.
   expect not is_believed("(x^2 + 1)(y + 1)", by_putting(each("0", "x - 1"), "x^2 + 1", negative))
 
+  // The image's own reason is false, or the replacement leaves nothing.
+  expect not is_believed("x^2 - y^2", by_putting("1", "x^2 - 1", :discriminant(numbers.whole(4))))
+  expect not is_believed("x^2 - y^2", by_putting("x", "0", :degree_one))
+
   // One factor loses the degree that the other gains.
   expect not is_believed("(y - x^2 + 1)(y^2 + 2)", by_putting("x^2", "x^4 + 2", :eisenstein(2)))
 }

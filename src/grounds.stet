@@ -1,9 +1,11 @@
 // What each reason says about a piece, in the terms of the theorem that it cites. `evidence.check`
 // is proved to pass a reason only if this is true. Nothing here calls the code that it describes.
 import ./evidence { Reason }
+import ./monomial
 import ./numbers { Whole, divides_exactly }
 import ./poly { Poly }
 import ./roots { Fraction }
+import ./substitution { Replacement }
 
 pub spec fn hold(piece: Poly, reason: Reason) -> Bool {
   degree = piece.top_degree()
@@ -14,6 +16,10 @@ pub spec fn hold(piece: Poly, reason: Reason) -> Bool {
     :no_rational_root(tried) =>
       piece.is_in_one_letter() and is_cubic_without_root(piece.as_list(), tried)
     :eisenstein(prime) => piece.is_in_one_letter() and meets_eisenstein(piece.as_list(), prime)
+    :linear_in(letter) => is_simply_linear(piece, letter)
+    :after_substituting(replacements, image, inner) => is_image(piece, replacements, image)
+      and inner is not :linear_in(_) | :after_substituting(_, _, _)
+      and hold(image, inner)
     else => true
   }
 }
@@ -23,6 +29,28 @@ pub spec fn has_no_common_number(piece: Poly) -> Bool {
     d.value < 2
       or any term in piece.terms { not divides_exactly(d.value, term.coefficient.value()) }
   }
+}
+
+// It's Ax + B, where A or B is a single term, and no letter is in every term.
+pub spec fn is_simply_linear(piece: Poly, letter: Char) -> Bool {
+  with_letter = piece.terms.count(term => monomial.exponent(term.letters.powers, letter) > 0)
+  (every term in piece.terms { monomial.exponent(term.letters.powers, letter) <= 1 })
+    and with_letter >= 1
+    and (with_letter == 1 or with_letter == piece.terms.size - 1)
+    and every other: Char {
+      any term in piece.terms { monomial.exponent(term.letters.powers, other) == 0 }
+    }
+}
+
+// The replacements have degree 1 at most, and leave a multiple of `image`, which is in one letter
+// and has the piece's degree.
+pub spec fn is_image(piece: Poly, replacements: [Replacement], image: Poly) -> Bool {
+  image.is_in_one_letter()
+    and image.top_degree() == piece.top_degree()
+    and (every each in replacements { each.by.top_degree() <= 1 })
+    and any scale: Whole {
+      substitution.leaves_multiple(piece, replacements, image, scale.value)
+    }
 }
 
 // In each list of coefficients, item i goes with x^i.

@@ -145,10 +145,23 @@ pub fn Monomial.div(self, divisor: Monomial) -> Monomial? {
 }
 
 pub fn Monomial.gcd(self, other: Monomial) -> Monomial {
-  @with_exponents(power => min(power.exponent, other.exponent_of(power.letter)))
+  claim every letter: Char {
+    exponent(result.powers, letter)
+      == min(exponent(@powers, letter), exponent(other.powers, letter))
+  }
+
+  common = @with_exponents(power => min(power.exponent, other.exponent_of(power.letter)))
+  proof {
+    exponents_are_listed(@powers)
+    exponents_are_listed(common.powers)
+  }
+
+  common
 }
 
 pub fn Monomial.without(self, letter: Char) -> Monomial {
+  claim result.powers == @powers.filter(power => power.letter != letter)
+
   Monomial { powers: @powers.filter(power => power.letter != letter) }
 }
 

@@ -125,6 +125,8 @@ pub fn Poly.letter(letter: Char) -> Poly {
 
 // The terms may be in any order, and may be alike.
 pub fn Poly.sum_of(terms: [Term]) -> Poly {
+  claim every point: Point { result.value(point) == terms_value(terms, point) }
+
   if terms.is_empty() { return Poly.zero() }
   if terms is [term] { return (copy term).poly() }
   Poly.sum_of(terms[..terms.size / 2]).add(Poly.sum_of(terms[terms.size / 2..]))
@@ -176,6 +178,10 @@ pub fn Poly.degree(self) -> Size {
 }
 
 pub fn Poly.degree_in(self, letter: Char) -> Size {
+  claim every term in @terms { monomial.exponent(term.letters.powers, letter) <= result }
+  claim result == 0
+    or any term in @terms { monomial.exponent(term.letters.powers, letter) == result }
+
   @terms.map(term => term.letters.exponent_of(letter)).max() else 0
 }
 
@@ -437,20 +443,45 @@ pub fn Poly.divide_out(edit self, divisor: Poly, edit budget: Budget) -> Size {
   times
 }
 
+pub spec fn is_lowest_exponent(common: Monomial, letter: Char, terms: [Term]) -> Bool {
+  any term in terms {
+    monomial.exponent(term.letters.powers, letter) == monomial.exponent(common.powers, letter)
+  }
+}
+
 // Returns the largest term that goes into all the terms, with the sign of the first, and what's
 // left when it's taken out.
 pub fn Poly.take_out_common_term(self, edit budget: Budget) -> (Term, Poly) {
   require not @is_zero()
+  claim if succeeds {
+    result.0.coefficient.value() != 0 and every point: Point {
+      result.0.value(point) * result.1.value(point) == @value(point)
+    }
+  }
+
+  claim if succeeds {
+    every letter: Char { is_lowest_exponent(result.0.letters, letter, @terms) }
+  }
 
   @pay_to_copy(edit budget)
   number = numbers.gcd(@coefficients(), edit budget)
   var letters = @terms[0].letters
-  for term in @terms { letters = letters.gcd(term.letters) }
+  for term in @terms {
+    invariant every letter: Char { is_lowest_exponent(letters, letter, @terms) }
+
+    letters = letters.gcd(term.letters)
+  }
 
   common = Term { coefficient: if @starts_negative() { number.neg() } else { number }, letters }
   budget.spend(@terms.size, numbers.product_steps(@words(), numbers.words(number)))
   terms = @terms.map(term => term.div(common) else panic("a gcd divides"))
   proof multiples_are_standard(@terms, terms, common)
+  prove every point: Point {
+    common.value(point) * terms_value(terms, point) == @value(point)
+  } by {
+    value_of_multiples(@terms, terms, common, point)
+  }
+
   (common, Poly { terms })
 }
 

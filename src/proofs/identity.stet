@@ -157,13 +157,13 @@ proof fn value_at_ones(powers: [Power]) {
 }
 
 // The value of the powers of every letter but this one.
-spec fn rest(powers: [Power], letter: Char, point: Point) -> Int {
+pub spec fn rest(powers: [Power], letter: Char, point: Point) -> Int {
   opaque
 
   powers_value(powers.filter(power => power.letter != letter), point)
 }
 
-proof fn letter_comes_out(powers: [Power], letter: Char, point: Point, moved: Point) {
+pub proof fn letter_comes_out(powers: [Power], letter: Char, point: Point, moved: Point) {
   require every other: Char {
     other == letter or moved.number(other) == point.number(other)
   }

@@ -83,3 +83,13 @@ proof fn coefficients_are_found(terms: [Term]) {
 
   if terms.size > 0 { coefficients_are_found(terms[1..]) }
 }
+
+proof fn value_of_multiples(multiples: [Term], terms: [Term], factor: Term, point: Point) {
+  require are_multiples(multiples, terms, factor)
+  claim terms_value(multiples, point) == factor.value(point) * terms_value(terms, point)
+
+  if terms.size > 0 {
+    monomial.product_laws(multiples[0].letters, terms[0].letters, factor.letters)
+    value_of_multiples(multiples[1..], terms[1..], factor, point)
+  }
+}
