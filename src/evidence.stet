@@ -96,6 +96,10 @@ pub fn meets_eisenstein(piece: Poly, prime: Int, edit budget: Budget) -> Bool {
 }
 
 fn has_no_allowed_degree(piece: Poly, all: [Remainders], edit budget: Budget) -> Bool {
+  claim if succeeds and result {
+    piece.is_in_one_letter() and grounds.has_no_allowed_degree(piece.as_list(), all)
+  }
+
   if piece.letters().size != 1 or all.is_empty() { return false }
 
   f = dense.of(piece, edit budget)

@@ -53,6 +53,13 @@ test "the degrees of the factors modulo primes" {
   expect not is_believed("x^2 - 1", by_degrees([]))
 }
 
+test "factors modulo a prime have to be well formed, and multiply to the piece" {
+  expect is_believed("2x^2 + 2x + 1", by_degrees([(3, [[2, 1, 1]])]))
+  factors: List<List<Int>> =
+    each([[1, 2, 2]], [[5, 1, 1]], [[-1, 1, 1]], [[1], [2, 1, 1]], [[1, 0, 1]], [])
+  expect not is_believed("2x^2 + 2x + 1", by_degrees([(3, factors)]))
+}
+
 test "two primes may rule out what neither does alone" {
   one_and_three: (Int, List<List<Int>>) = (3, [[1, 1], [1, 2, 1, 1]])
   two_and_two: (Int, List<List<Int>>) = (5, [[2, 0, 1], [3, 0, 1]])

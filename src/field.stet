@@ -1,5 +1,7 @@
 // Polynomials in one letter whose coefficients are remainders modulo a prime.
 import big { Integer }
+import ./coefficients { agree_modulo, are_congruent, item, partial_product, times }
+import ./dense
 import ./numbers { whole }
 import ./work { Budget }
 
@@ -9,6 +11,13 @@ pub type Residues = List<Int>
 pub data Field { prime: Int } where prime >= 2
 
 pub fn Field.reduce(self, f: [Integer], edit budget: Budget) -> Residues {
+  claim if succeeds { agree_modulo(dense.values(f), result, @prime) }
+  claim if succeeds {
+    result.size <= f.size and every n in result { 0 <= n < @prime }
+  }
+
+  claim if succeeds { result.last() != 0 }
+
   trimmed(f.map(n => {
     budget.spend(2, numbers.product_steps(numbers.words(n), 1))
     numbers.remainder(n, whole(@prime)).to_int() else panic("it's below the prime")
@@ -16,6 +25,9 @@ pub fn Field.reduce(self, f: [Integer], edit budget: Budget) -> Residues {
 }
 
 pub fn trimmed(take f: List<Int>) -> Residues {
+  claim result.is_prefix_of(old f) and result.last() != 0
+  claim every k in 0..(old f).size { item(result, k) == (old f)[k] }
+
   while f.last() == 0 { _ = f.pop() }
   f
 }
@@ -39,8 +51,25 @@ pub fn Field.monic(self, f: [Int]) -> Residues { @scale(f, @reciprocal(f.last() 
 
 // Adds `by` times `f` to the start of `total`.
 pub fn Field.add_multiple(self, edit total: [Int], f: [Int], by: Int) {
+  claim total.size == old total.size
+  claim every k in 0..total.size {
+    are_congruent(total[k], (old total)[k] + item(f, k) * by, @prime)
+  }
+
+  proof coefficients.congruent_to_itself(0, @prime)
   if by == 0 { return }
-  for at, n in f { total[at] = (total[at] + n * by) % @prime }
+  for at, n in f {
+    invariant every k in 0..total.size {
+      if k < at {
+        are_congruent(total[k], (old total)[k] + f[k] * by, @prime)
+      } else {
+        total[k] == (old total)[k]
+      }
+    }
+
+    proof coefficients.congruent_to_itself(item(total, at) + n * by, @prime)
+    total[at] = (total[at] + n * by) % @prime
+  }
 }
 
 pub fn Field.sub(self, f: [Int], g: [Int]) -> Residues {
@@ -51,9 +80,35 @@ pub fn Field.sub(self, f: [Int], g: [Int]) -> Residues {
 }
 
 pub fn Field.mul(self, f: [Int], g: [Int], edit budget: Budget) -> Residues {
+  claim if succeeds { agree_modulo(result, times(f, g), @prime) }
+
   budget.spend(f.count(n => n != 0) + 2, g.size + 10)
   var product = List.filled(f.size + g.size, 0)
-  for at, n in f { @add_multiple(edit product[at..], g, n) }
+  proof coefficients.congruent_to_itself(0, @prime)
+  for at, n in f {
+    invariant product.size == f.size + g.size
+    invariant every k in 0..product.size {
+      are_congruent(product[k], partial_product(f, g, k, at), @prime)
+    }
+
+    spec before = product
+    @add_multiple(edit product[at..], g, n)
+    prove every k in 0..product.size {
+      are_congruent(product[k], partial_product(f, g, k, at + 1), @prime)
+    } by {
+      coefficients.congruent_in_turn(
+        product[k],
+        before[k] + n * item(g, k - at),
+        partial_product(f, g, k, at + 1),
+        @prime,
+      )
+    }
+  }
+
+  prove every k in 0..product.size { item(times(f, g), k) == partial_product(f, g, k, f.size) } by {
+    coefficients.item_of_times(f, g, k, f.size)
+  }
+
   trimmed(product)
 }
 

@@ -1,9 +1,11 @@
 // What each reason says about a piece, in the terms of the theorem that it cites. `evidence.check`
 // is proved to pass a reason only if this is true. Nothing here calls the code that it describes.
+import ./coefficients { agree_modulo, is_monic, product_of }
 import ./evidence { Reason }
 import ./monomial
 import ./numbers { Whole, divides_exactly }
 import ./poly { Poly }
+import ./remainders { Remainders }
 import ./roots { Fraction }
 import ./substitution { Replacement }
 
@@ -16,6 +18,7 @@ pub spec fn hold(piece: Poly, reason: Reason) -> Bool {
     :no_rational_root(tried) =>
       piece.is_in_one_letter() and is_cubic_without_root(piece.as_list(), tried)
     :eisenstein(prime) => piece.is_in_one_letter() and meets_eisenstein(piece.as_list(), prime)
+    :degrees(all) => piece.is_in_one_letter() and has_no_allowed_degree(piece.as_list(), all)
     :linear_in(letter) => is_simply_linear(piece, letter)
     :after_substituting(replacements, image, inner) => is_image(piece, replacements, image)
       and inner is not :linear_in(_) | :after_substituting(_, _, _)
@@ -71,4 +74,41 @@ pub spec fn meets_eisenstein(f: [Int], prime: Int) -> Bool {
     and not divides_exactly(prime, f[f.size - 1])
     and (every i in 0..f.size - 1 { divides_exactly(prime, f[i]) })
     and not divides_exactly(prime * prime, f[0])
+}
+
+// The prime keeps the degree, and modulo it `f` is a number times these factors.
+pub spec fn factors_modulo_prime(f: [Int], found: Remainders) -> Bool {
+  leading = f.last() else return false
+  numbers.has_no_divisor(found.prime)
+    and not divides_exactly(found.prime, leading)
+    and are_distinct_and_unsplittable(found.factors, found.prime)
+    and agree_modulo(f, product_of(leading, found.factors), found.prime)
+}
+
+pub spec fn are_distinct_and_unsplittable(factors: [List<Int>], prime: Int) -> Bool {
+  (every factor in factors {
+    is_monic(factor) and every n in factor { 0 <= n < prime }
+  })
+    and every j in 0..factors.size {
+      every i in 0..j { factors[i] != factors[j] }
+    }
+}
+
+pub spec fn has_no_allowed_degree(f: [Int], all: [Remainders]) -> Bool {
+  (every found in all { factors_modulo_prime(f, found) }) and every degree: Int {
+    any found in all { not allows(found, degree) }
+  }
+}
+
+// Some of the factors, but not none or all of them, have degrees that add up to this one.
+pub spec fn allows(found: Remainders, degree: Int) -> Bool {
+  0 < degree < total_degree(found.factors) and add_up_to(found.factors, degree)
+}
+
+pub spec fn total_degree(factors: [List<Int>]) -> Int { factors.sum(factor => factor.size - 1) }
+
+pub spec fn add_up_to(factors: [List<Int>], degree: Int) -> Bool {
+  last = factors.last() else return degree == 0
+  others = factors[..factors.size - 1]
+  add_up_to(others, degree) or add_up_to(others, degree - (last.size - 1))
 }

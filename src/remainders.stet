@@ -2,9 +2,11 @@
 // same degrees, so degrees that don't show up rule it out.
 import big { Integer }
 import ./berlekamp
+import ./coefficients { agree_modulo, product_of }
 import ./dense
 import ./field { Field, Residues }
-import ./numbers { whole }
+import ./grounds
+import ./numbers { Whole, whole }
 import ./product { Factor }
 import ./work { Budget }
 
@@ -21,24 +23,72 @@ pub fn find(f: [Integer], prime: Int, edit budget: Budget) -> Remainders? {
 
 // Tests that the factors are unsplittable, that they all differ, and that they multiply to `f`.
 pub fn Remainders.is_true_of(self, f: [Integer], edit budget: Budget) -> Bool {
+  claim if succeeds and result { grounds.factors_modulo_prime(dense.values(f), self) }
+
   if not numbers.is_prime(@prime) { return false }
 
   field = Field { prime: @prime }
-  var total: Residues = [1]
+  reduced = field.reduce(f, edit budget)
+  if f.is_empty() or reduced.size != f.size { return false }
+
+  spec leading = f[f.size - 1].value()
+  var total: Residues = [reduced[f.size - 1]]
+  proof {
+    coefficients.agree_at(dense.values(f), reduced, @prime, f.size - 1)
+    numbers.only_zero_is_small(@prime, leading, total[0])
+    numbers.divides_combination(@prime, leading - total[0], -1, leading - total[0], 0)
+  }
+
   for at, factor in @factors {
+    invariant agree_modulo(total, product_of(leading, @factors[..at]), @prime)
+    invariant grounds.are_distinct_and_unsplittable(@factors[..at], @prime)
+
     is_well_formed = factor.last() == 1 and factor.all(n => 0 <= n < @prime)
     if not is_well_formed or @factors[..at].has(factor) { return false }
     if not field.is_unsplittable(factor, edit budget) { return false }
+    spec before = total
     total = field.mul(total, factor, edit budget)
+    proof coefficients.products_agree(
+      total,
+      before,
+      product_of(leading, @factors[..at]),
+      factor,
+      @prime,
+    )
   }
 
-  total.size == f.size and total == field.monic(field.reduce(f, edit budget))
+  if total != reduced { return false }
+  proof coefficients.agree_in_turn(dense.values(f), total, product_of(leading, @factors), @prime)
+  true
 }
 
 // The degrees that a product of some of the factors can have, apart from none or all of them.
 pub fn Remainders.degrees(self) -> List<Int> {
+  claim every degree: Int {
+    if 0 < degree < grounds.total_degree(@factors) and grounds.add_up_to(@factors, degree) {
+      result.has(degree)
+    }
+  }
+
   var sums = Set.of([0])
-  for factor in @factors { sums.extend(sums.map(sum => sum + factor.size - 1)) }
+  for at, factor in @factors {
+    invariant sums.has(grounds.total_degree(@factors[..at])) and sums.has(0)
+    invariant every degree: Whole {
+      if grounds.add_up_to(@factors[..at], degree.value) { sums.has(degree.value) }
+    }
+
+    prove every degree: Whole {
+      less = Whole { value: degree.value - factor.size + 1 }
+      if grounds.add_up_to(@factors[..at], less.value) { sums.has(less.value) }
+    }
+
+    sums.extend(sums.map(sum => sum + factor.size - 1))
+  }
+
+  prove every degree: Int {
+    if grounds.add_up_to(@factors, Whole { value: degree }.value) { sums.has(degree) }
+  }
+
   sorted = sums.keys().sorted()
   copy sorted[1..sorted.size - 1]
 }
@@ -46,9 +96,16 @@ pub fn Remainders.degrees(self) -> List<Int> {
 // The degrees that every one of the primes allows a factor to have.
 pub fn degrees_allowed_by(all: [Remainders]) -> List<Int> {
   require not all.is_empty()
+  claim every degree: Int {
+    if every found in all { grounds.allows(found, degree) } { result.has(degree) }
+  }
 
   var allowed = all[0].degrees()
   for other in all[1..] {
+    invariant every degree: Int {
+      if every found in all { grounds.allows(found, degree) } { allowed.has(degree) }
+    }
+
     degrees = Set.of(other.degrees())
     allowed.retain(degree => degrees.has(degree))
   }

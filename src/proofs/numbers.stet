@@ -34,7 +34,7 @@ proof fn small_divisors_suffice(n: Int, root: Int) {
   }
 }
 
-proof fn only_zero_is_small(d: Int, n: Int, left: Int) {
+pub proof fn only_zero_is_small(d: Int, n: Int, left: Int) {
   require 0 <= left < d, divides_exactly(d, n - left)
   claim divides_exactly(d, n) == (left == 0)
 
