@@ -37,3 +37,21 @@ pub spec fn agree_modulo(f: [Int], g: [Int], modulus: Int) -> Bool {
 }
 
 pub spec fn is_monic(f: [Int]) -> Bool { f.size >= 2 and f[f.size - 1] == 1 }
+
+pub spec fn value(f: [Int], x: Int) -> Int {
+  if f.size == 0 { 0 } else { f[0] + x * value(f[1..], x) }
+}
+
+// `f` plus `by` times `g`.
+pub spec fn plus(f: [Int], by: Int, g: [Int]) -> [Int] {
+  opaque
+
+  claim result.size == max(f.size, g.size)
+  claim every k in 0..result.size { result[k] == item(f, k) + by * item(g, k) }
+
+  range_list(0, max(f.size, g.size)).map(k => item(f, k) + by * item(g, k))
+}
+
+pub spec fn raised(f: [Int], n: Int) -> [Int] {
+  if n <= 0 { [1] } else { times(raised(f, n - 1), f) }
+}

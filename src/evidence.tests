@@ -47,6 +47,9 @@ test "the degrees of the factors modulo primes" {
   expect not is_believed("x^4 - 1", by_degrees([(2, [[1, 1, 0, 0, 1]])]))
   expect not is_believed("x^4 + 1", by_degrees([(3, [[1, 0, 0, 0, 1]])]))
 
+  // It has no root modulo 2, but is the square of x^2 + x + 1 there.
+  expect not is_believed("x^4 + x^2 + 1", by_degrees([(2, [[1, 0, 1, 0, 1]])]))
+
   // The prime hides a factor, the modulus isn't prime, and there's no prime at all.
   expect not is_believed("(2x + 1)(x^2 + x + 1)", by_degrees([(2, [[1, 1, 1]])]))
   expect not is_believed("x^2 + x + 1", by_degrees([(4, [[1, 1, 1]])]))

@@ -1,6 +1,7 @@
 // Polynomials in one letter whose coefficients are remainders modulo a prime.
 import big { Integer }
-import ./coefficients { agree_modulo, are_congruent, item, partial_product, times }
+import ./coefficients { agree_modulo, are_congruent, item, partial_product, plus, raised, times }
+import ./combinations { Ideal }
 import ./dense
 import ./numbers { whole }
 import ./work { Budget }
@@ -44,10 +45,33 @@ pub fn Field.reciprocal(self, n: Int) -> Int {
   total
 }
 
-pub fn Field.scale(self, f: [Int], by: Int) -> Residues { trimmed(f.map(n => n * by % @prime)) }
+pub fn Field.scale(self, f: [Int], by: Int) -> Residues {
+  claim agree_modulo(result, plus([], by, f), @prime)
+
+  prove every n in f { are_congruent(n * by % @prime, by * n, @prime) } by {
+    coefficients.congruent_to_itself(n * by, @prime)
+  }
+
+  trimmed(f.map(n => n * by % @prime))
+}
 
 // Scales `f` so that its leading coefficient is 1.
-pub fn Field.monic(self, f: [Int]) -> Residues { @scale(f, @reciprocal(f.last() else return [])) }
+pub fn Field.monic(self, f: [Int]) -> Residues {
+  claim every ideal: Ideal {
+    if ideal.prime == @prime and ideal.has(f) { ideal.has(result) }
+  }
+
+  by = @reciprocal(f.last() else return [])
+  scaled = @scale(f, by)
+  prove every ideal: Ideal {
+    if ideal.prime == @prime and ideal.has(f) { ideal.has(scaled) }
+  } by {
+    combinations.equates_what_agrees(ideal, scaled, plus([], by, f))
+    combinations.has_what_it_equates(ideal, scaled, by, f)
+  }
+
+  scaled
+}
 
 // Adds `by` times `f` to the start of `total`.
 pub fn Field.add_multiple(self, edit total: [Int], f: [Int], by: Int) {
@@ -73,9 +97,23 @@ pub fn Field.add_multiple(self, edit total: [Int], f: [Int], by: Int) {
 }
 
 pub fn Field.sub(self, f: [Int], g: [Int]) -> Residues {
+  claim agree_modulo(result, plus(f, -1, g), @prime)
+
   var difference = copy f
   difference.grow_to(g.size, 0)
   @add_multiple(edit difference, g, @prime - 1)
+  prove every k in 0..difference.size {
+    are_congruent(difference[k], item(f, k) - item(g, k), @prime)
+  } by {
+    numbers.divides_multiple(@prime, item(g, k))
+    coefficients.congruent_in_turn(
+      difference[k],
+      item(f, k) + item(g, k) * (@prime - 1),
+      item(f, k) - item(g, k),
+      @prime,
+    )
+  }
+
   trimmed(difference)
 }
 
@@ -115,37 +153,143 @@ pub fn Field.mul(self, f: [Int], g: [Int], edit budget: Budget) -> Residues {
 // Returns the quotient and the remainder.
 pub fn Field.div_rem(self, f: [Int], divisor: [Int], edit budget: Budget) -> (Residues, Residues) {
   require not divisor.is_empty()
+  claim if succeeds {
+    agree_modulo(plus(result.1, 1, times(result.0, divisor)), f, @prime)
+  }
 
   var remainder = copy f, quotient = List.filled(max(f.size - divisor.size + 1, 0), 0)
   budget.spend(quotient.size + 2, divisor.size + 10)
   reciprocal = @reciprocal(divisor[divisor.size - 1])
+  prove every k in 0..f.size { partial_product(quotient, divisor, k, quotient.size) == 0 } by {
+    coefficients.zeros_add_nothing(quotient, divisor, k, quotient.size)
+  }
+
+  proof coefficients.congruent_to_itself(0, @prime)
   for at in reverse 0..quotient.size {
+    invariant remainder.size == f.size,
+      quotient.size == max(f.size - divisor.size + 1, 0),
+      every i in 0..at { quotient[i] == 0 }
+    invariant every k in 0..f.size {
+      are_congruent(
+        remainder[k] + partial_product(quotient, divisor, k, quotient.size),
+        f[k],
+        @prime,
+      )
+    }
+
+    spec last_quotient = quotient
+    spec last_remainder = remainder
     quotient[at] = remainder[at + divisor.size - 1] * reciprocal % @prime
     @add_multiple(edit remainder[at..], divisor, (@prime - quotient[at]) % @prime)
+    prove every k in 0..f.size {
+      are_congruent(
+        remainder[k] + partial_product(quotient, divisor, k, quotient.size),
+        f[k],
+        @prime,
+      )
+    } by {
+      coefficients.one_item_changes(last_quotient, quotient, at, divisor, k, quotient.size)
+      coefficients.taking_away(
+        remainder[k],
+        last_remainder[k],
+        item(divisor, k - at),
+        quotient[at],
+        @prime,
+      )
+      coefficients.congruent_in_turn(
+        remainder[k] + partial_product(quotient, divisor, k, quotient.size),
+        last_remainder[k] + partial_product(last_quotient, divisor, k, quotient.size),
+        f[k],
+        @prime,
+      )
+    }
+  }
+
+  prove every k in 0..f.size + divisor.size {
+    item(times(quotient, divisor), k) == partial_product(quotient, divisor, k, quotient.size)
+  } by {
+    coefficients.item_of_times(quotient, divisor, k, quotient.size)
   }
 
   (quotient, trimmed(remainder))
 }
 
 pub fn Field.mul_mod(self, f: [Int], g: [Int], modulus: [Int], edit budget: Budget) -> Residues {
-  @div_rem(@mul(f, g, edit budget), modulus, edit budget).1
+  claim if succeeds {
+    Ideal { prime: @prime, f: modulus }.equates(result, times(f, g))
+  }
+
+  product = @mul(f, g, edit budget)
+  (_quotient, remainder) = @div_rem(product, modulus, edit budget)
+  proof {
+    ideal = Ideal { prime: @prime, f: modulus }
+    combinations.has_its_generators(ideal)
+    combinations.equates_remainder(ideal, product, _quotient, modulus, remainder)
+    combinations.equates_what_agrees(ideal, product, times(f, g))
+    combinations.equates_in_turn(ideal, remainder, product, times(f, g))
+  }
+
+  remainder
 }
 
 // Raises `f` to the power of the prime, modulo a polynomial.
 pub fn Field.frobenius(self, f: [Int], modulus: [Int], edit budget: Budget) -> Residues {
+  spec ideal = Ideal { prime: @prime, f: modulus }
+  claim if succeeds { ideal.equates(result, raised(f, @prime)) }
+
   var total: Residues = [1], square = copy f, exponent = @prime
+  spec var done = 0
+  spec var step = 1
+  proof {
+    combinations.equates_equals(ideal, total, raised(f, 0))
+    combinations.equates_equals(ideal, square, raised(f, 1))
+  }
+
   loop {
-    if exponent % 2 == 1 { total = @mul_mod(total, square, modulus, edit budget) }
+    invariant done >= 0, step >= 1, exponent >= 1, done + step * exponent == @prime
+    invariant ideal.equates(total, raised(f, done)), ideal.equates(square, raised(f, step))
+
+    spec last_total = total
+    spec last_square = square
+    if exponent % 2 == 1 {
+      total = @mul_mod(total, square, modulus, edit budget)
+      proof combinations.powers_add(ideal, total, last_total, square, f, done, step)
+      spec done += step
+    }
+
     exponent /= 2
     if exponent == 0 { return total }
     square = @mul_mod(square, square, modulus, edit budget)
+    proof combinations.powers_add(ideal, square, last_square, last_square, f, step, step)
+    spec step += step
   }
 }
 
 // The greatest common divisor, with a leading coefficient of 1.
 pub fn Field.gcd(self, f: [Int], g: [Int], edit budget: Budget) -> Residues {
+  claim if succeeds {
+    every ideal: Ideal {
+      if ideal.prime == @prime and ideal.has(f) and ideal.has(g) { ideal.has(result) }
+    }
+  }
+
   var a = copy f, b = copy g
-  while not b.is_empty() { a = replace(edit b, @div_rem(a, b, edit budget).1) }
+  while not b.is_empty() {
+    invariant every ideal: Ideal {
+      if ideal.prime == @prime and ideal.has(f) and ideal.has(g) { ideal.has(a) and ideal.has(b) }
+    }
+
+    (_quotient, remainder) = @div_rem(a, b, edit budget)
+    prove every ideal: Ideal {
+      if ideal.prime == @prime and ideal.has(a) and ideal.has(b) { ideal.has(remainder) }
+    } by {
+      combinations.equates_remainder(ideal, a, _quotient, b, remainder)
+      combinations.has_what_it_equates(ideal, remainder, 1, a)
+    }
+
+    a = replace(edit b, remainder)
+  }
+
   @monic(a)
 }
 
@@ -171,10 +315,26 @@ pub fn Field.has_repeated_factor(self, f: [Int], edit budget: Budget) -> Bool {
 // Ben-Or's test: x^(prime^d) - x is the product of all the unsplittable polynomials whose degree
 // divides d. It's a different method from the one that finds factors, so that it can check them.
 pub fn Field.is_unsplittable(self, f: [Int], edit budget: Budget) -> Bool {
+  claim if succeeds and result { f.size >= 2 and combinations.meets_ben_or(f, @prime) }
+
   var power: Residues = [0, 1]
-  for _ in 0..(f.size - 1) / 2 {
+  spec ideal = Ideal { prime: @prime, f }
+  proof combinations.equates_equals(ideal, power, raised([0, 1], 1))
+  for _done in 0..(f.size - 1) / 2 {
+    invariant ideal.equates(power, raised([0, 1], @prime.power(_done)))
+    invariant every d in 1.._done + 1 { combinations.shares_nothing(f, @prime, d) }
+
+    spec last = power
     power = @frobenius(power, f, edit budget)
-    if @gcd(f, @sub(power, [0, 1]), edit budget).size > 1 { return false }
+    difference = @sub(power, [0, 1])
+    if @gcd(f, difference, edit budget) != [1] { return false }
+
+    proof {
+      combinations.powers_multiply(ideal, last, [0, 1], @prime.power(_done), @prime)
+      exact = raised([0, 1], @prime.power(_done + 1))
+      combinations.equates_in_turn(ideal, power, raised(last, @prime), exact)
+      combinations.has_the_difference(ideal, difference, power, exact, [0, 1])
+    }
   }
 
   f.size >= 2

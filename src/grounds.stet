@@ -1,6 +1,7 @@
 // What each reason says about a piece, in the terms of the theorem that it cites. `evidence.check`
 // is proved to pass a reason only if this is true. Nothing here calls the code that it describes.
 import ./coefficients { agree_modulo, is_monic, product_of }
+import ./combinations
 import ./evidence { Reason }
 import ./monomial
 import ./numbers { Whole, divides_exactly }
@@ -87,7 +88,9 @@ pub spec fn factors_modulo_prime(f: [Int], found: Remainders) -> Bool {
 
 pub spec fn are_distinct_and_unsplittable(factors: [List<Int>], prime: Int) -> Bool {
   (every factor in factors {
-    is_monic(factor) and every n in factor { 0 <= n < prime }
+    is_monic(factor)
+      and combinations.meets_ben_or(factor, prime)
+      and every n in factor { 0 <= n < prime }
   })
     and every j in 0..factors.size {
       every i in 0..j { factors[i] != factors[j] }

@@ -111,3 +111,117 @@ pub proof fn products_agree(found: [Int], f: [Int], exact: [Int], g: [Int], modu
 
   agree_in_turn(found, times(f, g), times(exact, g), modulus)
 }
+
+spec fn tail(f: [Int]) -> [Int] {
+  if f.size == 0 { f } else { f[1..] }
+}
+
+// Adding or shifting the items does the same to the value.
+pub proof fn value_of_items(total: [Int], f: [Int], by: Int, g: [Int], shift: Int, x: Int) {
+  require shift >= 0
+  require every k in 0..max(max(total.size, f.size), g.size + shift) {
+    item(total, k) == item(f, k) + by * item(g, k - shift)
+  }
+
+  decreases total.size + f.size + g.size + shift
+  claim value(total, x) == value(f, x) + by * x.power(shift) * value(g, x)
+
+  if total.size + f.size + g.size + shift > 0 {
+    rest = if shift > 0 { g } else { tail(g) }
+    less = max(shift - 1, 0)
+    prove every k in 0..max(max(tail(total).size, tail(f).size), rest.size + less) {
+      item(tail(total), k) == item(tail(f), k) + by * item(rest, k - less)
+    } by {
+      prove item(total, k + 1) == item(f, k + 1) + by * item(g, k + 1 - shift)
+    }
+
+    value_of_items(tail(total), tail(f), by, rest, less, x)
+    prove item(total, 0) == item(f, 0) + by * item(g, -shift)
+  }
+}
+
+pub proof fn value_of_plus(f: [Int], by: Int, g: [Int], x: Int) {
+  about value(plus(f, by, g), x)
+  claim value(plus(f, by, g), x) == value(f, x) + by * value(g, x)
+
+  value_of_items(plus(f, by, g), f, by, g, 0, x)
+}
+
+proof fn only_the_start_counts(f: [Int], start: [Int], g: [Int], k: Int, count: Int) {
+  require start.is_prefix_of(f), count <= start.size
+  claim partial_product(f, g, k, count) == partial_product(start, g, k, count)
+
+  if count > 0 { only_the_start_counts(f, start, g, k, count - 1) }
+}
+
+pub proof fn value_of_times(f: [Int], g: [Int], x: Int) {
+  about value(times(f, g), x)
+
+  decreases f.size
+
+  claim value(times(f, g), x) == value(f, x) * value(g, x)
+
+  if f.size == 0 {
+    zeros_have_no_value(times(f, g), x)
+  } else {
+    last = f.size - 1
+    prove every k in 0..f.size + g.size {
+      item(times(f, g), k) == item(times(f[..last], g), k) + f[last] * item(g, k - last)
+    } by {
+      item_of_times(f, g, k, f.size)
+      item_of_times(f[..last], g, k, last)
+      only_the_start_counts(f, f[..last], g, k, last)
+    }
+
+    value_of_items(times(f, g), times(f[..last], g), f[last], g, last, x)
+    value_of_items(f, f[..last], f[last], [1], last, x)
+    value_of_times(f[..last], g, x)
+  }
+}
+
+proof fn zeros_have_no_value(f: [Int], x: Int) {
+  require every n in f { n == 0 }
+  claim value(f, x) == 0
+
+  if f.size > 0 { zeros_have_no_value(f[1..], x) }
+}
+
+pub proof fn value_of_raised(f: [Int], n: Int, x: Int) {
+  about value(raised(f, n), x)
+  claim value(raised(f, n), x) == value(f, x).power(n)
+
+  if n > 0 { value_of_raised(f, n - 1, x) }
+}
+
+pub proof fn zeros_add_nothing(f: [Int], g: [Int], k: Int, count: Int) {
+  require every n in f { n == 0 }
+  claim partial_product(f, g, k, count) == 0
+
+  if count > 0 { zeros_add_nothing(f, g, k, count - 1) }
+}
+
+pub proof fn one_item_changes(f: [Int], changed: [Int], at: Int, g: [Int], k: Int, count: Int) {
+  require 0 <= at < f.size,
+    changed.size == f.size,
+    every i in 0..f.size { i == at or changed[i] == f[i] }
+  claim partial_product(changed, g, k, count)
+    == partial_product(f, g, k, count)
+      + if at < count { (changed[at] - f[at]) * item(g, k - at) } else { 0 }
+
+  if count > 0 { one_item_changes(f, changed, at, g, k, count - 1) }
+}
+
+// Adding modulus - by times a number takes away `by` times it.
+pub proof fn taking_away(after: Int, before: Int, n: Int, by: Int, modulus: Int) {
+  require modulus > 0, are_congruent(after, before + n * ((modulus - by) % modulus), modulus)
+  claim are_congruent(after + by * n, before, modulus)
+
+  numbers.divides_multiple(modulus, 1)
+  numbers.divides_combination(
+    modulus,
+    after - (before + n * ((modulus - by) % modulus)),
+    1,
+    modulus,
+    n - n * ((modulus - by) / modulus),
+  )
+}
