@@ -44,3 +44,11 @@ pub fn to_poly(coefficients: [Integer], letter: Char) -> Poly {
 
 // The length of the largest coefficient, in machine words.
 pub fn words(f: [Integer]) -> Size { f.map(n => numbers.words(n)).max() else 0 }
+
+pub spec fn values_of_each(factors: [List<Integer>]) -> [List<Int>] {
+  opaque
+
+  claim result.size == factors.size, every at, factor in factors { result[at] == values(factor) }
+
+  factors.map(factor => values(factor))
+}

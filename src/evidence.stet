@@ -114,6 +114,12 @@ fn has_no_recombination(
   bound: Integer,
   edit budget: Budget,
 ) -> Bool {
+  claim if succeeds and result {
+    piece.is_in_one_letter()
+      and grounds.factors_modulo_prime(piece.as_list(), start)
+      and every lift in lifts { grounds.is_lift(piece.as_list(), start, lift) }
+  }
+
   [letter] = piece.letters() else return false
   last = lifts.last() else return false
   f = dense.of(piece, edit budget)

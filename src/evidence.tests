@@ -126,3 +126,19 @@ test "a substitution that keeps the degree" {
   // One factor loses the degree that the other gains.
   expect not is_believed("(y - x^2 + 1)(y^2 + 2)", by_putting("x^2", "x^4 + 2", :eisenstein(2)))
 }
+
+fn lift_of(modulus: Int, factors: [List<Int>]) -> Lift {
+  Lift {
+    modulus: numbers.whole(modulus),
+    factors: factors.map(factor => factor.map(n => numbers.whole(n))),
+  }
+}
+
+// Both factors are x + 2 modulo 3, so they lift in many ways, and this way hides the split.
+test "a repeated factor modulo the prime proves nothing" {
+  start = Remainders { prime: 3, factors: [[2, 1], [2, 1]] }
+  lift = lift_of(6561, [[-1 - 2187, 1], [-4 + 2187, 1]])
+  var budget = Budget()
+  expect lift.is_true_of(dense.of(poly_of("(x - 1)(x - 4)"), edit budget), start, edit budget)
+  expect not is_believed("(x - 1)(x - 4)", :no_recombination(start, [lift], numbers.whole(28)))
+}

@@ -2,7 +2,9 @@
 // is proved to pass a reason only if this is true. Nothing here calls the code that it describes.
 import ./coefficients { agree_modulo, is_monic, product_of }
 import ./combinations
+import ./dense
 import ./evidence { Reason }
+import ./lifting { Lift }
 import ./monomial
 import ./numbers { Whole, divides_exactly }
 import ./poly { Poly }
@@ -24,7 +26,9 @@ pub spec fn hold(piece: Poly, reason: Reason) -> Bool {
     :after_substituting(replacements, image, inner) => is_image(piece, replacements, image)
       and inner is not :linear_in(_) | :after_substituting(_, _, _)
       and hold(image, inner)
-    else => true
+    :no_recombination(start, lifts, _) => piece.is_in_one_letter()
+      and factors_modulo_prime(piece.as_list(), start)
+      and every lift in lifts { is_lift(piece.as_list(), start, lift) }
   }
 }
 
@@ -114,4 +118,22 @@ pub spec fn add_up_to(factors: [List<Int>], degree: Int) -> Bool {
   last = factors.last() else return degree == 0
   others = factors[..factors.size - 1]
   add_up_to(others, degree) or add_up_to(others, degree - (last.size - 1))
+}
+
+// The modulus is a power of the prime. Modulo it `f` is a number times the lifted factors, and
+// modulo the prime those are the factors of `start`.
+pub spec fn is_lift(f: [Int], start: Remainders, lift: Lift) -> Bool {
+  leading = f.last() else return false
+  factors = dense.values_of_each(lift.factors)
+  (any k: Whole {
+    k.value >= 1 and lift.modulus.value() == start.prime.power(k.value)
+  })
+    and are_lifted(factors, start)
+    and agree_modulo(f, product_of(leading, factors), lift.modulus.value())
+}
+
+pub spec fn are_lifted(factors: [List<Int>], start: Remainders) -> Bool {
+  factors.size == start.factors.size and every at, factor in factors {
+    is_monic(factor) and agree_modulo(factor, start.factors[at], start.prime)
+  }
 }

@@ -1,7 +1,10 @@
 // Hensel lifting: turns factors modulo a prime p into factors modulo p^2, then p^4, and so on.
 import big { Integer }
+import ./coefficients { agree_modulo, are_congruent, item, partial_product, product_of, times }
+import ./dense { values, values_of_each }
 import ./field { Field }
-import ./numbers { whole }
+import ./grounds
+import ./numbers { Whole, whole }
 import ./remainders { Remainders }
 import ./work { Budget }
 
@@ -10,10 +13,32 @@ pub data Lift { modulus: Integer, factors: List<List<Integer>> }
 
 // Polynomials in one letter modulo a number. Coefficients are kept as near to 0 as they can be, so
 // a small negative number is recognized as itself.
-pub data Ring { modulus: Integer }
+pub data Ring { modulus: Integer } where modulus.sign() > 0
+
+pub spec fn Ring.is_reduced(self, n: Int) -> Bool { -@modulus.value() < 2 * n <= @modulus.value() }
 
 pub fn Ring.reduce(self, n: Integer) -> Integer {
+  claim are_congruent(result.value(), n.value(), @modulus.value()) and @is_reduced(result.value())
+
   remainder = numbers.remainder(n, @modulus)
+  proof {
+    numbers.divides_multiple(@modulus.value(), 1)
+    numbers.divides_combination(
+      @modulus.value(),
+      n.value() - remainder.value(),
+      -1,
+      @modulus.value(),
+      0,
+    )
+    numbers.divides_combination(
+      @modulus.value(),
+      n.value() - remainder.value(),
+      -1,
+      @modulus.value(),
+      -1,
+    )
+  }
+
   if remainder.shl(1).compare(@modulus) > 0 { remainder.sub(@modulus) } else { remainder }
 }
 
@@ -23,9 +48,22 @@ pub fn Ring.steps(self) -> Size {
 }
 
 pub fn Ring.reduce_all(self, f: [Integer], edit budget: Budget) -> List<Integer> {
+  claim if succeeds { agree_modulo(values(result), values(f), @modulus.value()) }
+  claim if succeeds {
+    every n in result { @is_reduced(n.value()) }
+  }
+
   budget.spend(3 * f.size, @steps())
   var reduced = f.map(n => @reduce(n))
-  while reduced.last() is some(n) and n.is_zero() { _ = reduced.pop() }
+  while reduced.last() is some(n) and n.is_zero() {
+    invariant reduced.size <= f.size, every each in reduced { @is_reduced(each.value()) }
+    invariant every k in 0..f.size {
+      are_congruent(item(values(reduced), k), f[k].value(), @modulus.value())
+    }
+
+    _ = reduced.pop()
+  }
+
   reduced
 }
 
@@ -37,11 +75,38 @@ fn Ring.add_product(
   g: [Integer],
   edit budget: Budget,
 ) -> List<Integer> {
+  claim if succeeds and start.is_empty() {
+    agree_modulo(values(result), times(values(f), values(g)), @modulus.value())
+  }
+
+  claim if succeeds {
+    every n in result { @is_reduced(n.value()) }
+  }
+
   budget.spend(f.size * g.size, @steps())
   var total = copy start
   total.grow_to(f.size + g.size, whole(0))
   for i, a in f {
-    for j, b in g { total[i + j] = total[i + j].add(a.mul(b)) }
+    invariant if start.is_empty() {
+      total.size == f.size + g.size
+        and every k, n in total { n.value() == partial_product(values(f), values(g), k, i) }
+    }
+
+    for j, b in g {
+      invariant if start.is_empty() {
+        total.size == f.size + g.size and every k, n in total {
+          n.value() == partial_product(values(f), values(g), k, if k < i + j { i + 1 } else { i })
+        }
+      }
+
+      total[i + j] = total[i + j].add(a.mul(b))
+    }
+  }
+
+  prove every k in 0..total.size {
+    item(times(values(f), values(g)), k) == partial_product(values(f), values(g), k, f.size)
+  } by {
+    coefficients.item_of_times(values(f), values(g), k, f.size)
   }
 
   @reduce_all(total, edit budget)
@@ -54,8 +119,36 @@ pub fn Ring.product(
   factors: [List<Integer>],
   edit budget: Budget,
 ) -> List<Integer> {
+  claim if succeeds {
+    agree_modulo(
+      values(result),
+      product_of(scale.value(), values_of_each(factors)),
+      @modulus.value(),
+    )
+  }
+
+  claim if succeeds {
+    every n in result { @is_reduced(n.value()) }
+  }
+
   var total = @reduce_all([scale], edit budget)
-  for factor in factors { total = @add_product([], total, factor, edit budget) }
+  for at, factor in factors {
+    spec exact = product_of(scale.value(), values_of_each(factors)[..at])
+
+    invariant agree_modulo(values(total), exact, @modulus.value()),
+      every n in total { @is_reduced(n.value()) }
+
+    spec before = values(total)
+    total = @add_product([], total, factor, edit budget)
+    proof coefficients.products_agree(
+      values(total),
+      before,
+      exact,
+      values(factor),
+      @modulus.value(),
+    )
+  }
+
   total
 }
 
@@ -127,14 +220,57 @@ fn improved(ring: Ring, f: [Integer], last: Approximation, edit budget: Budget) 
 // Tests that the modulus is a power of the prime, that the factors are those of `start` when
 // they're taken modulo the prime, and that they multiply to `f`.
 pub fn Lift.is_true_of(self, f: [Integer], start: Remainders, edit budget: Budget) -> Bool {
-  ring = Ring { modulus: @modulus }
-  field = Field { prime: start.prime }
+  claim if succeeds and result { grounds.is_lift(values(f), start, self) }
+
   var power = whole(start.prime)
-  while power.compare(@modulus) < 0 { power = power.pow(2) }
-  power == @modulus
-    and @factors.all(factor => factor.last() is some(n) and numbers.is_one(n))
-    and @factors.map(factor => field.reduce(factor, edit budget)) == start.factors
-    and ring.product(f[f.size - 1], @factors, edit budget) == ring.reduce_all(f, edit budget)
+  spec var exponent = 1
+  while power.compare(@modulus) < 0 {
+    invariant exponent >= 1, power.value() == start.prime.power(exponent)
+
+    proof power_of_sum(start.prime, exponent, exponent)
+    power = power.mul(power)
+    spec exponent += exponent
+  }
+
+  if power != @modulus { return false }
+  prove @modulus.value() == start.prime.power(Whole { value: exponent }.value)
+  if not are_lifted(@factors, start, edit budget) { return false }
+
+  ring = Ring { modulus: @modulus }
+  reduced = ring.reduce_all(f, edit budget)
+  if ring.product(f[f.size - 1], @factors, edit budget) != reduced { return false }
+
+  proof {
+    coefficients.agree_with_itself(values(f), @modulus.value())
+    coefficients.agree_in_turn(values(f), values(f), values(reduced), @modulus.value())
+    coefficients.agree_in_turn(
+      values(f),
+      values(reduced),
+      product_of(f[f.size - 1].value(), values_of_each(@factors)),
+      @modulus.value(),
+    )
+  }
+
+  true
+}
+
+fn are_lifted(factors: [List<Integer>], start: Remainders, edit budget: Budget) -> Bool {
+  claim if succeeds and result { grounds.are_lifted(values_of_each(factors), start) }
+
+  if factors.size != start.factors.size { return false }
+
+  field = Field { prime: start.prime }
+  for at, factor in factors {
+    invariant every i in 0..at {
+      coefficients.is_monic(values(factors[i]))
+        and agree_modulo(values(factors[i]), start.factors[i], start.prime)
+    }
+
+    if factor.size < 2 or not numbers.is_one(factor[factor.size - 1]) { return false }
+    if field.reduce(factor, edit budget) != start.factors[at] { return false }
+  }
+
+  true
 }
 
 pub fn Lift.text(self, leading: Integer, letter: Char) -> Text {
