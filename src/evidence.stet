@@ -7,10 +7,10 @@ import ./grounds
 import ./lifting { Lift }
 import ./numbers
 import ./poly { Poly }
-import ./recombination
 import ./remainders { Remainders }
 import ./roots { Fraction }
 import ./substitution { Replacement }
+import ./trial
 import ./work { Budget }
 
 pub type Reason =
@@ -116,19 +116,16 @@ fn has_no_recombination(
 ) -> Bool {
   claim if succeeds and result {
     piece.is_in_one_letter()
-      and grounds.factors_modulo_prime(piece.as_list(), start)
-      and every lift in lifts { grounds.is_lift(piece.as_list(), start, lift) }
+      and grounds.lifts_show_no_factor(piece.as_list(), start, lifts, bound.value())
   }
 
-  [letter] = piece.letters() else return false
+  if piece.letters().size != 1 { return false }
+
   last = lifts.last() else return false
   f = dense.of(piece, edit budget)
-  not f[0].is_zero()
-    and start.is_true_of(f, edit budget)
+  start.is_true_of(f, edit budget)
     and lifts.all(lift => lift.is_true_of(f, start, edit budget))
-    and bound == recombination.coefficient_bound(f, edit budget)
-    and last.modulus.compare(bound.mul_int(2)) > 0
-    and recombination.first_divisor(piece, letter, last, 1, edit budget) is none
+    and trial.finds_no_factor(f, last, bound, edit budget)
 }
 
 // Returns none unless the piece is a quadratic in one letter.

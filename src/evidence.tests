@@ -1,4 +1,5 @@
 import ./helpers { poly_of }
+import ./recombination
 
 fn is_believed(text: Str, reason: Reason) -> Bool {
   var budget = Budget()
@@ -141,4 +142,13 @@ test "a repeated factor modulo the prime proves nothing" {
   var budget = Budget()
   expect lift.is_true_of(dense.of(poly_of("(x - 1)(x - 4)"), edit budget), start, edit budget)
   expect not is_believed("(x - 1)(x - 4)", :no_recombination(start, [lift], numbers.whole(28)))
+}
+
+// x^4 + 1 has a norm below 2, so its bound is 2^4 times that.
+test "the bound has to be Mignotte's, and the modulus over twice it" {
+  expect is_believed("x^4 + 1", by_recombination("x^4 + 1", 3, 80, stated_bound: each(32, 40)))
+  expect not is_believed(
+    "x^4 + 1",
+    by_recombination("x^4 + 1", 3, 80, stated_bound: each(-40, 2, 22, 41, 80)),
+  )
 }

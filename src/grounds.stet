@@ -1,6 +1,6 @@
 // What each reason says about a piece, in the terms of the theorem that it cites. `evidence.check`
 // is proved to pass a reason only if this is true. Nothing here calls the code that it describes.
-import ./coefficients { agree_modulo, is_monic, product_of }
+import ./coefficients { agree_modulo, is_monic, plus, product_of, times }
 import ./combinations
 import ./dense
 import ./evidence { Reason }
@@ -22,13 +22,12 @@ pub spec fn hold(piece: Poly, reason: Reason) -> Bool {
       piece.is_in_one_letter() and is_cubic_without_root(piece.as_list(), tried)
     :eisenstein(prime) => piece.is_in_one_letter() and meets_eisenstein(piece.as_list(), prime)
     :degrees(all) => piece.is_in_one_letter() and has_no_allowed_degree(piece.as_list(), all)
+    :no_recombination(start, lifts, bound) => piece.is_in_one_letter()
+      and lifts_show_no_factor(piece.as_list(), start, lifts, bound.value())
     :linear_in(letter) => is_simply_linear(piece, letter)
     :after_substituting(replacements, image, inner) => is_image(piece, replacements, image)
       and inner is not :linear_in(_) | :after_substituting(_, _, _)
       and hold(image, inner)
-    :no_recombination(start, lifts, _) => piece.is_in_one_letter()
-      and factors_modulo_prime(piece.as_list(), start)
-      and every lift in lifts { is_lift(piece.as_list(), start, lift) }
   }
 }
 
@@ -136,4 +135,74 @@ pub spec fn are_lifted(factors: [List<Int>], start: Remainders) -> Bool {
   factors.size == start.factors.size and every at, factor in factors {
     is_monic(factor) and agree_modulo(factor, start.factors[at], start.prime)
   }
+}
+
+pub spec fn lifts_show_no_factor(f: [Int], start: Remainders, lifts: [Lift], bound: Int) -> Bool {
+  last = lifts.last() else return false
+  factors_modulo_prime(f, start)
+    and (every lift in lifts { is_lift(f, start, lift) })
+    and has_no_recombination(f, last, bound)
+}
+
+pub spec fn has_no_recombination(f: [Int], lift: Lift, bound: Int) -> Bool {
+  modulus = lift.modulus.value()
+  bounds_every_factor(bound, f) and modulus > 2 * bound and every found: Recombination {
+    not is_recombination(f, dense.values_of_each(lift.factors), modulus, found)
+  }
+}
+
+// `chosen` has the positions of some lifted factors, and `g` and `h` are the parts of a split.
+pub spec data Recombination { chosen: List<Int>, g: List<Int>, h: List<Int> }
+
+// What any split of `f` would give, by Hensel's lemma and Mignotte's bound, once both its parts are
+// scaled to start as `f` does: one of them is congruent to a product of up to half the factors.
+pub spec fn is_recombination(
+  f: [Int],
+  factors: [List<Int>],
+  modulus: Int,
+  found: Recombination,
+) -> Bool {
+  leading = f.last() else return false
+  chosen = found.chosen
+  product = product_of(leading, picked(factors, chosen))
+  1 <= chosen.size <= factors.size / 2
+    and (every at in chosen { 0 <= at < factors.size })
+    and (every i in 1..chosen.size { chosen[i - 1] < chosen[i] })
+    and found.g.size == product.size
+    and agree_modulo(found.g, product, modulus)
+    and meets_mignotte(found.g, f)
+    and found.h.size >= 1
+    and times(found.g, found.h) == plus([], leading, f)
+}
+
+pub spec fn picked(factors: [List<Int>], chosen: [Int]) -> [List<Int>] {
+  opaque
+
+  claim result.size == chosen.size
+  claim every i, at in chosen {
+    if 0 <= at < factors.size { result[i] == factors[at] }
+  }
+
+  chosen.map(at => factors.get(at) else [])
+}
+
+// In a scaled factor of degree d, the coefficient of x^i is at most C(d, i) times the norm of `f`.
+pub spec fn meets_mignotte(g: [Int], f: [Int]) -> Bool {
+  g.size <= f.size and every i, n in g {
+    n * n <= binomial(g.size - 1, i) * binomial(g.size - 1, i) * norm_squared(f)
+  }
+}
+
+pub spec fn bounds_every_factor(bound: Int, f: [Int]) -> Bool {
+  every found: Recombination {
+    if meets_mignotte(found.g, f) {
+      every n in found.g { -bound <= n <= bound }
+    }
+  }
+}
+
+pub spec fn norm_squared(f: [Int]) -> Int { f.sum(n => n * n) }
+
+pub spec fn binomial(n: Int, k: Int) -> Int {
+  if n > 0 { binomial(n - 1, k - 1) + binomial(n - 1, k) } else if k == 0 { 1 } else { 0 }
 }

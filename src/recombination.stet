@@ -150,9 +150,3 @@ pub fn lifting_lines(piece: Poly, start: Remainders, lifts: [Lift]) -> List<Text
   (leading, letter) = (piece.terms[0].coefficient, piece.letters()[0])
   ["{start.text(leading, letter)}."] + lifts[1..].map(lift => "{lift.text(leading, letter)}.")
 }
-
-test "every choice comes up once" {
-  var chosen: List<Size> = [0, 1], seen: List<List<Size>> = [copy chosen]
-  while advance(edit chosen, 4) { seen.push(copy chosen) }
-  expect seen == [[0, 1], [0, 2], [0, 3], [1, 2], [1, 3], [2, 3]]
-}

@@ -225,3 +225,17 @@ pub proof fn taking_away(after: Int, before: Int, n: Int, by: Int, modulus: Int)
     n - n * ((modulus - by) / modulus),
   )
 }
+
+pub proof fn ends_of_times(f: [Int], g: [Int]) {
+  require f.size >= 1, g.size >= 1
+
+  spec total = times(f, g)
+  claim total[0] == f[0] * g[0], total[total.size - 1] == f[f.size - 1] * g[g.size - 1]
+  claim item(total, total.size - 2)
+    == f[f.size - 1] * item(g, g.size - 2) + item(f, f.size - 2) * g[g.size - 1]
+
+  prove every count in 1..f.size + 1 { partial_product(f, g, 0, count) == f[0] * g[0] }
+  nothing_outside(f, g, total.size - 1, f.size - 1)
+  nothing_outside(f, g, total.size - 2, f.size - 2)
+  item_of_times(f, g, total.size - 2, f.size)
+}
