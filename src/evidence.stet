@@ -25,12 +25,16 @@ pub type Reason =
 
 pub type Unsplittable { pub readonly piece: Poly, pub readonly reason: Reason }
   claim grounds.hold(@piece, @reason)
+  claim if grounds.is_elementary(@reason) { not grounds.can_split(@piece) }
 
 // Returns none unless the reason holds for this piece.
 pub fn check(piece: Poly, take reason: Reason, edit budget: Budget) -> Unsplittable? {
   claim if succeeds and result is some(proved) { proved.piece == piece }
 
-  if holds(piece, reason, edit budget) { Unsplittable { piece, reason } } else { none }
+  if not holds(piece, reason, edit budget) { return none }
+
+  proof if grounds.is_elementary(reason) { grounds.rule_out_a_split(piece, reason) }
+  Unsplittable { piece, reason }
 }
 
 fn holds(piece: Poly, reason: Reason, edit budget: Budget) -> Bool {

@@ -7,10 +7,42 @@ import ./evidence { Reason }
 import ./lifting { Lift }
 import ./monomial
 import ./numbers { Whole, divides_exactly }
+import ./points { Point }
 import ./poly { Poly }
+import ./proofs/products
 import ./remainders { Remainders }
 import ./roots { Fraction }
 import ./substitution { Replacement }
+
+pub spec fn is_product(piece: Poly, g: Poly, h: Poly) -> Bool {
+  every point: Point { g.value(point) * h.value(point) == piece.value(point) }
+}
+
+pub spec fn is_split(piece: Poly, g: Poly, h: Poly) -> Bool {
+  is_product(piece, g, h) and not g.is_unit() and not h.is_unit()
+}
+
+// It's a product of two polynomials, in any letters, of which neither is 1 or -1.
+pub spec fn can_split(piece: Poly) -> Bool {
+  any g: Poly {
+    any h: Poly { is_split(piece, g, h) }
+  }
+}
+
+// The reasons whose theorems are proved here.
+pub spec fn is_elementary(reason: Reason) -> Bool { reason is :degree_one | :linear_in(_) }
+
+pub proof fn rule_out_a_split(piece: Poly, reason: Reason) {
+  require hold(piece, reason), is_elementary(reason)
+  claim not can_split(piece)
+
+  prove every g: Poly {
+    every h: Poly { not is_split(piece, g, h) }
+  } by {
+    products.parts_have_degrees(piece, g, h)
+    if reason is :linear_in(letter) { products.simply_linear_has_no_split(piece, g, h, letter) }
+  }
+}
 
 pub spec fn hold(piece: Poly, reason: Reason) -> Bool {
   degree = piece.top_degree()
