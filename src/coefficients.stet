@@ -2,7 +2,7 @@
 // may end in zeros.
 part proofs/coefficients
 
-import ./numbers { divides_exactly }
+import ./numbers { Whole, divides_exactly }
 
 pub spec fn item(f: [Int], i: Int) -> Int {
   if 0 <= i < f.size { f[i] } else { 0 }

@@ -9,6 +9,7 @@ import ./monomial
 import ./numbers { Whole, divides_exactly }
 import ./points { Point }
 import ./poly { Poly }
+import ./proofs/classroom
 import ./proofs/products
 import ./remainders { Remainders }
 import ./roots { Fraction }
@@ -26,6 +27,37 @@ pub spec fn is_split(piece: Poly, g: Poly, h: Poly) -> Bool {
 pub spec fn can_split(piece: Poly) -> Bool {
   any g: Poly {
     any h: Poly { is_split(piece, g, h) }
+  }
+}
+
+// Two lists of coefficients, each of degree 1 or more, that multiply to `scale` times `f`.
+pub spec data Parts { g: List<Int>, h: List<Int> }
+
+pub spec fn Parts.split(self, f: [Int], scale: Int) -> Bool {
+  @g.size >= 2
+    and @h.size >= 2
+    and @g.size + @h.size - 1 == f.size
+    and f[f.size - 1] != 0
+    and every x: Whole {
+      coefficients.value(@g, x.value) * coefficients.value(@h, x.value)
+        == scale * coefficients.value(f, x.value)
+    }
+}
+
+pub spec fn list_can_split(f: [Int]) -> Bool {
+  any parts: Parts { parts.split(f, 1) }
+}
+
+pub proof fn rule_out_a_split_of_the_list(piece: Poly, reason: Reason) {
+  require hold(piece, reason),
+    reason is :degree_one | :discriminant(_) | :no_rational_root(_) | :eisenstein(_)
+  claim not list_can_split(piece.as_list())
+
+  f = piece.as_list()
+  prove every parts: Parts { not parts.split(f, 1) } by {
+    if reason is :discriminant(_) { classroom.discriminant_is_square(f, parts) }
+    if reason is :no_rational_root(tried) { classroom.cubic_has_root(f, parts, tried) }
+    if reason is :eisenstein(prime) { classroom.eisenstein_fails(f, parts, prime) }
   }
 }
 

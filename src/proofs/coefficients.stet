@@ -179,7 +179,7 @@ pub proof fn value_of_times(f: [Int], g: [Int], x: Int) {
   }
 }
 
-proof fn zeros_have_no_value(f: [Int], x: Int) {
+pub proof fn zeros_have_no_value(f: [Int], x: Int) {
   require every n in f { n == 0 }
   claim value(f, x) == 0
 
@@ -238,4 +238,34 @@ pub proof fn ends_of_times(f: [Int], g: [Int]) {
   nothing_outside(f, g, total.size - 1, f.size - 1)
   nothing_outside(f, g, total.size - 2, f.size - 2)
   item_of_times(f, g, total.size - 2, f.size)
+}
+
+pub proof fn values_decide_items(f: [Int], scale: Int, g: [Int], k: Int) {
+  require every x: Whole { value(f, x.value) == scale * value(g, x.value) }
+  claim item(f, k) == scale * item(g, k)
+
+  prove every x: Whole { value(plus(f, -scale, g), x.value) == 0 } by {
+    value_of_plus(f, -scale, g, x.value)
+  }
+
+  no_value_means_zeros(plus(f, -scale, g))
+  prove item(plus(f, -scale, g), k) == 0
+}
+
+// Every positive x divides the first item, so that's 0, and then the same goes for the rest.
+proof fn no_value_means_zeros(f: [Int]) {
+  require every x: Whole { x.value <= 0 or value(f, x.value) == 0 }
+  decreases f.size
+  claim every n in f { n == 0 }
+
+  if f.size > 0 {
+    large = Whole { value: max(f[0], -f[0]) + 1 }
+    prove value(f, large.value) == 0
+    prove f[0] == 0
+    prove every x: Whole { x.value <= 0 or value(f[1..], x.value) == 0 } by {
+      prove value(f, x.value) == 0
+    }
+
+    no_value_means_zeros(f[1..])
+  }
 }

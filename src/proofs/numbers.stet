@@ -49,3 +49,5 @@ pub proof fn no_square_between(root: Int, n: Int) {
     cases other.value < -root, other.value > root
   }
 }
+
+pub proof fn makes_a_square(root: Whole) { claim is_square(root.value * root.value) }
