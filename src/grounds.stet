@@ -1,5 +1,10 @@
 // What each reason says about a piece, in the terms of the theorem that it cites. `evidence.check`
 // is proved to pass a reason only if this is true. Nothing here calls the code that it describes.
+//
+// `rule_out_a_split` proves those theorems too, except for the two reasons that work modulo a
+// prime.
+part proofs/grounds
+
 import ./coefficients { agree_modulo, is_monic, plus, product_of, times }
 import ./combinations
 import ./dense
@@ -10,71 +15,11 @@ import ./numbers { Whole, divides_exactly }
 import ./points { Point }
 import ./poly { Poly }
 import ./proofs/classroom
+import ./proofs/lines
 import ./proofs/products
 import ./remainders { Remainders }
 import ./roots { Fraction }
 import ./substitution { Replacement }
-
-pub spec fn is_product(piece: Poly, g: Poly, h: Poly) -> Bool {
-  every point: Point { g.value(point) * h.value(point) == piece.value(point) }
-}
-
-pub spec fn is_split(piece: Poly, g: Poly, h: Poly) -> Bool {
-  is_product(piece, g, h) and not g.is_unit() and not h.is_unit()
-}
-
-// It's a product of two polynomials, in any letters, of which neither is 1 or -1.
-pub spec fn can_split(piece: Poly) -> Bool {
-  any g: Poly {
-    any h: Poly { is_split(piece, g, h) }
-  }
-}
-
-// Two lists of coefficients, each of degree 1 or more, that multiply to `scale` times `f`.
-pub spec data Parts { g: List<Int>, h: List<Int> }
-
-pub spec fn Parts.split(self, f: [Int], scale: Int) -> Bool {
-  @g.size >= 2
-    and @h.size >= 2
-    and @g.size + @h.size - 1 == f.size
-    and f[f.size - 1] != 0
-    and every x: Whole {
-      coefficients.value(@g, x.value) * coefficients.value(@h, x.value)
-        == scale * coefficients.value(f, x.value)
-    }
-}
-
-pub spec fn list_can_split(f: [Int]) -> Bool {
-  any parts: Parts { parts.split(f, 1) }
-}
-
-pub proof fn rule_out_a_split_of_the_list(piece: Poly, reason: Reason) {
-  require hold(piece, reason),
-    reason is :degree_one | :discriminant(_) | :no_rational_root(_) | :eisenstein(_)
-  claim not list_can_split(piece.as_list())
-
-  f = piece.as_list()
-  prove every parts: Parts { not parts.split(f, 1) } by {
-    if reason is :discriminant(_) { classroom.discriminant_is_square(f, parts) }
-    if reason is :no_rational_root(tried) { classroom.cubic_has_root(f, parts, tried) }
-    if reason is :eisenstein(prime) { classroom.eisenstein_fails(f, parts, prime) }
-  }
-}
-
-// The reasons whose theorems are proved here.
-pub spec fn is_elementary(reason: Reason) -> Bool { reason is :degree_one | :linear_in(_) }
-
-pub proof fn rule_out_a_split(piece: Poly, reason: Reason) {
-  require hold(piece, reason), is_elementary(reason)
-  claim not can_split(piece)
-
-  prove every g: Poly {
-    every h: Poly { not is_split(piece, g, h) }
-  } by {
-    products.parts_have_degrees(piece, g, h)
-    if reason is :linear_in(letter) { products.simply_linear_has_no_split(piece, g, h, letter) }
-  }
-}
 
 pub spec fn hold(piece: Poly, reason: Reason) -> Bool {
   degree = piece.top_degree()
@@ -92,6 +37,30 @@ pub spec fn hold(piece: Poly, reason: Reason) -> Bool {
     :after_substituting(replacements, image, inner) => is_image(piece, replacements, image)
       and inner is not :linear_in(_) | :after_substituting(_, _, _)
       and hold(image, inner)
+  }
+}
+
+pub spec fn is_product(piece: Poly, g: Poly, h: Poly) -> Bool {
+  every point: Point { g.value(point) * h.value(point) == piece.value(point) }
+}
+
+pub spec fn is_split(piece: Poly, g: Poly, h: Poly) -> Bool {
+  is_product(piece, g, h) and not g.is_unit() and not h.is_unit()
+}
+
+// It's a product of two polynomials, in any letters, of which neither is 1 or -1.
+pub spec fn can_split(piece: Poly) -> Bool {
+  any g: Poly {
+    any h: Poly { is_split(piece, g, h) }
+  }
+}
+
+// The reasons that a classroom would give. The others work modulo a prime.
+pub spec fn is_elementary(reason: Reason) -> Bool {
+  match reason {
+    :degree_one | :discriminant(_) | :no_rational_root(_) | :eisenstein(_) | :linear_in(_) => true
+    :degrees(_) | :no_recombination(_, _, _) => false
+    :after_substituting(_, _, inner) => is_elementary(inner)
   }
 }
 
