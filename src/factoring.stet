@@ -63,13 +63,26 @@ pub fn factor(original: Poly, edit budget: Budget, known: [Unsplittable] = []) -
   Factorization { original, factors, steps }
 }
 
+// A number, or a letter on its own, needs no proof.
+pub spec fn is_plain(piece: Poly) -> Bool {
+  piece.top_degree() == 0
+    or (piece.terms is [term] and piece.top_degree() == 1 and term.coefficient.value() == 1)
+}
+
+pub spec fn has_proof(steps: [Step], piece: Poly) -> Bool {
+  any step in steps { step is :unsplittable(proved) and proved.piece == piece }
+}
+
 fn is_number_or_letter(piece: Poly) -> Bool {
+  claim result == is_plain(piece)
+
   if piece.degree() == 0 { return true }
   piece.terms is [term] and piece.degree() == 1 and term.coefficient.to_int() == 1
 }
 
 fn proof_among(steps: [Step], piece: Poly) -> Unsplittable? {
   claim if result is some(proved) { proved.piece == piece }
+  claim (result is not none) == has_proof(steps, piece)
 
   for step in steps {
     if step is :unsplittable(proved) and proved.piece == piece { return proved }
@@ -97,6 +110,10 @@ pub fn Factorization.is_proper(self) -> Bool {
 
 // The factors that are neither numbers, nor letters, nor proved unsplittable.
 pub fn Factorization.undecided(self) -> List<Poly> {
+  claim every factor in @factors {
+    result.has(factor.base) == not (is_plain(factor.base) or has_proof(@steps, factor.base))
+  }
+
   pieces = @factors.map(factor => factor.base)
   pieces.filter(piece => not is_number_or_letter(piece) and proof_among(@steps, piece) is none)
 }

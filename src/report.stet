@@ -5,6 +5,7 @@ import ./evidence { Unsplittable }
 import ./expansion
 import ./factoring { Factorization, Step }
 import ./notation { Expression, Unreadable }
+import ./points { Point }
 import ./poly { Poly }
 import ./product
 import ./verdict { Verdict }
@@ -73,6 +74,33 @@ fn Settings.reading_budget(self) -> Budget { Budget(max(@limit, work.default_lim
 
 fn work_through(text: Str, settings: Settings) -> Report {
   (problem, given) = read_problem(text)
+  work_out(problem, given, settings)
+}
+
+spec fn are_equal(a: Expression, b: Expression) -> Bool {
+  every point: Point { a.value(point) == b.value(point) }
+}
+
+fn work_out(problem: Expression, given: Answer?, settings: Settings) -> Report {
+  // The verdict is about the two sides as they were read, and an answer always gets one.
+  claim if succeeds and given is some(answer) {
+    match result.outcome {
+      :wrong => not are_equal(problem, answer.expression)
+      :right | :unfinished => are_equal(problem, answer.expression)
+      :undecided => true
+      :factored | :unreadable => false
+    }
+  }
+
+  // A problem with no answer counts as factored only with a proof for every piece.
+  claim if succeeds and result.outcome is :factored {
+    any found: Factorization {
+      expansion.is_expansion(found.original, problem) and every factor in found.factors {
+        factoring.is_plain(factor.base) or factoring.has_proof(found.steps, factor.base)
+      }
+    }
+  }
+
   var reading = settings.reading_budget(), search = Budget(settings.limit)
   found = factoring.factor(expansion.expand(problem, edit reading), edit search)
   lines = factorization_lines(found, settings)
