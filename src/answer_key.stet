@@ -7,8 +7,34 @@ pub type Tally { lines: Map<Outcome, List<Int>> = Map() }
 
 pub fn Tally.new() -> Tally { Tally {} }
 
+pub spec fn Tally.count(self) -> Int { @lines.values().sum(numbers => numbers.size) }
+
+pub spec fn Tally.lists(self, outcome: Outcome, number: Int) -> Bool {
+  @lines.get(outcome) is some(numbers) and numbers.has(number)
+}
+
+// A comment's first word is nothing but # signs.
+pub spec fn is_blank_or_comment(line: Str) -> Bool {
+  words = line.word_list()
+  words.size == 0 or every byte in words[0] { byte == '#' }
+}
+
 // Returns what to print for the line, or none if it's blank or a comment.
 pub fn Tally.check_line(edit self, number: Int, line: [u8], settings: Settings) -> Text? {
+  // Only a blank line or a comment is passed over. Any other is counted once, and none is
+  // forgotten.
+  claim (result is none) == is_blank_or_comment(line.utf8_lossy())
+  claim @count() == (old self).count() + if result is none { 0 } else { 1 }
+  claim if result is not none {
+    any outcome: Outcome { @lists(outcome, number) }
+  }
+
+  claim every outcome: Outcome {
+    every earlier: Int {
+      if (old self).lists(outcome, earlier) { @lists(outcome, earlier) }
+    }
+  }
+
   // A byte that isn't UTF-8 becomes a character that no polynomial has, so it's refused there.
   text = line.utf8_lossy()
   if is_skipped(text) { return none }
@@ -41,7 +67,14 @@ fn label_of(line: Str) -> Str {
 }
 
 // The outcome that most needs attention, or none if the key had no problems in it.
-pub fn Tally.worst(self) -> Outcome? { Outcome.all.first_where(outcome => @lines.has(outcome)) }
+pub fn Tally.worst(self) -> Outcome? {
+  // A key never exits with 0 while one of its lines needs attention.
+  claim if result is some(worst) and worst.exit_code == 0 {
+    every outcome: Outcome { outcome is :right | :factored or not @lines.has(outcome) }
+  }
+
+  Outcome.all.first_where(outcome => @lines.has(outcome))
+}
 
 pub fn Tally.summary(self) -> Text {
   var text =

@@ -199,6 +199,60 @@ test "a key's exit code is that of its worst line" with scenarios {
   })
 }
 
+table KeyLine | text: Str           | outcome: Str {
+  right       | "2x + 2 = 2(x + 1)" | "right"
+  labeled     | "#12: x = x"        | "right"
+  wrong       | "3a) x = y"         | "wrong"
+  unfinished  | "x^2 - 1 = x^2 - 1" | "unfinished"
+  undecided   | "x = x^99999999999" | "undecided"
+  no_answer   | "x + 1"             | "factored"
+  only_label  | "Review 4:"         | "unreadable"
+  hash        | "#12 x = x"         | "unreadable"
+  blank       | " \t"               | ""
+  comment     | "# 5. x = y"        | ""
+}
+
+test "a key of any lines is reported as a plain list of them says" (lines: List<KeyLine>)
+    with scenarios {
+  var headings = List<Int>(), rows = List<Text>(), exit_code: u8 = 0
+  for at, line in lines {
+    if line.outcome != "" { headings.push(at + 1) }
+  }
+
+  if headings.is_empty() { return }
+  codes: List<(Str, u8)> = [
+    ("unreadable", 2),
+    ("wrong", 1),
+    ("unfinished", 1),
+    ("undecided", 3),
+    ("right", 0),
+    ("factored", 0),
+  ]
+  for (outcome, code) in codes {
+    numbers =
+      headings.filter(number => lines[number - 1].outcome == outcome).map(number => "{number}")
+    if numbers.is_empty() { continue }
+    if rows.is_empty() { exit_code = code }
+
+    listed = "{if numbers.size == 1 { "line" } else { "lines" }} {numbers.join(", ")}"
+    rows.push(match outcome {
+      "right" => "  {numbers.size} right"
+      "factored" => "  {numbers.size} factored, with no answer to check: {listed}"
+      else => "  {numbers.size} {outcome}: {listed}"
+    })
+  }
+
+  with_tool(() => {
+    run = run_command("--brief --key -", input: lines.map(line => line.text).join("\n"))
+    printed = run.stdout.lines().filter_map(line => line.strip_prefix("Line ")?.cut(',').0.to_int())
+    expect printed == headings
+    expect run.stdout.ends_with(
+      "Summary of {headings.size.with_noun("problem", "problems")}\n{rows.join("\n")}\n"
+    )
+    expect run.exit_code == exit_code
+  })
+}
+
 test "a key that's missing or empty is refused" with scenarios {
   with_tool(() => {
     expect run_command("--key nothing")
