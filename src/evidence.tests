@@ -152,3 +152,40 @@ test "the bound has to be Mignotte's, and the modulus over twice it" {
     by_recombination("x^4 + 1", 3, 80, stated_bound: each(-40, 2, 22, 41, 80)),
   )
 }
+
+fn planted(coefficients: [i8], leading: Int) -> Text {
+  var text: Text = "{leading}"
+  for n in coefficients.first_items(3) + [1] { text = "({text})x + {n}" }
+  "({text})"
+}
+
+// The theorems behind these two reasons aren't proved, so this tries them on true remainders and
+// true lifts of a piece that's known to split.
+test "no prime vouches for a product" (first: List<i8>, second: List<i8>) {
+  text = planted(first, each(1, 6)) + planted(second, 1)
+  var budget = Budget(), all = List<Remainders>()
+  f = dense.of(poly_of(text), edit budget)
+  for prime in [2, 3, 5, 7, 13] {
+    all.push(remainders.find(f, prime, edit budget) else continue)
+    expect not is_believed(text, :degrees(all))
+    for target in [1, 1000, 1 << 60] {
+      expect not is_believed(text, by_recombination(text, prime, target))
+    }
+  }
+}
+
+test "lifts have to be there, and to be those of the factors modulo the prime" {
+  start = Remainders { prime: 3, factors: [[2, 1, 1], [2, 2, 1]] }
+  bound = numbers.whole(32)
+  true_lift = lift_of(81, [[-1, 22, 1], [-1, -22, 1]])
+  expect is_believed("x^4 + 1", :no_recombination(start, [true_lift], bound))
+  expect not is_believed("x^4 + y^4", :no_recombination(start, [true_lift], bound))
+  expect not is_believed("x^4 + 1", :no_recombination(start, [], bound))
+  false_lift = each(
+    lift_of(81, [[-1, -22, 1], [-1, 22, 1]]),
+    lift_of(81, [[-1, 22, 82], [-1, -22, 1]]),
+    lift_of(81, [[-1, 22, 1], [-1, -19, 1]]),
+    lift_of(81, [[1, 0, 0, 0, 1]]),
+  )
+  expect not is_believed("x^4 + 1", :no_recombination(start, [false_lift], bound))
+}

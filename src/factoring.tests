@@ -205,3 +205,20 @@ test "what's printed reads back as the problem, and is judged right" (sums: List
   expect poly_of(printed) == poly_of(problem)
   expect report.solve("{problem} = {printed}", report.Settings {}).outcome == :right
 }
+
+test "each equation in the working is true as it's printed" (sums: List<List<Sample>>) {
+  start = each("1", "x^3 + 2x^2 - 3x - 6", "6x^2 + 7x - 3", "x^2 - y^2 + x - y")
+  var problem: Text = "({start})"
+  for sum in sums.first_items(2) {
+    terms = sum.first_items(3).map(term => " + {term.coefficient}x^{term.x}y^{term.y}")
+    problem.add("(1{terms.join("")})")
+  }
+
+  for line in report.solve(problem, report.Settings {}).lines {
+    (left, some(right)) = line.cut_text(" = ") else continue
+
+    // The other lines with an = in them are sentences, or identities in A and B.
+    if line.bytes.any(byte => byte.is_letter() and byte is not 'x' | 'y') { continue }
+    expect poly_of(left) == poly_of(right)
+  }
+}
