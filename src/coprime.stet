@@ -49,14 +49,6 @@ fn gcd(start: Pair) -> Integer {
 
     prove every d: Whole {
       if pair.is_divided_by(d.value) { divides_exactly(d.value, division.remainder.value()) }
-    } by {
-      numbers.divides_combination(
-        d.value,
-        pair.a.value(),
-        1,
-        pair.b.value(),
-        -division.quotient.value(),
-      )
     }
 
     pair = Pair { a: pair.b, b: division.remainder }.skipped_ahead()
@@ -97,9 +89,6 @@ fn Pair.combined(self, times_a: Int, times_b: Int) -> Integer {
     if @is_divided_by(d.value) {
       divides_exactly(d.value, sum.value()) and divides_exactly(d.value, -sum.value())
     }
-  } by {
-    numbers.divides_combination(d.value, @a.value(), times_a, @b.value(), times_b)
-    numbers.divides_combination(d.value, sum.value(), -1, 0, 0)
   }
 
   sum.abs()

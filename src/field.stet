@@ -48,10 +48,6 @@ pub fn Field.reciprocal(self, n: Int) -> Int {
 pub fn Field.scale(self, f: [Int], by: Int) -> Residues {
   claim agree_modulo(result, plus([], by, f), @prime)
 
-  prove every n in f { are_congruent(n * by % @prime, by * n, @prime) } by {
-    coefficients.congruent_to_itself(n * by, @prime)
-  }
-
   trimmed(f.map(n => n * by % @prime))
 }
 
@@ -80,20 +76,8 @@ pub fn Field.add_multiple(self, edit total: [Int], f: [Int], by: Int) {
     are_congruent(total[k], (old total)[k] + item(f, k) * by, @prime)
   }
 
-  proof coefficients.congruent_to_itself(0, @prime)
   if by == 0 { return }
-  for at, n in f {
-    invariant every k in 0..total.size {
-      if k < at {
-        are_congruent(total[k], (old total)[k] + f[k] * by, @prime)
-      } else {
-        total[k] == (old total)[k]
-      }
-    }
-
-    proof coefficients.congruent_to_itself(item(total, at) + n * by, @prime)
-    total[at] = (total[at] + n * by) % @prime
-  }
+  for at, n in f { total[at] = (total[at] + n * by) % @prime }
 }
 
 pub fn Field.sub(self, f: [Int], g: [Int]) -> Residues {
@@ -102,18 +86,6 @@ pub fn Field.sub(self, f: [Int], g: [Int]) -> Residues {
   var difference = copy f
   difference.grow_to(g.size, 0)
   @add_multiple(edit difference, g, @prime - 1)
-  prove every k in 0..difference.size {
-    are_congruent(difference[k], item(f, k) - item(g, k), @prime)
-  } by {
-    numbers.divides_multiple(@prime, item(g, k))
-    coefficients.congruent_in_turn(
-      difference[k],
-      item(f, k) + item(g, k) * (@prime - 1),
-      item(f, k) - item(g, k),
-      @prime,
-    )
-  }
-
   trimmed(difference)
 }
 
@@ -122,9 +94,7 @@ pub fn Field.mul(self, f: [Int], g: [Int], edit budget: Budget) -> Residues {
 
   budget.spend(f.count(n => n != 0) + 2, g.size + 10)
   var product = List.filled(f.size + g.size, 0)
-  proof coefficients.congruent_to_itself(0, @prime)
   for at, n in f {
-    invariant product.size == f.size + g.size
     invariant every k in 0..product.size {
       are_congruent(product[k], partial_product(f, g, k, at), @prime)
     }
@@ -143,9 +113,7 @@ pub fn Field.mul(self, f: [Int], g: [Int], edit budget: Budget) -> Residues {
     }
   }
 
-  prove every k in 0..product.size { item(times(f, g), k) == partial_product(f, g, k, f.size) } by {
-    coefficients.item_of_times(f, g, k, f.size)
-  }
+  prove every k in 0..product.size { item(times(f, g), k) == partial_product(f, g, k, f.size) }
 
   trimmed(product)
 }
@@ -160,15 +128,9 @@ pub fn Field.div_rem(self, f: [Int], divisor: [Int], edit budget: Budget) -> (Re
   var remainder = copy f, quotient = List.filled(max(f.size - divisor.size + 1, 0), 0)
   budget.spend(quotient.size + 2, divisor.size + 10)
   reciprocal = @reciprocal(divisor[divisor.size - 1])
-  prove every k in 0..f.size { partial_product(quotient, divisor, k, quotient.size) == 0 } by {
-    coefficients.zeros_add_nothing(quotient, divisor, k, quotient.size)
-  }
+  prove every k in 0..f.size { partial_product(quotient, divisor, k, quotient.size) == 0 }
 
-  proof coefficients.congruent_to_itself(0, @prime)
   for at in reverse 0..quotient.size {
-    invariant remainder.size == f.size,
-      quotient.size == max(f.size - divisor.size + 1, 0),
-      every i in 0..at { quotient[i] == 0 }
     invariant every k in 0..f.size {
       are_congruent(
         remainder[k] + partial_product(quotient, divisor, k, quotient.size),
@@ -203,12 +165,6 @@ pub fn Field.div_rem(self, f: [Int], divisor: [Int], edit budget: Budget) -> (Re
         @prime,
       )
     }
-  }
-
-  prove every k in 0..f.size + divisor.size {
-    item(times(quotient, divisor), k) == partial_product(quotient, divisor, k, quotient.size)
-  } by {
-    coefficients.item_of_times(quotient, divisor, k, quotient.size)
   }
 
   (quotient, trimmed(remainder))
@@ -247,6 +203,8 @@ pub fn Field.frobenius(self, f: [Int], modulus: [Int], edit budget: Budget) -> R
 
   loop {
     invariant done >= 0, step >= 1, exponent >= 1, done + step * exponent == @prime
+
+    // `total` stands for f^done, and `square` for f^step.
     invariant ideal.equates(total, raised(f, done)), ideal.equates(square, raised(f, step))
 
     spec last_total = total
@@ -321,8 +279,8 @@ pub fn Field.is_unsplittable(self, f: [Int], edit budget: Budget) -> Bool {
   spec ideal = Ideal { prime: @prime, f }
   proof combinations.equates_equals(ideal, power, raised([0, 1], 1))
   for _done in 0..(f.size - 1) / 2 {
+    // Modulo `f`, `power` is x^(prime^_done).
     invariant ideal.equates(power, raised([0, 1], @prime.power(_done)))
-    invariant every d in 1.._done + 1 { combinations.shares_nothing(f, @prime, d) }
 
     spec last = power
     power = @frobenius(power, f, edit budget)

@@ -21,24 +21,6 @@ pub fn Ring.reduce(self, n: Integer) -> Integer {
   claim are_congruent(result.value(), n.value(), @modulus.value()) and @is_reduced(result.value())
 
   remainder = numbers.remainder(n, @modulus)
-  proof {
-    numbers.divides_multiple(@modulus.value(), 1)
-    numbers.divides_combination(
-      @modulus.value(),
-      n.value() - remainder.value(),
-      -1,
-      @modulus.value(),
-      0,
-    )
-    numbers.divides_combination(
-      @modulus.value(),
-      n.value() - remainder.value(),
-      -1,
-      @modulus.value(),
-      -1,
-    )
-  }
-
   if remainder.shl(1).compare(@modulus) > 0 { remainder.sub(@modulus) } else { remainder }
 }
 
@@ -56,7 +38,6 @@ pub fn Ring.reduce_all(self, f: [Integer], edit budget: Budget) -> List<Integer>
   budget.spend(3 * f.size, @steps())
   var reduced = f.map(n => @reduce(n))
   while reduced.last() is some(n) and n.is_zero() {
-    invariant reduced.size <= f.size, every each in reduced { @is_reduced(each.value()) }
     invariant every k in 0..f.size {
       are_congruent(item(values(reduced), k), f[k].value(), @modulus.value())
     }
@@ -105,8 +86,6 @@ fn Ring.add_product(
 
   prove every k in 0..total.size {
     item(times(values(f), values(g)), k) == partial_product(values(f), values(g), k, f.size)
-  } by {
-    coefficients.item_of_times(values(f), values(g), k, f.size)
   }
 
   @reduce_all(total, edit budget)
@@ -135,8 +114,8 @@ pub fn Ring.product(
   for at, factor in factors {
     spec exact = product_of(scale.value(), values_of_each(factors)[..at])
 
-    invariant agree_modulo(values(total), exact, @modulus.value()),
-      every n in total { @is_reduced(n.value()) }
+    // `total` stands for the product so far.
+    invariant agree_modulo(values(total), exact, @modulus.value())
 
     spec before = values(total)
     total = @add_product([], total, factor, edit budget)
@@ -233,7 +212,6 @@ pub fn Lift.is_true_of(self, f: [Integer], start: Remainders, edit budget: Budge
   }
 
   if power != @modulus { return false }
-  prove @modulus.value() == start.prime.power(Whole { value: exponent }.value)
   if not are_lifted(@factors, start, edit budget) { return false }
 
   ring = Ring { modulus: @modulus }
@@ -241,14 +219,7 @@ pub fn Lift.is_true_of(self, f: [Integer], start: Remainders, edit budget: Budge
   if ring.product(f[f.size - 1], @factors, edit budget) != reduced { return false }
 
   proof {
-    coefficients.agree_with_itself(values(f), @modulus.value())
     coefficients.agree_in_turn(values(f), values(f), values(reduced), @modulus.value())
-    coefficients.agree_in_turn(
-      values(f),
-      values(reduced),
-      product_of(f[f.size - 1].value(), values_of_each(@factors)),
-      @modulus.value(),
-    )
   }
 
   true
@@ -261,11 +232,6 @@ fn are_lifted(factors: [List<Integer>], start: Remainders, edit budget: Budget) 
 
   field = Field { prime: start.prime }
   for at, factor in factors {
-    invariant every i in 0..at {
-      coefficients.is_monic(values(factors[i]))
-        and agree_modulo(values(factors[i]), start.factors[i], start.prime)
-    }
-
     if factor.size < 2 or not numbers.is_one(factor[factor.size - 1]) { return false }
     if field.reduce(factor, edit budget) != start.factors[at] { return false }
   }

@@ -80,7 +80,6 @@ pub fn Monomial.degree(self) -> Size {
 pub fn Monomial.exponent_of(self, letter: Char) -> Size {
   claim result == exponent(@powers, letter)
 
-  proof exponents_are_listed(@powers)
   @powers.first_where(power => power.letter == letter)?.exponent else 0
 }
 
@@ -151,10 +150,7 @@ pub fn Monomial.gcd(self, other: Monomial) -> Monomial {
   }
 
   common = @with_exponents(power => min(power.exponent, other.exponent_of(power.letter)))
-  proof {
-    exponents_are_listed(@powers)
-    exponents_are_listed(common.powers)
-  }
+  proof { exponents_are_listed(common.powers) }
 
   common
 }
@@ -188,13 +184,8 @@ pub fn Monomial.compare(self, other: Monomial) -> Int {
 
   if @degree() != other.degree() { return (other.degree() - @degree()).sign() }
   for at, mine in @powers {
-    invariant @powers[..at] == other.powers[..at]
-
     theirs = other.powers[at]
-    proof {
-      first_difference(@powers, other.powers, at)
-      first_difference(other.powers, @powers, at)
-    }
+    proof { first_difference(other.powers, @powers, at) }
 
     if mine.letter != theirs.letter {
       return if mine.letter < theirs.letter { -1 } else { 1 }

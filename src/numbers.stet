@@ -113,17 +113,13 @@ pub fn remainder(n: Integer, m: Integer) -> Integer {
     0 <= result.value() < m.value() and divides_exactly(m.value(), n.value() - result.value())
   }
 
-  division = n.div_rem_floor(m) else panic("a modulus isn't 0")
-  proof divides_multiple(m.value(), division.quotient.value())
-  division.remainder
+  (n.div_rem_floor(m) else panic("a modulus isn't 0")).remainder
 }
 
 pub fn divides(d: Int, n: Integer) -> Bool {
   claim if d > 0 { result == divides_exactly(d, n.value()) }
 
-  left = remainder(n, whole(d))
-  proof if d > 0 { only_zero_is_small(d, n.value(), left.value()) }
-  left.is_zero()
+  remainder(n, whole(d)).is_zero()
 }
 
 expect [0, 1, 2, 3, 4, 9, 25, 29, 91, 97].filter(n => is_prime(n)) == [2, 3, 29, 97]

@@ -255,13 +255,8 @@ pub fn Poly.add(self, other: Poly) -> Poly {
         == terms_value(@terms[..i], point) + terms_value(other.terms[..j], point)
     }
 
-    invariant are_standard(terms)
     invariant every term in terms {
       precedes(term.letters, @terms[i..]) and precedes(term.letters, other.terms[j..])
-    }
-
-    invariant every term in terms {
-      has_letters(@terms, term.letters) or has_letters(other.terms, term.letters)
     }
 
     invariant if @terms is [x, ..]
@@ -273,10 +268,7 @@ pub fn Poly.add(self, other: Poly) -> Poly {
 
     a = @terms[i]
     b = other.terms[j]
-    proof {
-      precedes_the_rest(a.letters, other.terms[j..])
-      precedes_the_rest(b.letters, @terms[i..])
-    }
+    proof { precedes_the_rest(a.letters, other.terms[j..]) }
 
     if a.letters == b.letters {
       coefficient = a.coefficient.add(b.coefficient)
@@ -349,8 +341,6 @@ fn Poly.times_term(self, factor: Term, edit budget: Budget) -> Poly {
       terms_value(terms, point) == terms_value(@terms[..at], point) * factor.value(point)
     }
 
-    invariant are_multiples(terms, @terms[..at], factor)
-
     terms.push(term.mul(factor))
   }
 
@@ -402,6 +392,7 @@ pub fn Poly.div(self, divisor: Poly, edit budget: Budget) -> Poly? {
   var remainder = copy self, terms = List<Term>()
   spec var tops: [Term] = []  // the first terms of the remainders so far
   while remainder.terms.first() is some(first) {
+    // Each is the divisor's first term times a term of the quotient, which so keeps their order.
     invariant are_multiples(tops, terms, divisor.terms[0])
     invariant are_standard(tops)
     invariant every top in tops { precedes(top.letters, remainder.terms) }

@@ -35,11 +35,11 @@ pub fn Remainders.is_true_of(self, f: [Integer], edit budget: Budget) -> Bool {
   var total: Residues = [reduced[f.size - 1]]
   proof {
     coefficients.agree_at(dense.values(f), reduced, @prime, f.size - 1)
-    numbers.only_zero_is_small(@prime, leading, total[0])
     numbers.divides_combination(@prime, leading - total[0], -1, leading - total[0], 0)
   }
 
   for at, factor in @factors {
+    // `total` stands for the product so far.
     invariant agree_modulo(total, product_of(leading, @factors[..at]), @prime)
     invariant grounds.are_distinct_and_unsplittable(@factors[..at], @prime)
 
@@ -102,10 +102,6 @@ pub fn degrees_allowed_by(all: [Remainders]) -> List<Int> {
 
   var allowed = all[0].degrees()
   for other in all[1..] {
-    invariant every degree: Int {
-      if every found in all { grounds.allows(found, degree) } { allowed.has(degree) }
-    }
-
     degrees = Set.of(other.degrees())
     allowed.retain(degree => degrees.has(degree))
   }

@@ -68,9 +68,8 @@ pub fn candidates(piece: Poly, edit budget: Budget) -> List<Fraction>? {
   for done, bottom in bottoms {
     invariant every earlier in bottoms[..done] { has_each_over(fractions, tops, earlier) }
 
-    for at, top in tops {
+    for top in tops {
       invariant every earlier in bottoms[..done] { has_each_over(fractions, tops, earlier) }
-      invariant has_each_over(fractions, tops[..at], bottom)
 
       proof coprime_means_gcd_is_one(top, bottom)
       if top.gcd(bottom) == 1 { fractions.push(Fraction { top, bottom }) }
@@ -104,11 +103,6 @@ fn divisors(number: Integer, edit budget: Budget) -> List<Int>? {
   budget.spend(n.isqrt())
   var found = List<Int>()
   for d in 1..n.isqrt() + 1 {
-    invariant every each in found { each >= 1 }
-    invariant every small in 1..d {
-      n % small != 0 or (found.has(small) and found.has(n / small))
-    }
-
     if n % d != 0 { continue }
     found.push(d)
     if d * d != n { found.push(n / d) }
@@ -125,9 +119,7 @@ pub fn first_root(piece: Poly, candidates: [Fraction], edit budget: Budget) -> F
   }
 
   f = dense.of(piece, edit budget)
-  for at, candidate in candidates {
-    invariant every tried in candidates[..at] { is_no_root(dense.values(f), tried) }
-
+  for candidate in candidates {
     for root in [candidate, Fraction { ..candidate, top: -candidate.top }] {
       if is_root(f, root, edit budget) { return root }
     }

@@ -135,11 +135,6 @@ pub fn substitute(poly: Poly, replacement: Replacement, edit budget: Budget) -> 
     last = exponent
   }
 
-  prove every point: Point {
-    x = Whole { value: replacement.by.value(point) }
-    groups_value(groups, point, x.value) == poly.value(point.setting(replacement.letter, x.value))
-  }
-
   total.mul(replacement.by.pow(last, edit budget), edit budget)
 }
 

@@ -52,11 +52,7 @@ fn norm_or_more(f: [Integer], edit budget: Budget) -> Integer {
 
   budget.spend(f.size + 8, numbers.product_steps(dense.words(f), dense.words(f)))
   var sum = whole(0)
-  for at, n in f {
-    invariant sum.value() == grounds.norm_squared(values(f)[..at])
-
-    sum = sum.add(n.mul(n))
-  }
+  for n in f { sum = sum.add(n.mul(n)) }
 
   root = sum.magnitude.sqrt().to_integer().add_int(1)
   if root.mul(root).compare(sum) < 0 { panic("a square root was too low") }
@@ -177,9 +173,7 @@ fn value_at(f: [Integer], x: Integer, edit budget: Budget) -> Integer {
   claim if succeeds { result.value() == coefficients.value(values(f), x.value()) }
 
   var total = whole(0)
-  for at, n in reverse f {
-    invariant total.value() == coefficients.value(values(f)[at..], x.value())
-
+  for n in reverse f {
     budget.spend(numbers.product_steps(numbers.words(total) + numbers.words(n), numbers.words(x)))
     total = total.mul(x).add(n)
   }
@@ -191,14 +185,5 @@ fn goes_into(divisor: Integer, n: Integer) -> Bool {
   claim if not result { not is_multiple(n.value(), divisor.value()) }
 
   division = n.div_rem_floor(divisor) else return n.is_zero()
-  proof if division.remainder.value() != 0 {
-    remainder_rules_out(
-      n.value(),
-      divisor.value(),
-      division.quotient.value(),
-      division.remainder.value(),
-    )
-  }
-
   division.remainder.is_zero()
 }

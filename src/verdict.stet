@@ -114,6 +114,7 @@ pub proof fn written_order_is_ignored(
       }
     }
   } by {
+    // Each list has the other's polynomials, since equal values mean equal terms.
     bases_are_shared(first, answer, second, reordered)
     bases_are_shared(second, reordered, first, answer)
   }

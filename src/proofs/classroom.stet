@@ -11,11 +11,7 @@ proof fn prime_divides_a_factor(prime: Int, a: Int, b: Int) {
   claim divides_exactly(prime, a) or divides_exactly(prime, b)
 
   (quotient, left) = (a.floor_div(prime), a.floor_mod(prime))
-  numbers.divides_multiple(prime, quotient)
-  if left > 0 {
-    numbers.divides_combination(prime, a * b, 1, prime * quotient, -b)
-    small_factor_drops_out(prime, left, b)
-  }
+  if left > 0 { small_factor_drops_out(prime, left, b) }
 }
 
 proof fn small_factor_drops_out(prime: Int, a: Int, b: Int) {
@@ -23,12 +19,7 @@ proof fn small_factor_drops_out(prime: Int, a: Int, b: Int) {
   decreases a
   claim divides_exactly(prime, b)
 
-  if a > 1 {
-    prove not divides_exactly(a, prime)
-    numbers.divides_multiple(prime, b)
-    numbers.divides_combination(prime, prime * b, 1, a * b, -(prime / a))
-    small_factor_drops_out(prime, prime % a, b)
-  }
+  if a > 1 { small_factor_drops_out(prime, prime % a, b) }
 }
 
 // The least divisor of `n` from `from` on.
@@ -40,17 +31,6 @@ spec fn next_divisor(n: Int, from: Int) -> Int {
     every d in from..result { not divides_exactly(d, n) }
 
   if from == n or divides_exactly(from, n) { from } else { next_divisor(n, from + 1) }
-}
-
-proof fn least_divisor_is_prime(n: Int) {
-  require n >= 2
-  claim has_no_divisor(next_divisor(n, 2))
-
-  least = next_divisor(n, 2)
-  prove every d in 2..least { not divides_exactly(d, least) } by {
-    prove n == least * (n / least)
-    numbers.divides_combination(d, least, n / least, least, 0)
-  }
 }
 
 // The first coefficient that the prime doesn't divide, or the list's size if there's none.
@@ -82,7 +62,6 @@ proof fn other_terms_are_multiples(g: [Int], h: [Int], prime: Int, count: Int) {
       - if count - 1 > at { item(g, at) * item(h, other) } else { 0 }
     (a, b) = (item(g, count - 1), item(h, at + other - count + 1))
     if count - 1 < at { numbers.divides_combination(prime, before, 1, a, b) }
-    if count - 1 > at { numbers.divides_combination(prime, before, 1, b, a) }
   }
 }
 
@@ -93,23 +72,13 @@ proof fn first_left_in_product(g: [Int], h: [Int], prime: Int) {
 
   (i, j) = (first_left(g, prime), first_left(h, prime))
   total = item(times(g, h), i + j)
-  coefficients.item_of_times(g, h, i + j, g.size)
   other_terms_are_multiples(g, h, prime, g.size)
-  if divides_exactly(prime, total) {
-    numbers.divides_combination(prime, total, 1, total - g[i] * h[j], -1)
-    prime_divides_a_factor(prime, g[i], h[j])
-  }
+  if divides_exactly(prime, total) { prime_divides_a_factor(prime, g[i], h[j]) }
 }
 
 proof fn item_of_split(f: [Int], parts: Parts, scale: Int, k: Int) {
   require parts.split(f, scale)
   claim item(times(parts.g, parts.h), k) == scale * item(f, k)
-
-  prove every x: Whole {
-    value(times(parts.g, parts.h), x.value) == scale * value(f, x.value)
-  } by {
-    coefficients.value_of_times(parts.g, parts.h, x.value)
-  }
 
   coefficients.values_decide_items(times(parts.g, parts.h), scale, f, k)
 }
@@ -130,7 +99,6 @@ proof fn number_comes_out(f: [Int], parts: Parts, scale: Int, by: Int) {
   claim by != 0, Parts { g: divided(parts.g, by), h: parts.h }.split(f, scale / by)
 
   less = divided(parts.g, by)
-  prove every i, n in parts.g { n == by * less[i] }
   prove scale == by * (scale / by)
   prove every x: Whole {
     value(less, x.value) * value(parts.h, x.value) == scale / by * value(f, x.value)
@@ -149,18 +117,15 @@ pub proof fn scale_comes_out(f: [Int], parts: Parts, scale: Int) {
 
   if scale < 0 {
     prove divides_exactly(-1, scale) and every n in parts.g { divides_exactly(-1, n) }
-    number_comes_out(f, parts, scale, -1)
     scale_comes_out(f, Parts { g: divided(parts.g, -1), h: parts.h }, -scale)
   } else if scale > 1 {
     prime = next_divisor(scale, 2)
-    least_divisor_is_prime(scale)
     (i, j) = (first_left(parts.g, prime), first_left(parts.h, prime))
     item_of_split(f, parts, scale, i + j)
     numbers.divides_combination(prime, scale, item(f, i + j), scale, 0)
     if i < parts.g.size and j < parts.h.size { first_left_in_product(parts.g, parts.h, prime) }
     turned = if i == parts.g.size { parts } else { Parts { g: parts.h, h: parts.g } }
     number_comes_out(f, turned, scale, prime)
-    prove 0 < scale / prime < scale
     scale_comes_out(f, Parts { g: divided(turned.g, prime), h: turned.h }, scale / prime)
   }
 }
@@ -192,17 +157,8 @@ pub proof fn eisenstein_fails(f: [Int], parts: Parts, prime: Int) {
     item_of_split(f, parts, 1, 0)
     item_of_split(f, parts, 1, f.size - 1)
     item_of_split(f, parts, 1, i + j)
-    if i == g.size {
-      numbers.divides_combination(prime, g[i - 1], h[h.size - 1], g[i - 1], 0)
-    }
-
-    if j == h.size {
-      numbers.divides_combination(prime, h[j - 1], g[g.size - 1], h[j - 1], 0)
-    }
 
     first_left_in_product(g, h, prime)
-    prove g[0] == prime * (g[0] / prime) and h[0] == prime * (h[0] / prime)
-    numbers.divides_multiple(prime * prime, g[0] / prime * (h[0] / prime))
   }
 }
 
@@ -218,10 +174,6 @@ pub proof fn cubic_has_root(f: [Int], parts: Parts, tried: [Fraction]) {
       unfold partial_product(g, h, k, 2) 3
     }
 
-    prove f[0] == g[0] * h[0]
-      and f[1] == g[0] * h[1] + g[1] * h[0]
-      and f[2] == g[0] * h[2] + g[1] * h[1]
-      and f[3] == g[1] * h[2]
     if g[1] > 0 {
       root_is_tried(f, tried, g[1], g[0], h[2], h[1], h[0])
     } else {
@@ -244,11 +196,8 @@ proof fn root_is_tried(f: [Int], tried: [Fraction], a: Int, b: Int, c: Int, d: I
     root_is_tried(f, tried, a / k, b / k, c * k, d * k, e * k)
   } else if f[0] != 0 {
     prove roots.are_coprime(top, a)
-    numbers.divides_multiple(a, c)
-    numbers.divides_multiple(top, if b > 0 { e } else { -e })
     prove 1 <= a <= max(f[3], -f[3]) and 1 <= top <= max(f[0], -f[0])
     value_of_cubic(f, -b, a)
-    prove roots.cleared_value(f, -b, a) == 0
   }
 }
 
@@ -272,5 +221,4 @@ proof fn value_of_cubic(f: [Int], top: Int, bottom: Int) {
       + top * (f[1] * bottom * bottom + top * (f[2] * bottom + top * f[3]))
 
   unfold roots.cleared_value(f, top, bottom) 5
-  unfold bottom.power(3) 4
 }

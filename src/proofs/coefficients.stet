@@ -4,51 +4,26 @@ part of coefficients
 pub proof fn congruent_to_itself(a: Int, modulus: Int) {
   require modulus > 0
   claim are_congruent(a, a, modulus), are_congruent(a % modulus, a, modulus)
-
-  numbers.divides_multiple(modulus, 0)
-  numbers.divides_multiple(modulus, -(a / modulus))
 }
 
 pub proof fn congruent_in_turn(a: Int, b: Int, c: Int, modulus: Int) {
   require are_congruent(a, b, modulus), are_congruent(b, c, modulus) or are_congruent(c, b, modulus)
   claim are_congruent(a, c, modulus), are_congruent(c, a, modulus)
-
-  if are_congruent(c, b, modulus) { numbers.divides_combination(modulus, c - b, -1, c - b, 0) }
-  numbers.divides_combination(modulus, a - b, 1, b - c, 1)
-  numbers.divides_combination(modulus, a - b, -1, b - c, -1)
 }
 
 pub proof fn agree_at(f: [Int], g: [Int], modulus: Int, k: Int) {
   require agree_modulo(f, g, modulus)
   claim are_congruent(item(f, k), item(g, k), modulus)
-
-  congruent_to_itself(0, modulus)
 }
 
 pub proof fn agree_with_itself(f: [Int], modulus: Int) {
   require modulus > 0
   claim agree_modulo(f, f, modulus)
-
-  congruent_to_itself(0, modulus)
 }
 
 pub proof fn agree_in_turn(f: [Int], g: [Int], h: [Int], modulus: Int) {
   require agree_modulo(f, g, modulus), agree_modulo(g, h, modulus) or agree_modulo(h, g, modulus)
   claim agree_modulo(f, h, modulus), agree_modulo(h, f, modulus)
-
-  prove every k in 0..max(f.size, h.size) {
-    are_congruent(item(f, k), item(h, k), modulus)
-      and are_congruent(item(h, k), item(f, k), modulus)
-  } by {
-    agree_at(f, g, modulus, k)
-    if agree_modulo(g, h, modulus) {
-      agree_at(g, h, modulus, k)
-    } else {
-      agree_at(h, g, modulus, k)
-    }
-
-    congruent_in_turn(item(f, k), item(g, k), item(h, k), modulus)
-  }
 }
 
 pub proof fn item_of_times(f: [Int], g: [Int], k: Int, count: Int) {
@@ -57,9 +32,7 @@ pub proof fn item_of_times(f: [Int], g: [Int], k: Int, count: Int) {
 
   if count > f.size {
     item_of_times(f, g, k, count - 1)
-  } else if not 0 <= k < f.size + g.size - 1 {
-    nothing_outside(f, g, k, count)
-  }
+  } else if not 0 <= k < f.size + g.size - 1 {}
 }
 
 pub proof fn nothing_outside(f: [Int], g: [Int], k: Int, count: Int) {
@@ -80,18 +53,9 @@ proof fn partial_products_agree(
   require agree_modulo(f, other, modulus)
   claim are_congruent(partial_product(f, g, k, count), partial_product(other, g, k, count), modulus)
 
-  congruent_to_itself(0, modulus)
   if count > 0 {
     partial_products_agree(f, other, g, modulus, k, count - 1)
     agree_at(f, other, modulus, count - 1)
-    before = partial_product(f, g, k, count - 1) - partial_product(other, g, k, count - 1)
-    numbers.divides_combination(
-      modulus,
-      before,
-      1,
-      item(f, count - 1) - item(other, count - 1),
-      item(g, k - count + 1),
-    )
   }
 }
 
@@ -105,11 +69,8 @@ pub proof fn products_agree(found: [Int], f: [Int], exact: [Int], g: [Int], modu
     are_congruent(item(times(f, g), k), item(times(exact, g), k), modulus)
   } by {
     item_of_times(f, g, k, count)
-    item_of_times(exact, g, k, count)
     partial_products_agree(f, exact, g, modulus, k, count)
   }
-
-  agree_in_turn(found, times(f, g), times(exact, g), modulus)
 }
 
 spec fn tail(f: [Int]) -> [Int] {
@@ -129,11 +90,6 @@ pub proof fn value_of_items(total: [Int], f: [Int], by: Int, g: [Int], shift: In
   if total.size + f.size + g.size + shift > 0 {
     rest = if shift > 0 { g } else { tail(g) }
     less = max(shift - 1, 0)
-    prove every k in 0..max(max(tail(total).size, tail(f).size), rest.size + less) {
-      item(tail(total), k) == item(tail(f), k) + by * item(rest, k - less)
-    } by {
-      prove item(total, k + 1) == item(f, k + 1) + by * item(g, k + 1 - shift)
-    }
 
     value_of_items(tail(total), tail(f), by, rest, less, x)
     prove item(total, 0) == item(f, 0) + by * item(g, -shift)
@@ -145,13 +101,6 @@ pub proof fn value_of_plus(f: [Int], by: Int, g: [Int], x: Int) {
   claim value(plus(f, by, g), x) == value(f, x) + by * value(g, x)
 
   value_of_items(plus(f, by, g), f, by, g, 0, x)
-}
-
-proof fn only_the_start_counts(f: [Int], start: [Int], g: [Int], k: Int, count: Int) {
-  require start.is_prefix_of(f), count <= start.size
-  claim partial_product(f, g, k, count) == partial_product(start, g, k, count)
-
-  if count > 0 { only_the_start_counts(f, start, g, k, count - 1) }
 }
 
 pub proof fn value_of_times(f: [Int], g: [Int], x: Int) {
@@ -169,8 +118,6 @@ pub proof fn value_of_times(f: [Int], g: [Int], x: Int) {
       item(times(f, g), k) == item(times(f[..last], g), k) + f[last] * item(g, k - last)
     } by {
       item_of_times(f, g, k, f.size)
-      item_of_times(f[..last], g, k, last)
-      only_the_start_counts(f, f[..last], g, k, last)
     }
 
     value_of_items(times(f, g), times(f[..last], g), f[last], g, last, x)
@@ -215,15 +162,6 @@ pub proof fn one_item_changes(f: [Int], changed: [Int], at: Int, g: [Int], k: In
 pub proof fn taking_away(after: Int, before: Int, n: Int, by: Int, modulus: Int) {
   require modulus > 0, are_congruent(after, before + n * ((modulus - by) % modulus), modulus)
   claim are_congruent(after + by * n, before, modulus)
-
-  numbers.divides_multiple(modulus, 1)
-  numbers.divides_combination(
-    modulus,
-    after - (before + n * ((modulus - by) % modulus)),
-    1,
-    modulus,
-    n - n * ((modulus - by) / modulus),
-  )
 }
 
 pub proof fn ends_of_times(f: [Int], g: [Int]) {
@@ -235,7 +173,6 @@ pub proof fn ends_of_times(f: [Int], g: [Int]) {
     == f[f.size - 1] * item(g, g.size - 2) + item(f, f.size - 2) * g[g.size - 1]
 
   prove every count in 1..f.size + 1 { partial_product(f, g, 0, count) == f[0] * g[0] }
-  nothing_outside(f, g, total.size - 1, f.size - 1)
   nothing_outside(f, g, total.size - 2, f.size - 2)
   item_of_times(f, g, total.size - 2, f.size)
 }
@@ -244,12 +181,7 @@ pub proof fn values_decide_items(f: [Int], scale: Int, g: [Int], k: Int) {
   require every x: Whole { value(f, x.value) == scale * value(g, x.value) }
   claim item(f, k) == scale * item(g, k)
 
-  prove every x: Whole { value(plus(f, -scale, g), x.value) == 0 } by {
-    value_of_plus(f, -scale, g, x.value)
-  }
-
   no_value_means_zeros(plus(f, -scale, g))
-  prove item(plus(f, -scale, g), k) == 0
 }
 
 // Every positive x divides the first item, so that's 0, and then the same goes for the rest.
@@ -261,10 +193,6 @@ proof fn no_value_means_zeros(f: [Int]) {
   if f.size > 0 {
     large = Whole { value: max(f[0], -f[0]) + 1 }
     prove value(f, large.value) == 0
-    prove f[0] == 0
-    prove every x: Whole { x.value <= 0 or value(f[1..], x.value) == 0 } by {
-      prove value(f, x.value) == 0
-    }
 
     no_value_means_zeros(f[1..])
   }

@@ -41,7 +41,6 @@ pub proof fn equates_what_agrees(ideal: Ideal, a: [Int], b: [Int]) {
   claim ideal.equates(a, b)
 
   quotient = range_list(0, max(a.size, b.size)).map(k => (item(a, k) - item(b, k)) / ideal.prime)
-  prove every k in 0..quotient.size { item(a, k) == item(b, k) + ideal.prime * item(quotient, k) }
   prove every x: Whole {
     value(a, x.value) == value(b, x.value) + ideal.prime * value(quotient, x.value)
   } by {
@@ -54,8 +53,6 @@ pub proof fn equates_what_agrees(ideal: Ideal, a: [Int], b: [Int]) {
 pub proof fn equates_equals(ideal: Ideal, a: [Int], b: [Int]) {
   require every x: Whole { value(a, x.value) == value(b, x.value) }
   claim ideal.equates(a, b)
-
-  prove ideal.gives(Multipliers {}, plus(a, -1, b))
 }
 
 pub proof fn equates_in_turn(ideal: Ideal, a: [Int], b: [Int], c: [Int]) {
@@ -86,7 +83,6 @@ pub proof fn powers_add(ideal: Ideal, found: [Int], a: [Int], b: [Int], f: [Int]
   }
 
   equates_equals(ideal, product, raised(f, m + n))
-  equates_in_turn(ideal, found, product, raised(f, m + n))
 }
 
 pub proof fn powers_multiply(ideal: Ideal, a: [Int], f: [Int], m: Int, n: Int) {
@@ -132,8 +128,6 @@ pub proof fn has_what_it_equates(ideal: Ideal, a: [Int], by: Int, b: [Int]) {
 
   if ideal.equates(a, plus([], by, b)) {
     has_combination(ideal, a, [1], plus(a, -1, plus([], by, b)), [by], b)
-  } else {
-    has_combination(ideal, a, [1], plus(a, -1, b), [1], b)
   }
 }
 

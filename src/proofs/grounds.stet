@@ -7,6 +7,8 @@ pub proof fn rule_out_a_split(piece: Poly, reason: Reason) {
 
   if reason is :after_substituting(replacements, image, inner) {
     rule_out_a_split_of_the_list(image, inner)
+
+    // A split of the piece would have split the image.
     image_speaks_for_piece(piece, replacements, image)
   } else if reason is :degree_one | :linear_in(_) {
     prove every g: Poly {

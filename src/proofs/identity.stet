@@ -31,10 +31,6 @@ pub proof fn equal_values_mean_equal_terms(a: Poly, b: Poly) {
   require every point: Point { a.value(point) == b.value(point) }
   claim a == b
 
-  prove every point: Point { value(summands(b.terms, 1), point) == a.value(point) } by {
-    value_of_summands(b.terms, 1, point)
-  }
-
   prove every term in a.terms + b.terms {
     coefficient(summands(a.terms, 1), term.letters.powers)
       == coefficient(summands(b.terms, 1), term.letters.powers)
@@ -45,7 +41,6 @@ pub proof fn equal_values_mean_equal_terms(a: Poly, b: Poly) {
   coefficients_are_listed(a.terms)
   coefficients_are_listed(b.terms)
   prove every term in a.terms { b.terms.has(term) } by { is_listed(b.terms, term) }
-  prove every term in b.terms { a.terms.has(term) } by { is_listed(a.terms, term) }
   members_decide(a.terms, b.terms)
 }
 
@@ -79,7 +74,6 @@ pub proof fn coefficients_are_listed(terms: [Term]) {
     prove every term in terms[1..] {
       not are_alike(terms[0].letters.powers, term.letters.powers)
     } by {
-      unfold terms[0].letters.is_before(term.letters)
       if are_alike(terms[0].letters.powers, term.letters.powers) {
         monomial.exponents_decide(terms[0].letters.powers, term.letters.powers)
       }
@@ -107,10 +101,7 @@ proof fn members_decide(a: [Term], b: [Term]) {
   decreases a.size
   claim a == b
 
-  if b.size > 0 { prove a.has(b[0]) }
   if a.size > 0 {
-    prove b.has(a[0])
-    prove not a[0].letters.is_before(a[0].letters)
     if a[0] != b[0] {
       monomial.order_is_transitive(a[0].letters, b[0].letters, a[0].letters)
     }
@@ -135,15 +126,12 @@ proof fn zero_has_no_coefficients(sum: [Summand], powers: [Power]) {
       }
 
       zero_has_no_coefficients(kept, powers)
-      prove coefficient(kept, powers) == coefficient(sum, powers)
     }
   } else {
     ones = Point { others: 1 }
     prove every each in sum { powers_value(each.powers, ones) == 1 } by {
       value_at_ones(each.powers)
     }
-
-    prove value(sum, ones) == coefficient(sum, powers)
   }
 }
 

@@ -44,8 +44,6 @@ proof fn powers_along(line: Line, powers: [Power], x: Int, point: Point) {
     powers_along(line, powers[1..], x, point)
     prove value(linear, x) == point.number(first.letter)
     prove every n in 0..first.exponent + 1 { raised(linear, n).size == n + 1 }
-    coefficients.value_of_raised(linear, first.exponent, x)
-    coefficients.value_of_times(raised(linear, first.exponent), line.of_powers(powers[1..]), x)
   }
 }
 
@@ -59,12 +57,6 @@ proof fn terms_along(line: Line, terms: [Term], top: Int, x: Int, point: Point) 
   if terms.first() is some(first) {
     powers_along(line, first.letters.powers, x, point)
     terms_along(line, terms[1..], top, x, point)
-    coefficients.value_of_plus(
-      line.of_terms(terms[1..]),
-      first.coefficient.value(),
-      line.of_powers(first.letters.powers),
-      x,
-    )
   }
 }
 
@@ -83,8 +75,6 @@ proof fn replacing_keeps_a_line(line: Line, replacements: [Replacement], x: Int,
     terms_along(line, last.by.terms, 1, x, point)
     is_straight(line.of_terms(last.by.terms), x)
     moved = line.after([last])
-    prove replaced([last], line.start) == line.start.setting(last.letter, last.by.value(line.start))
-    prove replaced([last], line.next) == line.next.setting(last.letter, last.by.value(line.next))
     replacing_keeps_a_line(
       moved,
       replacements[..replacements.size - 1],
@@ -195,7 +185,6 @@ pub proof fn split_shows_in_image(
     value(times(parts.g, parts.h), x.value) == scale * value(f, x.value)
   } by {
     parts_multiply(piece, g, h, replacements, image, scale, x.value)
-    coefficients.value_of_times(parts.g, parts.h, x.value)
   }
 
   poly.each_degree_has_one_term(image)

@@ -23,7 +23,6 @@ proof fn first_difference(a: [Power], b: [Power], at: Int) {
     leads_at(a, b, a[at].letter)
   }
 
-  exponents_are_listed(a)
   exponents_are_listed(b)
 }
 
@@ -50,11 +49,8 @@ proof fn powers_multiply(total: [Power], a: [Power], b: [Power]) {
   exponents_are_listed(total)
   exponents_are_listed(a)
   exponents_are_listed(b)
-  if a.size > 0 { prove exponent(total, a[0].letter) > 0 }
-  if b.size > 0 { prove exponent(total, b[0].letter) > 0 }
   if total.size > 0 {
     letter = total[0].letter
-    split_off(total, letter)
     split_off(a, letter)
     split_off(b, letter)
     powers_multiply(total[1..], after(a, letter), after(b, letter))
@@ -135,17 +131,10 @@ pub proof fn exponents_decide(a: [Power], b: [Power]) {
   exponents_are_listed(a)
   exponents_are_listed(b)
   if a.size > 0 { prove exponent(b, a[0].letter) > 0 }
-  if b.size > 0 { prove exponent(a, b[0].letter) > 0 }
-  if a.size > 0 {
-    split_off(a, a[0].letter)
-    split_off(b, a[0].letter)
-    exponents_decide(a[1..], b[1..])
-  }
+  if a.size > 0 { exponents_decide(a[1..], b[1..]) }
 }
 
 pub proof fn one_letter_goes_by_degree(a: Monomial, b: Monomial, letter: Char) {
   require a.is_before(b), every power in a.powers + b.powers { power.letter == letter }
   claim degree(a.powers) > degree(b.powers)
-
-  prove a.powers.size <= 1 and b.powers.size <= 1
 }

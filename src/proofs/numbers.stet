@@ -9,10 +9,6 @@ pub proof fn divides_multiple(d: Int, times: Int) {
 pub proof fn divides_combination(d: Int, a: Int, times_a: Int, b: Int, times_b: Int) {
   require divides_exactly(d, a), divides_exactly(d, b)
   claim divides_exactly(d, a * times_a + b * times_b)
-
-  prove a == d * (a / d) and b == d * (b / d)
-
-  divides_multiple(d, a / d * times_a + b / d * times_b)
 }
 
 // Divisors come in pairs, and one of each pair is at most the square root.
@@ -20,34 +16,23 @@ pub proof fn has_small_partner(n: Int, d: Int, root: Int) {
   require 1 <= d <= n, root >= 0, n < (root + 1) * (root + 1), divides_exactly(d, n)
   claim d * (n / d) == n, n % d == 0, n % (n / d) == 0
   claim d <= root or 1 <= n / d <= root
-
-  divides_multiple(n / d, d)
 }
 
 proof fn small_divisors_suffice(n: Int, root: Int) {
   require n >= 2, root >= 0, n < (root + 1) * (root + 1), every d in 2..root + 1 { n % d != 0 }
   claim has_no_divisor(n)
 
-  prove every d in 2..n { not divides_exactly(d, n) } by {
-    has_small_partner(n, d, root)
-    prove n / d >= 2
-  }
+  prove every d in 2..n { not divides_exactly(d, n) } by { has_small_partner(n, d, root) }
 }
 
 pub proof fn only_zero_is_small(d: Int, n: Int, left: Int) {
   require 0 <= left < d, divides_exactly(d, n - left)
   claim divides_exactly(d, n) == (left == 0)
-
-  if divides_exactly(d, n) { divides_combination(d, n, 1, n - left, -1) }
 }
 
 pub proof fn no_square_between(root: Int, n: Int) {
   require n < 0 or (root >= 0 and root * root < n < (root + 1) * (root + 1))
   claim not is_square(n)
-
-  prove every other: Whole { other.value * other.value != n } by {
-    cases other.value < -root, other.value > root
-  }
 }
 
 pub proof fn makes_a_square(root: Whole) { claim is_square(root.value * root.value) }

@@ -50,21 +50,6 @@ pub proof fn each_degree_has_one_term(poly: Poly) {
     coefficient_at(poly.terms, degree) == 0
       or any term in poly.terms { monomial.degree(term.letters.powers) == degree }
   }
-
-  prove every letter: Char {
-    if has_only(poly.terms, letter) { degrees_fall(poly.terms) }
-  } by {
-    prove every j in 0..poly.terms.size {
-      every i in 0..j {
-        monomial.degree(poly.terms[i].letters.powers)
-          > monomial.degree(poly.terms[j].letters.powers)
-      }
-    } by {
-      monomial.one_letter_goes_by_degree(poly.terms[i].letters, poly.terms[j].letters, letter)
-    }
-  }
-
-  coefficients_are_found(poly.terms)
 }
 
 pub spec fn degrees_fall(terms: [Term]) -> Bool {
@@ -73,15 +58,6 @@ pub spec fn degrees_fall(terms: [Term]) -> Bool {
       monomial.degree(terms[i].letters.powers) > monomial.degree(terms[j].letters.powers)
     }
   }
-}
-
-proof fn coefficients_are_found(terms: [Term]) {
-  require degrees_fall(terms)
-  claim every term in terms {
-    coefficient_at(terms, monomial.degree(term.letters.powers)) == term.coefficient.value()
-  }
-
-  if terms.size > 0 { coefficients_are_found(terms[1..]) }
 }
 
 proof fn value_of_multiples(multiples: [Term], terms: [Term], factor: Term, point: Point) {

@@ -113,7 +113,6 @@ proof fn alike_in_degree(a: [Power], b: [Power]) {
   if (a + b).first() is some(first) {
     letter = first.letter
     without_letter(a, letter)
-    without_letter(b, letter)
     alike_in_degree(
       a.filter(power => power.letter != letter),
       b.filter(power => power.letter != letter),
@@ -142,8 +141,6 @@ proof fn earlier_pairs_differ(a: Monomial, b: Monomial, c: Monomial, d: Monomial
   prove every letter: Char {
     exponent(a.powers, letter) + exponent(b.powers, letter)
       == exponent(c.powers, letter) + exponent(d.powers, letter)
-  } by {
-    prove exponent(a.powers + b.powers, letter) == exponent(c.powers + d.powers, letter)
   }
 }
 
@@ -208,9 +205,6 @@ proof fn number_is_unit(piece: Poly, g: Poly, h: Poly) {
     g.top_degree() == 0
   claim g.is_unit()
 
-  prove g.terms[0].letters.powers.size == 0
-
-  if g.terms.size > 1 { prove g.terms[0].letters.is_before(g.terms[1].letters) }
   single_term_is_common(piece, g, h)
 }
 
@@ -224,7 +218,6 @@ pub proof fn parts_have_degrees(piece: Poly, g: Poly, h: Poly) {
     g.top_degree() + h.top_degree() <= piece.top_degree()
 
   each_term_is_made(piece, g, h)
-  prove g.terms.size > 0 and h.terms.size > 0
   if g.top_degree() == 0 { number_is_unit(piece, g, h) }
   if h.top_degree() == 0 { number_is_unit(piece, h, g) }
   pair_survives(piece, g, h, 0, 0)
@@ -261,14 +254,9 @@ pub proof fn simply_linear_has_no_split(piece: Poly, g: Poly, h: Poly, letter: C
   claim g.is_unit() or h.is_unit()
 
   each_term_is_made(piece, g, h)
-  prove piece.terms.size > 0
   (i, j) = (first_highest(g.terms, letter), first_highest(h.terms, letter))
   survives_by_letter(piece, g, h, i, j, letter)
-  if power_in(g.terms[i], letter) == 0 {
-    part_without_letter_is_unit(piece, g, h, letter)
-  } else {
-    part_without_letter_is_unit(piece, h, g, letter)
-  }
+  if power_in(g.terms[i], letter) == 0 {} else { part_without_letter_is_unit(piece, h, g, letter) }
 }
 
 proof fn survives_by_letter(piece: Poly, g: Poly, h: Poly, i: Int, j: Int, letter: Char) {
@@ -286,15 +274,6 @@ proof fn survives_by_letter(piece: Poly, g: Poly, h: Poly, i: Int, j: Int, lette
 
   claim any term in piece.terms {
     power_in(term, letter) == total and makes(g.terms[i], h.terms[j], term.letters.powers)
-  }
-
-  powers = g.terms[i].letters.powers + h.terms[j].letters.powers
-  prove exponent(powers, letter) == total
-  prove every s in g.terms {
-    every t in h.terms {
-      exponent(s.letters.powers + t.letters.powers, letter)
-        == power_in(s, letter) + power_in(t, letter)
-    }
   }
 
   pair_survives(piece, g, h, i, j)
@@ -330,7 +309,6 @@ proof fn part_without_letter_is_unit(piece: Poly, g: Poly, h: Poly, letter: Char
     g.terms[g.terms.size - 1].letters,
     h.terms[last].letters,
   )
-  prove g.terms.size == 1
   single_term_is_common(piece, g, h)
   monomial.exponents_are_listed(g.terms[0].letters.powers)
   if g.terms[0].letters.powers.first() is some(power) {

@@ -20,8 +20,6 @@ proof fn small_divisors_give_all(found: [Int], signed: Int, n: Int, root: Int) {
   prove every d in 1..n + 1 {
     if divides_exactly(d, signed) { found.has(d) }
   } by {
-    numbers.divides_combination(d, signed, -1, signed, 0)
     numbers.has_small_partner(n, d, root)
-    division_is_unique(n, n / d, d, 0)
   }
 }

@@ -72,7 +72,6 @@ proof fn second_rules_out(trial: Trial, chosen: [Int], second: Int) {
     if found.chosen == chosen { not trial.gives(found) }
   } by {
     top_of_product(leading, trial.picked(chosen))
-    coefficients.agree_at(found.g, trial.exact_product(chosen), modulus, found.g.size - 2)
     same_remainder(second, found.g[found.g.size - 2], exact, modulus)
   }
 }
@@ -112,16 +111,11 @@ proof fn value_rules_out(trial: Trial, chosen: [Int], g: [Int], x: Int) {
   } by {
     same_remainders(g, found.g, trial.exact_product(chosen), modulus, x)
     coefficients.value_of_times(found.g, found.h, x)
-    coefficients.value_of_plus([], trial.f[trial.f.size - 1].value(), values(trial.f), x)
     makes_a_multiple(coefficients.value(g, x), coefficients.value(found.h, x))
   }
 }
 
-proof fn makes_a_multiple(divisor: Int, times: Int) {
-  claim is_multiple(divisor * times, divisor)
-
-  if divisor != 0 { numbers.divides_multiple(divisor, times) }
-}
+proof fn makes_a_multiple(divisor: Int, times: Int) { claim is_multiple(divisor * times, divisor) }
 
 proof fn top_of_product(scale: Int, factors: [List<Int>]) {
   require every factor in factors { coefficients.is_monic(factor) }
@@ -147,13 +141,6 @@ proof fn lasts_multiply(after: Int, before: Int, exact: [Int], g: [Int], modulus
   )
 
   if exact.size >= 1 { coefficients.ends_of_times(exact, g) }
-  numbers.divides_combination(
-    modulus,
-    after - before * g[0],
-    1,
-    before - coefficients.item(exact, 0),
-    g[0],
-  )
 }
 
 proof fn same_remainder(a: Int, b: Int, exact: Int, modulus: Int) {
@@ -161,8 +148,6 @@ proof fn same_remainder(a: Int, b: Int, exact: Int, modulus: Int) {
     coefficients.are_congruent(b, exact, modulus)
   require -modulus < 2 * a <= modulus, -modulus < 2 * b <= modulus
   claim a == b
-
-  coefficients.congruent_in_turn(a, exact, b, modulus)
 }
 
 proof fn same_remainders(a: [Int], b: [Int], exact: [Int], modulus: Int, x: Int) {
@@ -170,30 +155,7 @@ proof fn same_remainders(a: [Int], b: [Int], exact: [Int], modulus: Int, x: Int)
   require every n in a + b { -modulus < 2 * n <= modulus }
   claim coefficients.value(a, x) == coefficients.value(b, x)
 
-  prove every k in 0..max(a.size, b.size) {
-    coefficients.item(a, k) == coefficients.item(b, k)
-  } by {
-    coefficients.agree_at(a, exact, modulus, k)
-    coefficients.agree_at(b, exact, modulus, k)
-    same_remainder(
-      coefficients.item(a, k),
-      coefficients.item(b, k),
-      coefficients.item(exact, k),
-      modulus,
-    )
-  }
-
   coefficients.value_of_items(a, b, 0, [], 0, x)
-}
-
-proof fn remainder_rules_out(n: Int, divisor: Int, quotient: Int, remainder: Int) {
-  require n == quotient * divisor + remainder, 0 < remainder < divisor or divisor < remainder < 0
-  claim not is_multiple(n, divisor)
-
-  if is_multiple(n, divisor) {
-    prove n == n / divisor * divisor
-    prove n / divisor <= quotient
-  }
 }
 
 proof fn powers_of_two_agree(n: Int) {
