@@ -24,7 +24,10 @@ pub type Reason =
   | after_substituting(List<Replacement>, image: Poly, Reason)  // The reason is about the image.
 
 pub type Unsplittable { pub readonly piece: Poly, pub readonly reason: Reason }
+  // All that the reason says about the piece is true.
   claim grounds.hold(@piece, @reason)
+
+  // Unless the reason works modulo a prime, the step from there to "it has no split" is proved too.
   claim if grounds.is_elementary(@reason) { not grounds.can_split(@piece) }
 
 // Returns none unless the reason holds for this piece.
@@ -53,9 +56,8 @@ fn holds(piece: Poly, reason: Reason, edit budget: Budget) -> Bool {
     :no_recombination(start, lifts, bound) =>
       has_no_recombination(piece, start, lifts, bound, edit budget)
     :linear_in(letter) => is_simply_linear(piece, letter, edit budget)
-    :after_substituting(replacements, image, inner) => inner is not :linear_in(_)
-        | :after_substituting(_, _, _)
-      and image.letters().size == 1
+    :after_substituting(_, _, :linear_in(_) | :after_substituting(_, _, _)) => false
+    :after_substituting(replacements, image, inner) => image.letters().size == 1
       and substitution.image_of_same_degree(piece, replacements, edit budget) == image
       and holds(image, inner, edit budget)
   }

@@ -113,6 +113,12 @@ pub spec fn meets_eisenstein(f: [Int], prime: Int) -> Bool {
     and not divides_exactly(prime * prime, f[0])
 }
 
+// The rest is for the two reasons that work modulo a prime, whose theorems are taken on trust:
+// - By Ben-Or's criterion the factors are unsplittable modulo the prime. Factoring there is unique,
+//   so a part of any split is a product of some of them, and its degree is one that `allows`
+//   allows.
+// - By Hensel's lemma and Mignotte's bound, any split gives a `Recombination`.
+
 // The prime keeps the degree, and modulo it `f` is a number times these factors.
 pub spec fn factors_modulo_prime(f: [Int], found: Remainders) -> Bool {
   leading = f.last() else return false

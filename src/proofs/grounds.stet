@@ -57,6 +57,22 @@ proof fn rule_out_a_split_of_the_list(piece: Poly, reason: Reason) {
   }
 }
 
+// The claim about recombinations would say nothing if no split could be one. This one is: 2x^2 -
+// x - 1 is (2x + 1)(x - 1), and modulo 81 its factors are x - 40 and x - 1.
+pub proof fn a_true_split_is_a_recombination() {
+  claim is_recombination([-1, -1, 2], [[-40, 1], [-1, 1]], 81, Recombination {
+    chosen: [0],
+    g: [1, 2],
+    h: [-2, 2],
+  })
+
+  prove picked([[-40, 1], [-1, 1]], [0]) == [[-40, 1]]
+
+  coefficients.ends_of_times([2], [-40, 1])
+  coefficients.ends_of_times([1, 2], [-2, 2])
+  prove product_of(2, [[-40, 1]]) == [-80, 2]
+}
+
 // Two lists of coefficients, each of degree 1 or more, that multiply to `scale` times `f`.
 pub spec data Parts { g: List<Int>, h: List<Int> }
 
