@@ -94,3 +94,34 @@ test "the order of the factors never changes the verdict" (
   expect verdict_on(stated, factors_of(texts.join("")), limit) == before
   expect verdict_on(stated, unsorted, limit) == before
 }
+
+// The least work with which the answer can be compared with the problem.
+fn least_work(problem: Factorization, answer: Str) -> Int {
+  var low = 0, high = 1 << 24
+  while low < high {
+    middle = (low + high) / 2
+    var budget = Budget(middle)
+    _ = judge_as_written(problem, helpers.expression_of(answer), 0, edit budget) catch _ {
+      low = middle + 1
+      continue
+    }
+
+    high = middle
+  }
+
+  low
+}
+
+test "the order of the factors doesn't decide whether they're too large to compare" (
+  written: List<Written>,
+  seed: u8,
+) {
+  var texts = written.first_items(4).map(each => each.text) + ["(3)"]
+  var rng = random.new(seed), search = Budget(0)
+  problem = factoring.factor(poly_of(texts.join("")), edit search)
+  before = least_work(problem, texts.join(""))
+  expect 0 < before < 1 << 24
+
+  rng.shuffle(edit texts)
+  expect least_work(problem, texts.join("")) == before
+}
