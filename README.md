@@ -38,24 +38,48 @@ Verdict:  wrong
 ## How it factors
 It tries common factors, identities, trinomials, grouping and rational roots. A stubborn piece in
 one letter is factored modulo a prime, lifted and recombined. One in several letters is brought down
-to one letter by substitution. src/factoring.stet has the main loop, and src/evidence.stet has every
-reason for which a piece may be called unsplittable.
+to one letter by substitution. src/factoring.stet has the main loop, and src/evidence.stet checks
+every reason for which a piece may be called unsplittable. src/grounds.stet says what each reason
+means, and src/proofs/ has the lemmas.
 
 ## How sure it is
-**Proved,** for any polynomial once it has been read:
-- Adding, negating, multiplying and raising to a power are exact.
-- The factors multiply back to the problem, even when the work runs out. That rests on each move
-  being multiplied back, which is checked on every call.
-- An answer is called wrong only if it differs from the problem at the numbers that are shown, and
-  then it differs there in every order of its factors. With any other verdict it equals the problem,
-  unless it was too large to compare.
-- An answer is called right only if each factor is a single term, or has evidence that passed the
-  check below. It's called unfinished only if one of its factors was split.
+The proofs start from the expression that was read, and stop before the text that's printed. They
+cover runs that end without a crash, and assume the claims of the `big` library.
 
-**Checked on every call:** a piece is called unsplittable only after its evidence has been checked.
-That check, and the theorems behind it, aren't proved here. It's tested on forged evidence. It
-shares arithmetic with the search, and repeats the search's own trial of roots and recombinations.
+**Checked on every call.** The methods only propose a move or a reason. Each move is multiplied
+back, and each reason goes through a check. If either fails, the program crashes and doesn't use it.
 
-**Only tested:** reading and printing, the lines of working between a piece and its factors, that
-the methods find a split or a proof when there's work enough, that reordering an answer never moves
-it between right, unfinished and undecided, the work limit, and a key's labels and summary.
+**Proved,** given those checks:
+- The polynomial that's factored has the value of the problem as it's written. The factors that are
+  judged are the ones that the book wrote.
+- The factors multiply back to exactly the original coefficients, even when the work runs out.
+- Each factor is a number or a letter, or has a reason that passed the check, or is on the list of
+  undecided pieces.
+- A piece that passes for a classroom reason has no split at all. Those reasons are degree one, the
+  discriminant, a cubic with no rational root, Eisenstein's criterion, being linear in a letter, and
+  a substitution that leads to one of the first four.
+- A piece that passes for a reason modulo a prime meets the conditions of the theorems that it
+  cites: the factors multiply to it there, all differ and meet Ben-Or's criterion, and either no
+  degree fits, or the lifts are true, the modulus is over twice Mignotte's bound and no
+  recombination is a factor. The check has its own bound and its own trial of recombinations.
+- Unless an answer is too large to compare, which leaves it undecided:
+  - It's called wrong exactly when it differs from the problem. The two values and the product that
+    come with that verdict are true.
+  - It's called unfinished only if one of its factors is a product of two or more polynomials other
+    than 1 and -1.
+  - It's called right only if each factor is a single term or, up to its sign, passed the check.
+  - It gets the same verdict in every order of its factors, whatever the work limit.
+- Each line of a key that's handed over for checking is counted once, unless it's blank or a comment.
+
+**Taken on trust:** the textbook theorems behind the two reasons modulo a prime, which are Ben-Or's
+criterion, unique factoring modulo a prime, Hensel's lemma and Mignotte's bound. They're tested on
+pieces that are known to split, and Ben-Or's against trial division.
+
+**Only tested:**
+- Reading, against a calculator, and printing, including the lines of working, the wording of the
+  evidence and the list of undecided pieces.
+- That the methods find a split or a reason when there's work enough, and that the checks accept it.
+  So a program that called every piece undecided would pass the proofs, but not the tests.
+- The work limit, and that the order of an answer's factors doesn't decide whether it's too large to
+  compare.
+- Reading a key's lines, its labels, its summary and the exit codes.
