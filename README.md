@@ -69,7 +69,7 @@ back, and each reason goes through a check. If either fails, the program crashes
     than 1 and -1.
   - It's called right only if each factor is a single term or, up to its sign, passed the check.
   - It gets the same verdict in every order of its factors, whatever the work limit.
-- Each line of a key that's handed over for checking is counted once, unless it's blank or a comment.
+- Once a key's line has been read, it's counted exactly once, unless it's blank or a comment.
 
 **Taken on trust:** the textbook theorems behind the two reasons modulo a prime, which are Ben-Or's
 criterion, unique factoring modulo a prime, Hensel's lemma and Mignotte's bound. They're tested on
