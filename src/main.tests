@@ -262,3 +262,11 @@ test "a key that's missing or empty is refused" with scenarios {
     expect run_command("--key - x").exit_code == 2
   })
 }
+
+test "a problem before a colon isn't taken for a label" with scenarios {
+  with_tool(() => {
+    run = run_command("--brief --key -", input: "1. x^2 - 1: (x - 1)(x + 2)")
+    expect run.exit_code == 2
+    expect run.stdout.starts_with("Line 1, exercise 1\nUnreadable at column 11: didn't expect ':'")
+  })
+}
