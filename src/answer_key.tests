@@ -1,0 +1,54 @@
+fn outcome_of(line: Str) -> Outcome? {
+  var tally = Tally()
+  _ = tally.check_line(1, line, Settings {})
+  tally.worst()
+}
+
+table Start | text: Str {
+  bare      | ""
+  number    | "12. "
+  bracket   | "3a) "
+  words     | "Review 4 "
+}
+
+table Term | text: Str {
+  number   | "6"
+  letter   | "x"
+  multiple | "2a"
+  letters  | "abc"
+  power    | "x^2"
+  stars    | "x**2"
+  raised   | "y³"
+}
+
+table Sign | text: Str {
+  plus     | "+"
+  hyphen   | "-"
+  minus    | "−"
+  dash     | "–"
+}
+
+test "a sum is never dropped as a label" (
+  start: Start,
+  first: Term,
+  sign: Sign,
+  second: Term,
+  is_spaced: Bool,
+) {
+  // Two numbers have nothing to factor.
+  if first is :number and second is :number { return }
+
+  gap = if is_spaced { " " } else { "" }
+  sum = [first.text, sign.text, second.text].join(gap)
+  expect outcome_of("{start.text}{sum}{gap}: (x + 1)(x + 2)") == :unreadable
+}
+
+test "a power is never dropped as a label" (start: Start) {
+  expect outcome_of("{start.text}{each("4x^2", "4x**2", "4x²")}: 2x * 2x") == :unreadable
+}
+
+test "a name may stand before a problem, and anything before one that has its answer" {
+  name = each("Review 4", "#12", "Lesson 4-2", "Ch. 3, no. 4(a)", "Übung 2")
+  expect outcome_of("{name}: x^2 + x") == :factored
+  expect outcome_of("{each(name, "Warm-up", "12*", "Parts 3+4")}: x^2 + x = x(x + 1)") == :right
+}
