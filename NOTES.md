@@ -26,6 +26,9 @@
 - An answer is unfinished if one factor splits, even if another is undecided.
 - `x2` and `1 000` are refused as unclear. `x*2`, `x 2` and `(x + 1)2` are products.
 - Anything to the power 0 is 1, and capital letters differ from small ones.
+- On a line of a key that has no `=`, what comes before a colon isn't a label if it has a sum, a
+  product sign or a power in it. So `x^2 - 1: (x - 1)(x + 1)` and `Warm-up: x + 1` are unreadable,
+  but `Lesson 4-2: x + 1` is read.
 - An unreadable line of a key doesn't stop the others. A key with no problems in it is an error.
 - `--work` can raise the limit on multiplying out a problem or an answer, but can't lower it.
 - Brackets may be nested about 500 deep.

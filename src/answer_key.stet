@@ -1,5 +1,6 @@
 // An answer key has a problem on each line, such as "12. x^2 - 1 = (x - 1)(x + 1)".
 import printf
+import ./notation
 import ./report { Outcome, Settings }
 
 // The line numbers that had each outcome.
@@ -57,13 +58,24 @@ fn is_skipped(line: Str) -> Bool {
 
 // The start of the line, up to the end of a label such as "12.", "3a)" or "Review 4:".
 fn label_of(line: Str) -> Str {
-  if line.find(':') is some(at) and not line[..at].has('=') { return line[..=at] }
+  if line.cut(':') is (before, some(after)) and not before.has('=') {
+    // With no = to come, the colon may stand between a problem and its answer.
+    if after.has('=') or not before.words().any(word => has_arithmetic(word)) {
+      return line[..=before.size]
+    }
+  }
 
   word = line.words().first() else return ""
   name = word.strip_suffix(".") else word.strip_suffix(")") else return ""
   is_label = word[0].is_digit()
     and name.bytes.all(byte => byte.is_digit() or byte.is_letter() or byte == '.')
   if is_label { line[..line.size - line.trim_start().size + word.size] } else { "" }
+}
+
+// The hyphen in "Lesson 4-2" isn't a minus sign.
+fn has_arithmetic(word: Str) -> Bool {
+  is_numbering = word.split('-').all(part => part.parse_digits(10) is not none)
+  not is_numbering and word.char_list().any(c => notation.is_operator(c))
 }
 
 // The outcome that most needs attention, or none if the key had no problems in it.

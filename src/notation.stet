@@ -92,6 +92,7 @@ fn problem(input: Scanner, message: Str) -> Unreadable {
 
 fn described(c: Char) -> Text {
   if c is '/' | '.' { return "'{c}', since only whole numbers are allowed" }
+  if c == ':' { return "':', since an answer comes after '='" }
   if c.is_unsafe_to_print() { "the character U+{Int(c).hex(4)}" } else { "'{c}'" }
 }
 
@@ -175,6 +176,10 @@ fn to_exponent(written: Str, input: Scanner) -> Size {
 }
 
 fn is_letter(c: Char) -> Bool { c is 'a'..='z' | 'A'..='Z' | 'α'..='ω' }
+
+pub fn is_operator(c: Char) -> Bool {
+  c is '+' | '-' | '−' | '–' | '*' | '·' | '⋅' | '×' | '^' or raised_digits.has(c)
+}
 
 fn is_at_digit(input: Scanner) -> Bool { input.peek() is some('0'..='9') }
 
