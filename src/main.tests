@@ -270,3 +270,11 @@ test "a problem before a colon isn't taken for a label" with scenarios {
     expect run.stdout.starts_with("Line 1, exercise 1\nUnreadable at column 11: didn't expect ':'")
   })
 }
+
+test "a comment that ends in a bare CR doesn't hide the next line" with scenarios {
+  with_tool(() => {
+    run = run_command("--brief --key -", input: "1. x = x\n# Chapter 2\r2. x = y\r")
+    expect run.exit_code == 2
+    expect run.stdout.contains("Line 2\nUnreadable at column 12: ")
+  })
+}
