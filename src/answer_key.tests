@@ -52,3 +52,30 @@ test "a name may stand before a problem, and anything before one that has its an
   expect outcome_of("{name}: x^2 + x") == :factored
   expect outcome_of("{each(name, "Warm-up", "12*", "Parts 3+4")}: x^2 + x = x(x + 1)") == :right
 }
+
+// All that Unicode counts as the end of a line, but for LF.
+table Break           | text: Str {
+  carriage_return     | "\r"
+  vertical_tab        | "\u{b}"
+  form_feed           | "\u{c}"
+  next_line           | "\u{85}"
+  line_separator      | "\u{2028}"
+  paragraph_separator | "\u{2029}"
+}
+
+table Line | text: Str {
+  comment  | "# Chapter 2"
+  problem  | "x^2 - 1"
+  right    | "x = x"
+  wrong    | "x = y"
+  labeled  | "Review 4: x = x"
+}
+
+test "what looks like two lines is never taken as one" (first: Line, end: Break, second: Line) {
+  expect outcome_of(first.text + end.text + second.text) == :unreadable
+}
+
+test "a break at either end of a line hides nothing" (end: Break) {
+  expect outcome_of(each("{end.text}x = y", "x = y{end.text}")) == :wrong
+  expect outcome_of("# Chapter 2{end.text}") is none
+}
