@@ -29,6 +29,8 @@
 - On a line of a key that has no `=`, what comes before a colon isn't a label if it has a sum, a
   product sign or a power in it. So `x^2 - 1: (x - 1)(x + 1)` and `Warm-up: x + 1` are unreadable,
   but `Lesson 4-2: x + 1` is read.
+- A key's lines end with LF or CR LF. A line with any other kind of break in the middle of it, such
+  as a bare CR, is unreadable, even if it starts as a comment.
 - An unreadable line of a key doesn't stop the others. A key with no problems in it is an error.
 - `--work` can raise the limit on multiplying out a problem or an answer, but can't lower it.
 - Brackets may be nested about 500 deep.

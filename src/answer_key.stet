@@ -1,6 +1,6 @@
 // An answer key has a problem on each line, such as "12. x^2 - 1 = (x - 1)(x + 1)".
 import printf
-import ./notation
+import ./notation { Unreadable }
 import ./report { Outcome, Settings }
 
 // The line numbers that had each outcome.
@@ -20,11 +20,27 @@ pub spec fn is_blank_or_comment(line: Str) -> Bool {
   words.size == 0 or every byte in words[0] { byte == '#' }
 }
 
+// An editor may show a new line after any of these, though only LF ends one here.
+fn is_break(c: Char) -> Bool {
+  c is '\r' | '\u{b}' | '\u{c}' | '\u{85}' | '\u{2028}' | '\u{2029}'
+}
+
+// Something is written on both sides of a break.
+pub spec fn looks_like_two_lines(line: Str) -> Bool {
+  chars = line.char_list()
+  any at in 0..chars.size {
+    is_break(chars[at])
+      and (any before in 0..at { not chars[before].is_space() })
+      and any after in at + 1..chars.size { not chars[after].is_space() }
+  }
+}
+
 // Returns what to print for the line, or none if it's blank or a comment.
 pub fn Tally.check_line(edit self, number: Int, line: [u8], settings: Settings) -> Text? {
   // Only a blank line or a comment is passed over. Any other is counted once, and none is
   // forgotten.
-  claim (result is none) == is_blank_or_comment(line.utf8_lossy())
+  claim (result is none)
+    == (is_blank_or_comment(line.utf8_lossy()) and not looks_like_two_lines(line.utf8_lossy()))
   claim @count() == (old self).count() + if result is none { 0 } else { 1 }
   claim if result is not none {
     any outcome: Outcome { @lists(outcome, number) }
@@ -38,16 +54,36 @@ pub fn Tally.check_line(edit self, number: Int, line: [u8], settings: Settings) 
 
   // A byte that isn't UTF-8 becomes a character that no polynomial has, so it's refused there.
   text = line.utf8_lossy()
-  if is_skipped(text) { return none }
+  stray = stray_break(text)
+  if stray is none and is_skipped(text) { return none }
 
-  // The label turns into spaces, so that the column of a mistake is counted from the line's start.
   label = label_of(text)
-  solved = report.solve(" ".repeat(label.char_count()) + text[label.size..], settings)
+  solved = if stray is some(at) {
+    report.refusal(Unreadable { column: at + 1, message: "a line has to end with LF or CR LF" })
+  } else {
+    // The label turns into spaces, so that a mistake's column is counted from the line's start.
+    report.solve(" ".repeat(label.char_count()) + text[label.size..], settings)
+  }
+
   @lines.get_or_insert(solved.outcome, []).push(number)
   name =
     printf.replace_control_chars(label.trim().trim_suffix(":").trim_suffix(".").trim_suffix(")"))
   heading = if name.is_empty() { "Line {number}" } else { "Line {number}, exercise {name}" }
   "{heading}\n{solved.lines.join("\n")}\n"
+}
+
+// The position, in characters, of a break that has something written on both sides of it.
+fn stray_break(line: Str) -> Size? {
+  claim (result is not none) == looks_like_two_lines(line)
+
+  chars = line.char_list()
+  first = try chars.find_where(c => not c.is_space())
+  last = try chars.find_last_where(c => not c.is_space())
+  for at in first + 1..last {
+    if is_break(chars[at]) { return at }
+  }
+
+  none
 }
 
 // "#12" is more likely an exercise's number than a comment, so a comment needs its space.

@@ -31,15 +31,19 @@ pub data Report { outcome: Outcome, lines: List<Text> }
 pub fn solve(text: Str, settings: Settings) -> Report {
   work_through(text, settings) catch e {
     match e {
-      Unreadable(problem) => Report {
-        outcome: :unreadable,
-        lines: ["Unreadable at column {problem.column}: {problem.message}"],
-      }
+      Unreadable(problem) => refusal(problem)
       OutOfWork(_) => Report {
         outcome: :undecided,
         lines: ["Undecided: it's too large to multiply out within the work limit."],
       }
     }
+  }
+}
+
+pub fn refusal(problem: Unreadable) -> Report {
+  Report {
+    outcome: :unreadable,
+    lines: ["Unreadable at column {problem.column}: {problem.message}"],
   }
 }
 
