@@ -278,3 +278,11 @@ test "a comment that ends in a bare CR doesn't hide the next line" with scenario
     expect run.stdout.contains("Line 2\nUnreadable at column 12: ")
   })
 }
+
+test "a key that's pasted from a page may have no-break spaces" with scenarios {
+  with_tool(() => {
+    run = run_command("--brief --key -", input: "1.\u{a0}x = x\n\u{a0}\n")
+    expect run.stdout.ends_with("Summary of 1 problem\n  1 right\n")
+    expect run.exit_code == 0
+  })
+}
