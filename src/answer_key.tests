@@ -79,3 +79,20 @@ test "a break at either end of a line hides nothing" (end: Break) {
   expect outcome_of(each("{end.text}x = y", "x = y{end.text}")) == :wrong
   expect outcome_of("# Chapter 2{end.text}") is none
 }
+
+fn printed(line: Str) -> Text? {
+  var tally = Tally()
+  tally.check_line(1, line, Settings {})
+}
+
+test "any space does what a plain one does, on a blank line and around a label" {
+  space = each("\t", "\u{a0}", "\u{2003}", "\u{2009}", "\u{202f}", "\u{3000}")
+  line = each(" ", " 12. x = y", "3a)  x/2", " Review 4 : x = x", "Lesson 4-2: x", " # 5. x = y")
+  expected = printed(line)
+  typeset = line.replace(" ", space).replace("#{space}", "# ")
+  expect printed(typeset) == expected
+}
+
+test "a # that's tied to its number by a no-break space doesn't start a comment" {
+  expect outcome_of("#\u{a0}12: x = y") == :wrong
+}
