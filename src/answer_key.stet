@@ -1,5 +1,6 @@
 // An answer key has a problem on each line, such as "12. x^2 - 1 = (x - 1)(x + 1)".
 import printf
+import unicode
 import ./notation { Unreadable }
 import ./report { Outcome, Settings }
 
@@ -16,7 +17,7 @@ pub spec fn Tally.lists(self, outcome: Outcome, number: Int) -> Bool {
 
 // A comment's first word is nothing but # signs.
 pub spec fn is_blank_or_comment(line: Str) -> Bool {
-  words = line.word_list()
+  words = unicode.trim(line).word_list()
   words.size == 0 or every byte in words[0] { byte == '#' }
 }
 
@@ -57,12 +58,13 @@ pub fn Tally.check_line(edit self, number: Int, line: [u8], settings: Settings) 
   stray = stray_break(text)
   if stray is none and is_skipped(text) { return none }
 
-  label = label_of(text)
+  plain = notation.with_plain_spaces(text)
+  label = label_of(plain)
   solved = if stray is some(at) {
     report.refusal(Unreadable { column: at + 1, message: "a line has to end with LF or CR LF" })
   } else {
     // The label turns into spaces, so that a mistake's column is counted from the line's start.
-    report.solve(" ".repeat(label.char_count()) + text[label.size..], settings)
+    report.solve(" ".repeat(label.char_count()) + plain[label.size..], settings)
   }
 
   @lines.get_or_insert(solved.outcome, []).push(number)
@@ -86,9 +88,9 @@ fn stray_break(line: Str) -> Size? {
   none
 }
 
-// "#12" is more likely an exercise's number than a comment, so a comment needs its space.
+// "#12" is more likely an exercise's number than a comment, so a comment needs a plain space.
 fn is_skipped(line: Str) -> Bool {
-  first = line.words().first() else return true
+  first = unicode.trim(line).words().first() else return true
   first.bytes.all(byte => byte == '#')
 }
 

@@ -99,6 +99,15 @@ fn described(c: Char) -> Text {
 // Typeset text has no-break and thin spaces too.
 fn skip_spaces(edit input: Scanner) { _ = input.eat_chars_while(c => c.is_space()) }
 
+pub fn with_plain_spaces(text: Str) -> Text {
+  var plain = ""
+  for c in text.chars {
+    plain.push_char(if c.is_space() { ' ' } else { c })
+  }
+
+  plain
+}
+
 pub fn eat(edit input: Scanner, spellings: [Str]) -> Bool {
   skip_spaces(edit input)
   for spelling in spellings {

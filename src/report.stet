@@ -57,20 +57,12 @@ fn read_problem(text: Str) -> (Expression, Answer?) {
   if notation.eat(edit input, ["="]) {
     start = input.offset()
     expression = notation.read_expression(edit input)
-    answer = Answer { expression, text: with_plain_spaces(input.text_since(start)) }
+    written = notation.with_plain_spaces(input.text_since(start))
+    answer = Answer { expression, text: written.trim() }
   }
 
   notation.expect_end(edit input)
   (problem, answer)
-}
-
-fn with_plain_spaces(text: Str) -> Text {
-  var plain = ""
-  for c in text.chars {
-    plain.push_char(if c.is_space() { ' ' } else { c })
-  }
-
-  plain.trim()
 }
 
 // A low limit cuts the search short, but shouldn't stop what was written from being multiplied out.
