@@ -286,3 +286,13 @@ test "a key that's pasted from a page may have no-break spaces" with scenarios {
     expect run.exit_code == 0
   })
 }
+
+test "a wrong answer is wrong even if its values are too large to work out" with scenarios {
+  with_tool(() => {
+    run = run_command("--brief --work 0 'x^10000000 - x = x^10000000 - 1'")
+    expect run.exit_code == 1
+    expect run.stdout.ends_with(
+      "Verdict:  wrong\n  It multiplies out to x^10000000 - 1, which is off by x - 1.\n"
+    )
+  })
+}
