@@ -169,6 +169,9 @@ pub fn judge(
   limit: Limit,
   edit budget: Budget,
 ) -> Verdict {
+  // Once the answer has been multiplied out, it gets its verdict.
+  claim if product.multiply_out returned _ { succeeds }
+
   // An answer is wrong only if some numbers for its letters show it.
   claim if succeeds and result is :wrong(_, shown) {
     product.value(answer, Point.of(shown.point)) != problem.original.value(Point.of(shown.point))
