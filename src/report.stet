@@ -172,12 +172,12 @@ fn further_evidence(found: Factorization, proofs: [Unsplittable]) -> List<Text> 
   working_lines(steps)
 }
 
-fn difference_lines(problem: Poly, multiplied: Poly, shown: Difference) -> List<Text> {
+fn difference_lines(problem: Poly, multiplied: Poly, values: Difference?) -> List<Text> {
   excess = multiplied.sub(problem)
   var lines: List<Text> = [
     "It multiplies out to {multiplied.text()}, which is off by {excess.text()}.",
   ]
-  if not shown.point.is_empty() {
+  if values is some(shown) and not shown.point.is_empty() {
     point = shown.point.map((letter, n) => "{letter} = {n}").join(", ")
     lines.push("At {point} it is {shown.first}, but the problem is {shown.second}.")
   }

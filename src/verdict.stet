@@ -8,12 +8,12 @@ import ./points { Point }
 import ./poly { Poly }
 import ./product { Factor }
 import ./proofs/identity
-import ./work { Budget, Limit }
+import ./work { Budget, Limit, OutOfWork }
 
 pub type Verdict =
   | right(List<Unsplittable>)
   | unfinished(List<Factorization>)  // how the factors that can be split do split
-  | wrong(multiplied: Poly, Difference)
+  | wrong(multiplied: Poly, Difference?)  // none if its values are too large to work out
   | undecided(List<Poly>)  // the factors that were neither split nor proved unsplittable
 
 // A factor's sign doesn't matter, and a single term such as 6x^2 counts as factored.
@@ -173,15 +173,21 @@ pub fn judge(
   claim if product.multiply_out returned _ { succeeds }
 
   // An answer is wrong only if some numbers for its letters show it.
-  claim if succeeds and result is :wrong(_, shown) {
-    product.value(answer, Point.of(shown.point)) != problem.original.value(Point.of(shown.point))
+  claim if succeeds and result is :wrong(_, _) {
+    any point: Point {
+      product.value(answer, point) != problem.original.value(point)
+    }
   }
 
-  // What's printed with it is true: the value of each side, and the answer multiplied out.
-  claim if succeeds and result is :wrong(multiplied, shown) {
+  // What's printed with it is true: the answer multiplied out, and the two values that differ.
+  claim if succeeds and result is :wrong(multiplied, _) {
+    every point: Point { multiplied.value(point) == product.value(answer, point) }
+  }
+
+  claim if succeeds and result is :wrong(_, some(shown)) {
     shown.first.value() == product.value(answer, Point.of(shown.point))
       and shown.second.value() == problem.original.value(Point.of(shown.point))
-      and every point: Point { multiplied.value(point) == product.value(answer, point) }
+      and shown.first.value() != shown.second.value()
   }
 
   // Any other verdict means that it equals the problem.
@@ -209,7 +215,18 @@ pub fn judge(
 
   multiplied = product.multiply_out(answer, edit budget)
   if multiplied != problem.original {
-    shown = difference.find(multiplied, problem.original, edit budget)
+    proof if every point: Point { multiplied.value(point) == problem.original.value(point) } {
+      identity.equal_values_mean_equal_terms(multiplied, problem.original)
+    }
+
+    shown: Difference? = difference.find(
+      multiplied,
+      problem.original,
+      edit budget,
+    ) catch OutOfWork {} {
+      none
+    }
+
     return :wrong(multiplied, shown)
   }
 
