@@ -125,3 +125,9 @@ test "the order of the factors doesn't decide whether they're too large to compa
   rng.shuffle(edit texts)
   expect least_work(problem, texts.join("")) == before
 }
+
+test "a factor that was proved unsplittable is still so with its signs turned" {
+  problem = "(x - 2)(x^10003 + 15x + 30)"
+  answer = each(problem, "(2 - x)(-x^10003 - 15x - 30)")
+  expect verdict_on(problem, factors_of(answer), limit: 1_000_000) == "right"
+}
