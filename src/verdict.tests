@@ -131,3 +131,20 @@ test "a factor that was proved unsplittable is still so with its signs turned" {
   answer = each(problem, "(2 - x)(-x^10003 - 15x - 30)")
   expect verdict_on(problem, factors_of(answer), limit: 1_000_000) == "right"
 }
+
+test "where the signs sit never changes the verdict, whatever the limit" (written: List<Written>) {
+  answer = factors_of("3" + written.first_items(3).map(each => each.text).join(""))
+  turned = answer.flat_map(factor => [
+    Factor { ..factor, base: factor.base.neg() },
+    Factor { ..factor, base: poly_of("-1") },
+  ])
+
+  // Each limit is a quarter more than the last, so that some fall where the work is only just
+  // enough.
+  var limit = 100
+  while limit < 30_000 {
+    problem = product.text(answer)
+    expect verdict_on(problem, turned, limit) == verdict_on(problem, answer, limit)
+    limit += limit / 4
+  }
+}
