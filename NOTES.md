@@ -20,7 +20,7 @@
 
 ## Other rules
 - Signs may sit anywhere in an answer, and a repeated factor may be written out: `-(1 - x)(x - 1)`
-  is as right as `(x - 1)^2`.
+  is as right as `(x - 1)^2`. A factor that still splits is named with its first term positive.
 - Each sum in an answer is judged once it's simplified, so `(x + 1 + 1)` counts as `(x + 2)`. An
   answer that's a sum, such as `x(x + 1) + 2(x + 1)`, is one factor.
 - An answer is unfinished if one factor splits, even if another is undecided.

@@ -206,7 +206,7 @@ pub fn judge(
   claim if succeeds and result is :unfinished(splits) {
     splits.size > 0 and every split in splits {
       product.real_count(split.factors) >= 2
-        and any factor in answer { factor.base == split.original }
+        and any factor in answer { is_same_but_for_sign(split.original, factor.base) }
     }
   }
 
@@ -260,13 +260,15 @@ fn standing(base: Poly, known: [Unsplittable], limit: Limit) -> Standing {
   claim (result is :single_term) == (base.terms.size <= 1)
   claim if result is :unsplittable(proved) { is_same_but_for_sign(proved.piece, base) }
   claim if result is :splits(found) {
-    product.real_count(found.factors) >= 2 and found.original == base
+    product.real_count(found.factors) >= 2 and is_same_but_for_sign(found.original, base)
   }
 
   if base.terms.size <= 1 { return :single_term }
 
+  // The sign goes first, so that it can neither cost work nor hide a piece that's known.
+  positive = if base.starts_negative() { base.neg() } else { copy base }
   var budget = Budget(limit)
-  found = factoring.factor(base, edit budget, known)
+  found = factoring.factor(positive, edit budget, known)
   if found.is_proper() { return :splits(found) }
   for proved in found.proofs() {
     if is_about(proved, base) { return :unsplittable(proved) }
