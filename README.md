@@ -31,9 +31,10 @@ Verdict:  wrong
 - **A key** has a `PROBLEM = ANSWER` on each line, after any label such as `12.`, `3a)` or
   `Review 4:`. Blank lines, and lines that start with `# `, are skipped. It ends with a summary.
 - **The work limit** is a billion steps, or a few seconds, for each problem and for each factor of a
-  book's answer. A piece that it cuts short is marked undecided.
+  book's answer. A piece that it cuts short is marked undecided. A problem with huge numbers, such
+  as `x^99991 - 2^99991`, can take about 2 GB of memory before it's stopped.
 - **Exit codes.** 2 if anything is unreadable, or else 1 if an answer is wrong or unfinished, or
-  else 3 if something is undecided, or else 0.
+  else 3 if a verdict is undecided, or a piece of a problem that has no answer, or else 0.
 
 ## How it factors
 It tries common factors, identities, trinomials, grouping and rational roots. A stubborn piece in
@@ -62,14 +63,15 @@ back, and each reason goes through a check. If either fails, the program crashes
   cites: the factors multiply to it there, all differ and meet Ben-Or's criterion, and either no
   degree fits, or the lifts are true, the modulus is over twice Mignotte's bound and no
   recombination is a factor. The check has its own bound and its own trial of recombinations.
-- Unless an answer is too large to compare, which leaves it undecided:
-  - It's called wrong exactly when it differs from the problem. The two values and the product that
-    come with that verdict are true.
+- Unless the problem or the answer is too large to multiply out, which leaves the answer undecided:
+  - It's called wrong exactly when it differs from the problem. The product that comes with that
+    verdict is true, and so are the two values, which are left out if they're too large.
   - It's called unfinished only if one of its factors is a product of two or more polynomials other
     than 1 and -1.
   - It's called right only if each factor is a single term or, up to its sign, passed the check.
   - It gets the same verdict in every order of its factors, whatever the work limit.
-- Once a key's line has been read, it's counted exactly once, unless it's blank or a comment.
+- Once a key's line has been read, it's counted exactly once, under the outcome that it had, unless
+  it's blank or a comment. A comment can't hide a second line behind a bare CR or a like break.
 
 **Taken on trust:** the textbook theorems behind the two reasons modulo a prime, which are Ben-Or's
 criterion, unique factoring modulo a prime, Hensel's lemma and Mignotte's bound. They're tested on
@@ -81,5 +83,6 @@ pieces that are known to split, and Ben-Or's against trial division.
 - That the methods find a split or a reason when there's work enough, and that the checks accept it.
   So a program that called every piece undecided would pass the proofs, but not the tests.
 - The work limit, and that the order of an answer's factors doesn't decide whether it's too large to
-  compare.
+  multiply out.
+- That where an answer's signs sit doesn't change its verdict.
 - Reading a key's lines, its labels, its summary and the exit codes.

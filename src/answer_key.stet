@@ -53,6 +53,9 @@ pub fn Tally.check_line(edit self, number: Int, line: [u8], settings: Settings) 
     }
   }
 
+  // It's counted under the outcome that it had.
+  claim every report.solve returned solved { @lists(solved.outcome, number) }
+
   // A byte that isn't UTF-8 becomes a character that no polynomial has, so it's refused there.
   text = line.utf8_lossy()
   stray = stray_break(text)

@@ -29,6 +29,8 @@ pub table Outcome | exit_code: u8 {
 pub data Report { outcome: Outcome, lines: List<Text> }
 
 pub fn solve(text: Str, settings: Settings) -> Report {
+  claim every work_out returned worked { result.outcome == worked.outcome }
+
   work_through(text, settings) catch e {
     match e {
       Unreadable(problem) => refusal(problem)
@@ -86,6 +88,20 @@ fn work_out(problem: Expression, given: Answer?, settings: Settings) -> Report {
       :undecided => true
       :factored | :unreadable => false
     }
+  }
+
+  // The outcome is the verdict that this answer was given against this problem, unchanged.
+  claim if succeeds {
+    every judge_answer(found, answer, used) returned judged {
+      result.outcome == judged.outcome
+        and expansion.is_expansion(found.original, problem)
+        and given?.expression == answer
+        and used == settings
+    }
+  }
+
+  claim if succeeds and given is not none and result.outcome is not :undecided {
+    judge_answer returned _
   }
 
   // A problem with no answer counts as factored only with a proof for every piece.
