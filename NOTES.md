@@ -7,6 +7,11 @@
   undecided, is given when none of the three can be shown.
 - **What about fractions in a book's answer,** as in `2(x + 1/2)`? The line is reported as
   unreadable, and gets no verdict.
+- **May a book answer with a word,** as in `x^2 + 1 = prime`? Each letter is a variable, so that's
+  called wrong. It could instead be taken to say that the problem can't be split.
+- **Is `(2)` or `(a)` at the start of a key's line a label?** Taken as a factor, so a good answer
+  after it is called wrong. As a label, it would change the meaning of `(2)(x + 1)`.
+- **Is `# 12. x = y` a comment or exercise 12?** Taken as a comment, so it's skipped without a word.
 
 ## Rules that must always hold
 1. The factors multiply back to exactly the polynomial that I gave, and so does each move on the way.
@@ -24,7 +29,8 @@
 - Each sum in an answer is judged once it's simplified, so `(x + 1 + 1)` counts as `(x + 2)`. An
   answer that's a sum, such as `x(x + 1) + 2(x + 1)`, is one factor.
 - An answer is unfinished if one factor splits, even if another is undecided.
-- `x2` and `1 000` are refused as unclear. `x*2`, `x 2` and `(x + 1)2` are products.
+- `x2` and `1 000` are refused as unclear. `x*2`, `x 2` and `(x + 1)2` are products. A space ends
+  an exponent, so `x^2 3` is `3x^2`, and `x^1 000` is 0.
 - Anything to the power 0 is 1, and capital letters differ from small ones.
 - On a line of a key that has no `=`, what comes before a colon isn't a label if it has a sum, a
   product sign or a power in it. So `x^2 - 1: (x - 1)(x + 1)` and `Warm-up: x + 1` are unreadable,
