@@ -1,17 +1,10 @@
 # Notes
 
 ## Open questions about the spec
-- **Is a factor with a number left in it finished?** Taken as no, as in a classroom:
-  `(2x + 2)(x - 1)` is unfinished. A number on its own is never split, so `6(x + 1)` is right.
-- **What is the verdict when the work limit runs out?** The spec names three verdicts. A fourth,
-  undecided, is given when none of the three can be shown.
-- **What about fractions in a book's answer,** as in `2(x + 1/2)`? The line is reported as
-  unreadable, and gets no verdict.
 - **May a book answer with a word,** as in `x^2 + 1 = prime`? Each letter is a variable, so that's
   called wrong. It could instead be taken to say that the problem can't be split.
 - **Is `(2)` or `(a)` at the start of a key's line a label?** Taken as a factor, so a good answer
   after it is called wrong. As a label, it would change the meaning of `(2)(x + 1)`.
-- **Is `# 12. x = y` a comment or exercise 12?** Taken as a comment, so it's skipped without a word.
 
 ## Rules that must always hold
 1. The factors multiply back to exactly the polynomial that I gave, and so does each move on the way.
@@ -28,13 +21,19 @@
   is as right as `(x - 1)^2`. A factor that still splits is named with its first term positive.
 - Each sum in an answer is judged once it's simplified, so `(x + 1 + 1)` counts as `(x + 2)`. An
   answer that's a sum, such as `x(x + 1) + 2(x + 1)`, is one factor.
+- A factor with a number left in it still splits, so `(2x + 2)(x - 1)` is unfinished. A number on
+  its own is never split, so `6(x + 1)` is right.
 - An answer is unfinished if one factor splits, even if another is undecided.
+- Undecided is a fourth verdict, for when none of the other three can be shown. An answer that's too
+  large to multiply out gets it too.
+- A fraction, as in `2(x + 1/2)`, is unreadable, and gets no verdict.
 - `x2` and `1 000` are refused as unclear. `x*2`, `x 2` and `(x + 1)2` are products. A space ends
   an exponent, so `x^2 3` is `3x^2`, and `x^1 000` is 0.
 - Anything to the power 0 is 1, and capital letters differ from small ones.
 - On a line of a key that has no `=`, what comes before a colon isn't a label if it has a sum, a
   product sign or a power in it. So `x^2 - 1: (x - 1)(x + 1)` and `Warm-up: x + 1` are unreadable,
   but `Lesson 4-2: x + 1` is read.
+- `# 12. x = y` is a comment, since that's how an editor sets an exercise aside.
 - A key's lines end with LF or CR LF. A line with any other kind of break in the middle of it, such
   as a bare CR, is unreadable, even if it starts as a comment.
 - An unreadable line of a key doesn't stop the others. A key with no problems in it is an error.
