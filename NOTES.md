@@ -1,8 +1,6 @@
 # Notes
 
 ## Open questions about the spec
-- **May a book answer with a word,** as in `x^2 + 1 = prime`? Each letter is a variable, so that's
-  called wrong. It could instead be taken to say that the problem can't be split.
 - **Is `(2)` or `(a)` at the start of a key's line a label?** Taken as a factor, so a good answer
   after it is called wrong. As a label, it would change the meaning of `(2)(x + 1)`.
 
@@ -12,8 +10,10 @@
 3. When the work limit runs out, I'm told "undecided", and never given a guess.
 4. A book's answer is never rejected for the order of its factors.
 5. An answer is called right only if it equals the problem and none of its factors can be split.
+   One that says "prime" is called right only with a proof that the problem can't be split.
 6. An answer is called wrong only if it differs from the problem, and unfinished only if one of its
-   factors really splits.
+   factors really splits. One that says "prime" is called wrong only if the problem really splits,
+   and is never unfinished.
 7. No line of my answer key is passed over in silence.
 
 ## Other rules
@@ -27,6 +27,10 @@
 - Undecided is a fourth verdict, for when none of the other three can be shown. An answer that's too
   large to multiply out gets it too.
 - A fraction, as in `2(x + 1/2)`, is unreadable, and gets no verdict.
+- An answer of `prime` is always the word, and never five factors, so `eimpr = prime` is wrong. In a
+  problem or in part of an answer, as in `(prime)`, it's letters.
+- A letter is prime with either sign, whatever the work limit. A problem that multiplies out to a
+  number, such as `x - x`, counts as a number.
 - `x2` and `1 000` are refused as unclear. `x*2`, `x 2` and `(x + 1)2` are products. A space ends
   an exponent, so `x^2 3` is `3x^2`, and `x^1 000` is 0.
 - Anything to the power 0 is 1, and capital letters differ from small ones.

@@ -28,6 +28,12 @@ Verdict:  wrong
 
 - **Writing a polynomial.** Each letter is a variable. `3x^2`, `3*x**2` and `3x²` are all read, and
   so are `−`, `·`, `×`, `[ ]` and `{ }`.
+- **An answer in words.** `prime`, `irreducible`, `not factorable`, `cannot be factored` or
+  `does not factor`, as the whole answer, says that the problem can't be split. Capitals, extra
+  spaces and one closing full stop make no difference. Any other word is read as letters. Such an
+  answer is right if the problem is, up to its sign, a letter or one piece that's proved
+  unsplittable. It's wrong if the problem splits at all, as `2x + 2` and `x^2 + 2x + 1` do, and
+  undecided if the work runs out first. Numbers aren't tested, so `7 = prime` is unreadable.
 - **A key** has a `PROBLEM = ANSWER` on each line, after any label such as `12.`, `3a)` or
   `Review 4:`. Blank lines, and lines that start with `# `, are skipped. It ends with a summary.
 - **The work limit** is a billion steps, or a few seconds, for each problem and for each factor of a
@@ -63,13 +69,17 @@ back, and each reason goes through a check. If either fails, the program crashes
   cites: the factors multiply to it there, all differ and meet Ben-Or's criterion, and either no
   degree fits, or the lifts are true, the modulus is over twice Mignotte's bound and no
   recombination is a factor. The check has its own bound and its own trial of recombinations.
-- Unless the problem or the answer is too large to multiply out, which leaves the answer undecided:
+- Of an answer that's an expression, unless it or the problem is too large to multiply out, which
+  leaves the answer undecided:
   - It's called wrong exactly when it differs from the problem. The product that comes with that
     verdict is true, and so are the two values, which are left out if they're too large.
   - It's called unfinished only if one of its factors is a product of two or more polynomials other
     than 1 and -1.
   - It's called right only if each factor is a single term or, up to its sign, passed the check.
   - It gets the same verdict in every order of its factors, whatever the work limit.
+- "Prime" is called right only if the problem is, up to its sign, a letter or a piece that passed
+  the check. It's called wrong exactly when the factoring found two or more factors other than 1 and
+  -1. It's never unfinished, and a problem that multiplies out to a number gets no verdict.
 - Once a key's line has been read, it's counted exactly once, under the outcome that it had, unless
   it's blank or a comment. A comment can't hide a second line behind a bare CR or a like break.
 
@@ -85,4 +95,5 @@ pieces that are known to split, and Ben-Or's against trial division.
 - The work limit, and that the order of an answer's factors doesn't decide whether it's too large to
   multiply out.
 - That where an answer's signs sit doesn't change its verdict.
+- Which answers say "prime", and that one is called right whenever its proof has been found.
 - Reading a key's lines, its labels, its summary and the exit codes.

@@ -2,6 +2,7 @@
 import big { Integer }
 import scan { Scanner }
 import system
+import unicode
 import ./numbers { whole }
 import ./points { Point }
 
@@ -80,14 +81,31 @@ pub fn read_expression(edit input: Scanner) -> Expression {
   }
 }
 
+const prime_phrases: List<Text> = [
+  "prime", "irreducible", "not factorable", "cannot be factored", "does not factor",
+]
+
+// If all that's left is a way of saying "prime", reads it, and returns the column where it starts.
+pub fn eat_prime(edit input: Scanner) -> Int? {
+  words = unicode.words(unicode.trim(input.rest).trim_suffix("."))
+  if not prime_phrases.has(words.join(" ").lower_ascii()) { return none }
+
+  skip_spaces(edit input)
+  start = column(input)
+  _ = input.eat_chars_while(_ => true)
+  start
+}
+
 pub fn expect_end(edit input: Scanner) {
   skip_spaces(edit input)
   next = input.peek() else return
   fail problem(input, "didn't expect {described(next)}")
 }
 
+fn column(input: Scanner) -> Int { input.text_since(0).char_count() + 1 }
+
 fn problem(input: Scanner, message: Str) -> Unreadable {
-  Unreadable { column: input.text_since(0).char_count() + 1, message }
+  Unreadable { column: column(input), message }
 }
 
 fn described(c: Char) -> Text {

@@ -49,8 +49,11 @@ pub fn refusal(problem: Unreadable) -> Report {
   }
 }
 
+// What a book says of a problem: that it equals an expression, or that it can't be split.
+type Statement = equals(Expression) | prime(column: Int)
+
 // The book's answer is kept as it was written too, to be shown back.
-data Answer { expression: Expression, text: Text }
+data Answer { statement: Statement, text: Text }
 
 // Reads "PROBLEM" or "PROBLEM = ANSWER".
 fn read_problem(text: Str) -> (Expression, Answer?) {
@@ -58,9 +61,14 @@ fn read_problem(text: Str) -> (Expression, Answer?) {
   problem = notation.read_expression(edit input)
   if notation.eat(edit input, ["="]) {
     start = input.offset()
-    expression = notation.read_expression(edit input)
+    statement: Statement = if notation.eat_prime(edit input) is some(column) {
+      :prime(column)
+    } else {
+      :equals(notation.read_expression(edit input))
+    }
+
     written = notation.with_plain_spaces(input.text_since(start))
-    answer = Answer { expression, text: written.trim() }
+    answer = Answer { statement, text: written.trim() }
   }
 
   notation.expect_end(edit input)
@@ -79,14 +87,33 @@ spec fn are_equal(a: Expression, b: Expression) -> Bool {
   every point: Point { a.value(point) == b.value(point) }
 }
 
+// "Prime" is right only with a proof, and wrong only if the problem is a product of two or more
+// polynomials other than 1 and -1. It's never unfinished, and a number gets no verdict.
+spec fn is_fair_to_prime(outcome: Outcome, found: Factorization) -> Bool {
+  splits = product.real_count(found.factors) >= 2
+  found.original.top_degree() > 0 and match outcome {
+    :right => not splits and verdict.is_shown_prime(found)
+    :wrong => splits
+    :undecided => not splits
+    :unfinished | :factored | :unreadable => false
+  }
+}
+
 fn work_out(problem: Expression, given: Answer?, settings: Settings) -> Report {
   // The verdict is about the two sides as they were read, and an answer always gets one.
-  claim if succeeds and given is some(answer) {
+  claim if succeeds and given?.statement is some(:equals(answer)) {
     match result.outcome {
-      :wrong => not are_equal(problem, answer.expression)
-      :right | :unfinished => are_equal(problem, answer.expression)
+      :wrong => not are_equal(problem, answer)
+      :right | :unfinished => are_equal(problem, answer)
       :undecided => true
       :factored | :unreadable => false
+    }
+  }
+
+  // "Prime" is judged by the problem as it was read, multiplied out.
+  claim if succeeds and given?.statement is some(:prime(_)) {
+    any found: Factorization {
+      expansion.is_expansion(found.original, problem) and is_fair_to_prime(result.outcome, found)
     }
   }
 
@@ -95,12 +122,13 @@ fn work_out(problem: Expression, given: Answer?, settings: Settings) -> Report {
     every judge_answer(found, answer, used) returned judged {
       result.outcome == judged.outcome
         and expansion.is_expansion(found.original, problem)
-        and given?.expression == answer
+        and given?.statement is some(:equals(written))
+        and written == answer
         and used == settings
     }
   }
 
-  claim if succeeds and given is not none and result.outcome is not :undecided {
+  claim if succeeds and given?.statement is some(:equals(_)) and result.outcome is not :undecided {
     judge_answer returned _
   }
 
@@ -121,8 +149,11 @@ fn work_out(problem: Expression, given: Answer?, settings: Settings) -> Report {
     lines,
   }
 
-  judged = judge_answer(found, answer.expression, settings) catch OutOfWork {} {
-    Report { outcome: :undecided, lines: ["It's too large to compare within the work limit."] }
+  judged = match answer.statement {
+    :equals(expression) => judge_answer(found, expression, settings) catch OutOfWork {} {
+      Report { outcome: :undecided, lines: ["It's too large to compare within the work limit."] }
+    }
+    :prime(column) => judge_prime(found, column)
   }
 
   heading: List<Text> = ["Book:     {answer.text}", "Verdict:  {judged.outcome.name}"]
@@ -172,6 +203,19 @@ fn judge_answer(found: Factorization, answer: Expression, settings: Settings) ->
       lines: pieces.map(
         piece => "It multiplies back, but the work limit ran out on {piece.text()}."
       ),
+    }
+  }
+}
+
+fn judge_prime(found: Factorization, column: Int) -> Report {
+  judged = verdict.judge_prime(found)
+    else fail Unreadable { column, message: "numbers aren't tested for being prime" }
+  match judged {
+    :right => Report { outcome: :right, lines: [] }
+    :wrong => Report { outcome: :wrong, lines: ["It splits, into {product.text(found.factors)}."] }
+    :undecided => Report {
+      outcome: :undecided,
+      lines: found.undecided().map(piece => "The work limit ran out on {piece.text()}."),
     }
   }
 }

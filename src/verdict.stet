@@ -26,10 +26,10 @@ spec fn is_same_but_for_sign(a: Poly, b: Poly) -> Bool {
     or (every point: Point { a.value(point) == -b.value(point) })
 }
 
-fn is_about(proved: Unsplittable, base: Poly) -> Bool {
-  claim if result { is_same_but_for_sign(proved.piece, base) }
+fn is_plus_or_minus(piece: Poly, base: Poly) -> Bool {
+  claim if result { is_same_but_for_sign(piece, base) }
 
-  proved.piece == base or proved.piece == base.neg()
+  piece == base or piece == base.neg()
 }
 
 // Which of the four verdicts an answer is due.
@@ -271,8 +271,38 @@ fn standing(base: Poly, known: [Unsplittable], limit: Limit) -> Standing {
   found = factoring.factor(positive, edit budget, known)
   if found.is_proper() { return :splits(found) }
   for proved in found.proofs() {
-    if is_about(proved, base) { return :unsplittable(proved) }
+    if is_plus_or_minus(proved.piece, base) { return :unsplittable(proved) }
   }
 
   :undecided
+}
+
+// The verdict on an answer such as "prime", which says that the problem can't be split.
+pub type PrimeVerdict = right | wrong | undecided
+
+// Up to its sign, the problem is a single letter or one piece that has a proof.
+pub spec fn is_shown_prime(problem: Factorization) -> Bool {
+  (any letter: Char { is_same_but_for_sign(Poly.letter(letter), problem.original) })
+    or any proved in problem.proofs() { is_same_but_for_sign(proved.piece, problem.original) }
+}
+
+// Returns none if the problem is only a number.
+pub fn judge_prime(problem: Factorization) -> PrimeVerdict? {
+  claim (result is none) == (problem.original.top_degree() == 0)
+
+  // It's right only with a proof.
+  claim if result is some(:right) { is_shown_prime(problem) }
+
+  // It's wrong exactly when two or more factors were found, other than 1 and -1.
+  claim if result is some(judged) {
+    (judged is :wrong) == (product.real_count(problem.factors) >= 2)
+  }
+
+  whole = problem.original
+  if whole.degree() == 0 { return none }
+  if problem.is_proper() { return :wrong }
+
+  is_letter = whole.letters() is [letter] and is_plus_or_minus(Poly.letter(letter), whole)
+  is_proved = problem.proofs().any(proved => is_plus_or_minus(proved.piece, whole))
+  if is_letter or is_proved { :right } else { :undecided }
 }
