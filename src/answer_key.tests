@@ -96,3 +96,89 @@ test "any space does what a plain one does, on a blank line and around a label" 
 test "a # that's tied to its number by a no-break space doesn't start a comment" {
   expect outcome_of("#\u{a0}12: x = y") == :wrong
 }
+
+// The labels that may only come first.
+table FirstLabel  | text: Str        | name: Str {
+  absent          | ""               | ""
+  indent          | " \t"            | ""
+  number          | "3. "            | "3"
+  bracket         | "3a)\t"          | "3a"
+  words           | "Übung 4: "      | "Übung 4"
+  close_colon     | "Review 4:"      | "Review 4"
+  tabbed          | "12\t"           | "12"
+  indented_tabbed | "\u{a0}\t007\t " | "007"
+}
+
+table Bracketed | text: Str {
+  letter        | "(a)"
+  number        | "(2)"
+  roman         | "(IV)"
+  mixed         | "(2x3)"
+  greek         | "(β)"
+  numbered      | "13(b)"
+}
+
+table Gap  | text: Str {
+  one      | " "
+  several  | "   "
+  tab      | "\t"
+  no_break | "\u{a0}"
+  wide     | "\u{3000}"
+}
+
+table Problem     | text: Str {
+  right           | "x^2 - 1 = (x - 1)(x + 1)"
+  wrong           | "x^2 - 1 = (a) (x - 1)"
+  unfinished      | "2x^2 - 2 = (2x + 2)(x - 1)"
+  prime           | "-x^2 - 4 = prime"
+  no_answer       | "x^2 + x"
+  bracketed_sum   | "(x+1) (x - 1) = x^2 - 1"
+  bracketed_power | "(x²) (x + 1)"
+  product         | "(2)(x + 1) = (2) (x + 1)"
+  two_brackets    | "(a)(b) + a"
+  letter_in_front | "x(a) + x"
+  raised          | "(2x)^2 - 1"
+  square_brackets | "[a] x"
+  empty_brackets  | "() x"
+  spaced_number   | "12 \tx^2 + 12 = 12(x^2 + 1)"
+  tabbed_term     | "2x\t+ 2"
+  fraction        | "x/2"
+  number          | "7 = prime"
+  only_answer     | "= x"
+  missing         | ""
+}
+
+test "labels are named in order, and leave the problem as it is on the command line" (
+  first: FirstLabel,
+  others: List<(Bracketed, Gap)>,
+  problem: Problem,
+) {
+  labels = first.text + others.map(((label, gap)) => label.text + gap.text).join("")
+  if (labels + problem.text).is_blank() {
+    expect printed(labels) is none
+    return
+  }
+
+  names = "{first.name} {others.map(((label, _)) => label.text).join(" ")}"
+  heading = if names.is_blank() { "Line 1" } else { "Line 1, exercise {names.trim()}" }
+
+  // It's indented, so that any column is counted from the line's start.
+  alone = report.solve(" ".repeat(labels.char_count()) + problem.text, Settings {})
+  expect printed(labels + problem.text) == "{heading}\n{alone.lines.join("\n")}\n"
+}
+
+test "a label may end with its line, which then has no problem" (
+  first: FirstLabel,
+  last: Bracketed,
+) {
+  expect outcome_of(first.text + last.text) == :unreadable
+}
+
+test "a number with a tab is a factor unless it's the line's first word" {
+  expect outcome_of("{each("(a) ", "3. ", "Review: ", "5\t")}12\tx = 12x") == :right
+}
+
+test "the heading has one space after a label, however its colon was set" {
+  expect printed("Review 4 : (a) x")?.starts_with("Line 1, exercise Review 4 (a)\n") == true
+  expect printed(": (a) x")?.starts_with("Line 1, exercise (a)\n") == true
+}
