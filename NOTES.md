@@ -1,8 +1,7 @@
 # Notes
 
 ## Open questions about the spec
-- **Is `(2)` or `(a)` at the start of a key's line a label?** Taken as a factor, so a good answer
-  after it is called wrong. As a label, it would change the meaning of `(2)(x + 1)`.
+None.
 
 ## Rules that must always hold
 1. The factors multiply back to exactly the polynomial that I gave, and so does each move on the way.
@@ -15,6 +14,7 @@
    factors really splits. One that says "prime" is called wrong only if the problem really splits,
    and is never unfinished.
 7. No line of my answer key is passed over in silence.
+8. Putting a label before a problem never changes its factors or its verdict.
 
 ## Other rules
 - Signs may sit anywhere in an answer, and a repeated factor may be written out: `-(1 - x)(x - 1)`
@@ -37,6 +37,8 @@
 - On a line of a key that has no `=`, what comes before a colon isn't a label if it has a sum, a
   product sign or a power in it. So `x^2 - 1: (x - 1)(x + 1)` and `Warm-up: x + 1` are unreadable,
   but `Lesson 4-2: x + 1` is read.
+- Only labels in brackets may follow another label, so `(a) 3. x` is unreadable. A label that ends
+  in a colon takes in all that's before it. The letters in brackets may be of any alphabet.
 - `# 12. x = y` is a comment, since that's how an editor sets an exercise aside.
 - A key's lines end with LF or CR LF. A line with any other kind of break in the middle of it, such
   as a bare CR, is unreadable, even if it starts as a comment.

@@ -36,6 +36,14 @@ Verdict:  wrong
   undecided if the work runs out first. Numbers aren't tested, so `7 = prime` is unreadable.
 - **A key** has a `PROBLEM = ANSWER` on each line, after any label such as `12.`, `3a)` or
   `Review 4:`. Blank lines, and lines that start with `# `, are skipped. It ends with a summary.
+- **Labels in brackets.** At the start of a key's line, or straight after a label, a word such as
+  `(a)`, `(2)` or `3(b)` is a label: round brackets around only letters and digits, with nothing or
+  only digits in front. So is a line's first word if it's all digits and a tab follows it. A line
+  with labels and no problem is unreadable.
+  - The rule's limit is that a factor which looks like a label is taken for one. `(2) (x + 1)` is
+    exercise (2), with the problem `x + 1`, and `2(x) + 2` is exercise 2(x). Write them as
+    `(2)(x + 1)` and `2x + 2`. With a space and not a tab, `12 x^2` is a product.
+  - Nothing in an answer, or in a problem on the command line, is a label.
 - **The work limit** is a billion steps, or a few seconds, for each problem and for each factor of a
   book's answer. A piece that it cuts short is marked undecided. A problem with huge numbers, such
   as `x^99991 - 2^99991`, can take about 2 GB of memory before it's stopped.
@@ -96,4 +104,6 @@ pieces that are known to split, and Ben-Or's against trial division.
   multiply out.
 - That where an answer's signs sit doesn't change its verdict.
 - Which answers say "prime", and that one is called right whenever its proof has been found.
-- Reading a key's lines, its labels, its summary and the exit codes.
+- Reading a key's lines and its labels, and that a label never changes a problem's factors or its
+  verdict.
+- A key's summary and the exit codes.

@@ -61,18 +61,15 @@ pub fn Tally.check_line(edit self, number: Int, line: [u8], settings: Settings) 
   stray = stray_break(text)
   if stray is none and is_skipped(text) { return none }
 
-  plain = notation.with_plain_spaces(text)
-  label = label_of(plain)
+  exercise = exercise_of(text)
   solved = if stray is some(at) {
     report.refusal(Unreadable { column: at + 1, message: "a line has to end with LF or CR LF" })
   } else {
-    // The label turns into spaces, so that a mistake's column is counted from the line's start.
-    report.solve(" ".repeat(label.char_count()) + plain[label.size..], settings)
+    report.solve(exercise.problem, settings)
   }
 
   @lines.get_or_insert(solved.outcome, []).push(number)
-  name =
-    printf.replace_control_chars(label.trim().trim_suffix(":").trim_suffix(".").trim_suffix(")"))
+  name = printf.replace_control_chars(exercise.name)
   heading = if name.is_empty() { "Line {number}" } else { "Line {number}, exercise {name}" }
   "{heading}\n{solved.lines.join("\n")}\n"
 }
@@ -97,8 +94,48 @@ fn is_skipped(line: Str) -> Bool {
   first.bytes.all(byte => byte == '#')
 }
 
+// In `problem` the labels have turned into spaces, so that a mistake's column is counted from the
+// line's start.
+data Exercise { name: Text, problem: Text }
+
+// Labels in brackets may follow any label, and the other kinds can only come first.
+fn exercise_of(line: Str) -> Exercise {
+  plain = notation.with_plain_spaces(line)
+  var first: Text = punctuated_label_of(plain)
+  if first.is_empty() { first = notation.with_plain_spaces(tabbed_number_of(line)) }
+
+  var rest = plain[first.size..], bracketed = List<Str>()
+  while rest.words().first() is some(word) and is_bracketed_label(word) {
+    bracketed.push(word)
+    rest = rest.trim_start()[word.size..]
+  }
+
+  name = first.trim().trim_suffix(":").trim_suffix(".").trim_suffix(")")
+  Exercise {
+    name: if bracketed.is_empty() { name } else { "{name.trim()} {bracketed.join(" ")}".trim() },
+    problem: " ".repeat(plain.char_count() - rest.char_count()) + rest,
+  }
+}
+
+// The start of the line, up to the end of its first word, if that's all digits and a tab follows
+// it.
+fn tabbed_number_of(line: Str) -> Str {
+  (indent, rest) = unicode.split_prefix_where(line, c => c.is_space())
+  (number, after) = unicode.split_prefix_where(rest, c => c.is_digit())
+  if after.starts_with("\t") { line[..indent.size + number.size] } else { "" }
+}
+
+// A word such as "(a)", "(2)" or "3(ii)".
+fn is_bracketed_label(word: Str) -> Bool {
+  (number, some(rest)) = word.cut('(') else return false
+  inside = rest.strip_suffix(")") else return false
+  number.bytes.all(byte => byte.is_digit())
+    and not inside.is_empty()
+    and inside.char_list().all(c => unicode.is_letter(c) or c.is_digit())
+}
+
 // The start of the line, up to the end of a label such as "12.", "3a)" or "Review 4:".
-fn label_of(line: Str) -> Str {
+fn punctuated_label_of(line: Str) -> Str {
   if line.cut(':') is (before, some(after)) and not before.has('=') {
     // With no = to come, the colon may stand between a problem and its answer.
     if after.has('=') or not before.words().any(word => has_arithmetic(word)) {
@@ -148,8 +185,8 @@ pub fn Tally.summary(self) -> Text {
 
 test "labels" {
   label = each("12.", "  3a)", "4.2.", "Review 4:", "#12:", "")
-  expect label_of("{label} (x + 1) = x + 1") == label
-  expect label_of(each("2(x+1) = 2x + 2", "1.5x", "x = x : 2", "(a) x")) == ""
+  expect punctuated_label_of("{label} (x + 1) = x + 1") == label
+  expect punctuated_label_of(each("2(x+1) = 2x + 2", "1.5x", "x = x : 2", "(a) x")) == ""
 }
 
 test "comments" {

@@ -26,6 +26,8 @@ echo 'x^360 - 1 = (x^180 - 1)(x^180 + 1)' | check 1 'Verdict:  unfinished'
 
 for n in $(seq 1 5000); do echo "$n. x^3 - $n^2x = x(x + $n)(x - $n)"; done | check 0 '  5000 right'
 
+{ seq -f '(%.0f)' 1 200000 | tr '\n' ' '; echo 'x^1000003 + 15x + 30 = prime'; } | check 0 '  1 right'
+
 # Each of these would take hours or all the memory, so the work limit has to stop it.
 for problem in 'x^100000000 + x + 1' 'x^10007 - 1' '(x + 1)^100000' '9^99999999' \
   '(a + b + c + d + e + f)^100' 'x^100000y^100000 + x^2 + y^2'; do
