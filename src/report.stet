@@ -132,6 +132,14 @@ fn work_out(problem: Expression, given: Answer?, settings: Settings) -> Report {
     judge_answer returned _
   }
 
+  claim if succeeds {
+    every judge_prime(found, _) returned judged {
+      result.outcome == judged.outcome and expansion.is_expansion(found.original, problem)
+    }
+  }
+
+  claim if succeeds and given?.statement is some(:prime(_)) { judge_prime returned _ }
+
   // A problem with no answer counts as factored only with a proof for every piece.
   claim if succeeds and result.outcome is :factored {
     any found: Factorization {
@@ -208,6 +216,9 @@ fn judge_answer(found: Factorization, answer: Expression, settings: Settings) ->
 }
 
 fn judge_prime(found: Factorization, column: Int) -> Report {
+  claim fails == (found.original.top_degree() == 0)
+  claim if succeeds { is_fair_to_prime(result.outcome, found) }
+
   judged = verdict.judge_prime(found)
     else fail Unreadable { column, message: "numbers aren't tested for being prime" }
   match judged {
