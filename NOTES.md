@@ -1,7 +1,9 @@
 # Notes
 
 ## Open questions about the spec
-None.
+1. Should a heading's line be able to hold entries, as in `Section 6.1  1. x^2 - 1`? The ticket
+   makes the whole line a heading, which `Chapter 6. Factoring` needs. So that exercise isn't read,
+   and if its answer is set the same way, or is absent, no block reports it.
 
 ## Rules that must always hold
 1. The factors multiply back to exactly the polynomial that I gave, and so does each move on the way.
@@ -15,6 +17,10 @@ None.
    and is never unfinished.
 7. No line of my answer key is passed over in silence.
 8. Putting a label before a problem never changes its factors or its verdict.
+9. Every exercise and every answer of a book is accounted for exactly once, and an answer is judged
+   only against the one exercise that has its name.
+10. A book's exercise and its answer get the same factors and verdict as `PROBLEM = ANSWER` on the
+    command line, wherever they stand in the files.
 
 ## Other rules
 - Signs may sit anywhere in an answer, and a repeated factor may be written out: `-(1 - x)(x - 1)`
@@ -45,3 +51,20 @@ None.
 - An unreadable line of a key doesn't stop the others. A key with no problems in it is an error.
 - `--work` can raise the limit on multiplying out a problem or an answer, but can't lower it.
 - Brackets may be nested about 500 deep.
+
+### In a book's two files
+- The operators are `+`, `-`, `*` and `^`, in any of their spellings. `/`, `=` and a raised digit
+  aren't, so `x² 2.` has a label.
+- An operator at a line's end keeps the next line's first word from being a label only if it ends an
+  entry, and not a heading, a comment or a stray line.
+- A blank line stops an entry from carrying on, but doesn't cut a part off from its number. A number
+  that's followed straight by a part has no entry even if the part is on a later line.
+- The closing mark is dropped once an entry's lines are joined, so one in the middle is a mistake.
+- What's missing at an entry's end is placed just after its text, or after its label if it has none.
+- A line with a break in the middle, such as a bare CR, is stray, and its block gives that reason.
+- A section is shown as first written in either file, exercises first, even by a heading that has no
+  entries under it. Each file starts outside any section.
+- An exercise that needs an answer and has none is unanswered even if its factoring is undecided.
+- A file that has only stray lines has no entries. Neither file can be `-`, for standard input.
+- Control characters, and bytes that aren't UTF-8, are shown as U+FFFD. In a heading, all such bytes
+  count as the same letter.
