@@ -62,8 +62,8 @@ pub fn Tally.check_line(edit self, number: Int, line: [u8], settings: Settings) 
   if stray is none and is_skipped(text) { return none }
 
   exercise = exercise_of(text)
-  solved = if stray is some(at) {
-    report.refusal(Unreadable { column: at + 1, message: "a line has to end with LF or CR LF" })
+  solved = if stray is some(mistake) {
+    report.refusal(mistake)
   } else {
     report.solve(exercise.problem, settings)
   }
@@ -74,22 +74,24 @@ pub fn Tally.check_line(edit self, number: Int, line: [u8], settings: Settings) 
   "{heading}\n{solved.lines.join("\n")}\n"
 }
 
-// The position, in characters, of a break that has something written on both sides of it.
-fn stray_break(line: Str) -> Size? {
+// The first break that has something written on both sides of it.
+pub fn stray_break(line: Str) -> Unreadable? {
   claim (result is not none) == looks_like_two_lines(line)
 
   chars = line.char_list()
   first = try chars.find_where(c => not c.is_space())
   last = try chars.find_last_where(c => not c.is_space())
   for at in first + 1..last {
-    if is_break(chars[at]) { return at }
+    if is_break(chars[at]) {
+      return Unreadable { column: at + 1, message: "a line has to end with LF or CR LF" }
+    }
   }
 
   none
 }
 
 // "#12" is more likely an exercise's number than a comment, so a comment needs a plain space.
-fn is_skipped(line: Str) -> Bool {
+pub fn is_skipped(line: Str) -> Bool {
   first = unicode.trim(line).words().first() else return true
   first.bytes.all(byte => byte == '#')
 }
@@ -153,7 +155,8 @@ fn punctuated_label_of(line: Str) -> Str {
 // The hyphen in "Lesson 4-2" isn't a minus sign.
 fn has_arithmetic(word: Str) -> Bool {
   is_numbering = word.split('-').all(part => part.parse_digits(10) is not none)
-  not is_numbering and word.char_list().any(c => notation.is_operator(c))
+  not is_numbering
+    and word.char_list().any(c => notation.is_operator(c) or notation.is_raised_digit(c))
 }
 
 // The outcome that most needs attention, or none if the key had no problems in it.

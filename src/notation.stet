@@ -204,9 +204,9 @@ fn to_exponent(written: Str, input: Scanner) -> Size {
 
 fn is_letter(c: Char) -> Bool { c is 'a'..='z' | 'A'..='Z' | 'α'..='ω' }
 
-pub fn is_operator(c: Char) -> Bool {
-  c is '+' | '-' | '−' | '–' | '*' | '·' | '⋅' | '×' | '^' or raised_digits.has(c)
-}
+pub fn is_operator(c: Char) -> Bool { c is '+' | '-' | '−' | '–' | '*' | '·' | '⋅' | '×' | '^' }
+
+pub fn is_raised_digit(c: Char) -> Bool { raised_digits.has(c) }
 
 fn is_at_digit(input: Scanner) -> Bool { input.peek() is some('0'..='9') }
 

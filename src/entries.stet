@@ -1,0 +1,148 @@
+// Reads a book's exercises, or its answers, as they're printed: under headings, and several to a
+// line, such as "1. x^2 - 9   2. (a) x^2 + 1   (b) x^3 - 8".
+import unicode
+import ./answer_key
+import ./notation { Unreadable }
+
+// `section` is empty before any heading. `number` has no leading zeros, and `part` is empty or a
+// label such as "(b)".
+pub data Name { section: Text, number: Text, part: Text }
+
+pub data Place { file: Text, line: Int }
+
+// Words on one line. Columns count characters from 1, and `end` is the one after the last word.
+data Span { line: Int, start: Int, end: Int, text: Text }
+
+// `place` is that of the label. An entry with no words has an empty span, just after its label.
+pub type Entry { pub readonly name: Name, pub readonly place: Place, span: Span }
+
+// It has a `mistake` if it's stray for having a break in the middle.
+pub data Stray { place: Place, mistake: Unreadable? }
+
+pub type Item = entry(Entry) | stray(Stray)
+
+const closing_marks = ascii_set(".,;")
+
+pub fn Entry.text(self) -> Text {
+  var text = copy @span.text
+  if text.bytes.last() is some(last) and closing_marks.has(last) { _ = text.pop() }
+  text.trim_end()
+}
+
+fn Entry.has_words(self) -> Bool { not @span.text.is_empty() }
+
+fn Entry.add(edit self, take word: Span) {
+  if @has_words() {
+    @span.text.add(" ".repeat(word.start - @span.end) + word.text)
+    @span.end = word.end
+  } else {
+    @span = word
+  }
+}
+
+// The two files share one of these, so that a section has the same title in both.
+pub type Sections { titles: Map<Text, Text> = Map() }
+
+pub fn Sections.new() -> Sections { Sections {} }
+
+// The heading as it was first written, with single spaces.
+fn Sections.title_of(edit self, heading: [Span]) -> Text {
+  title = heading.map(word => word.text).join(" ")
+  @titles.get_or_insert(unicode.fold_full(title), title)
+}
+
+// Returns the file's entries and stray lines, in order.
+pub fn read_items(file: Str, lines: [Text], edit sections: Sections) -> List<Item> {
+  var reader = Reader { file }
+  for at, line in lines { reader.read_line(at + 1, line, edit sections) }
+  reader.items
+}
+
+// What the next word follows, on its own line or in an entry on the line just above.
+type Previous = nothing | label | operator | operand
+
+// `number` is the one that a part would belong to.
+type Reader {
+  file: Text,
+  items: List<Item> = [],
+  section: Text = "",
+  number: Text? = none,
+  previous: Previous = :nothing,
+}
+
+const heading_words: List<Text> = ["section", "chapter", "lesson", "review"]
+
+fn Reader.read_line(edit self, line: Int, text: Str, edit sections: Sections) {
+  @previous = :nothing
+  words = words_of(line, text)
+  first = words.first() else return
+
+  if answer_key.stray_break(text) is some(mistake) {
+    @add_stray(line, mistake)
+  } else if answer_key.is_skipped(text) {
+    @end_exercise()
+  } else if heading_words.has(first.text.lower_ascii()) {
+    @end_exercise()
+    @section = sections.title_of(words)
+  } else if @name_for(first.text) is not none {
+    for word in words { @read_word(word) }
+  } else {
+    @add_stray(line, none)
+  }
+}
+
+fn words_of(line: Int, text: Str) -> List<Span> {
+  plain = notation.with_plain_spaces(text)
+  var words = List<Span>(), start = 1
+  for word in plain.split(' ') {
+    end = start + word.char_count()
+    if not word.is_empty() { words.push(Span { line, start, end, text: word }) }
+    start = end + 1
+  }
+
+  words
+}
+
+// Nothing further can join the last number, as a part of it or as more of its entry.
+fn Reader.end_exercise(edit self) {
+  @number = none
+  @previous = :nothing
+}
+
+fn Reader.add_stray(edit self, line: Int, take mistake: Unreadable?) {
+  @end_exercise()
+  @items.push(:stray(Stray { place: Place { file: @file, line }, mistake }))
+}
+
+// The name that the word would give an entry, or none if it isn't a label here.
+fn Reader.name_for(self, word: Str) -> Name? {
+  if @previous is :operator { return none }
+  if word.bytes is ['(', 'a'..='z', ')'] {
+    return Name { section: @section, number: try @number, part: word }
+  }
+
+  digits = try word.strip_suffix(".")
+  if digits.is_empty() or not digits.bytes.all(byte => byte.is_digit()) { return none }
+  number = digits[digits.skip(0, "0")..]
+  Name { section: @section, number: if number.is_empty() { "0" } else { number }, part: "" }
+}
+
+fn Reader.read_word(edit self, word: Span) {
+  if @name_for(word.text) is some(name) { return @start_entry(name, word) }
+
+  some(:entry(entry)) = edit @items.last() else panic("a word is only read after a label")
+  entry.add(word)
+  ends_in_operator = word.text.char_list().last() is some(last) and notation.is_operator(last)
+  @previous = if ends_in_operator { :operator } else { :operand }
+}
+
+fn Reader.start_entry(edit self, take name: Name, label: Span) {
+  follows_bare_number =
+    @items.last() is some(:entry(last)) and last.name.part.is_empty() and not last.has_words()
+  if follows_bare_number and not name.part.is_empty() { _ = @items.pop() }
+
+  @number = name.number
+  @previous = :label
+  span = Span { line: label.line, start: label.end, end: label.end, text: "" }
+  @items.push(:entry(Entry { name, place: Place { file: @file, line: label.line }, span }))
+}

@@ -1,0 +1,64 @@
+fn items_of(text: Str) -> List<Item> {
+  var sections = Sections()
+  read_items("file", text.lines().map(line => "{line}"), edit sections)
+}
+
+fn outline(text: Str) -> List<Text> {
+  items_of(text).map(item => match item {
+    :entry(entry) => "{entry.name.section}#{entry.name.number}{entry.name.part} <{entry.text()}>"
+    :stray(stray) => "stray {stray.place.line}"
+  })
+}
+
+test "an entry runs to the next label, with any kind of space" {
+  space = each(" ", "\t", "\u{a0}", "\u{2009}", "\u{3000}")
+  expect outline(" 1. x  + 1   2. y² 3. z ".replace(" ", space))
+    == ["#1 <x  + 1>", "#2 <y²>", "#3 <z>"]
+}
+
+test "a word that follows an operator isn't a label" {
+  operator = each("+", "-", "−", "–", "*", "·", "⋅", "×", "^", "**")
+  start = "x{each("", " ")}{operator}"
+  expect outline("1. {start} 2. 3. {start} (b)") == ["#1 <{start} 2>", "#3 <{start} (b)>"]
+}
+
+test "a label is a whole word, of just two kinds" {
+  word = each("2.x", "2.5", "2)", "2a.", "4.2.", ".", "(B)", "(ab)", "(2)", "(β)", "(b).", "2.(b)")
+  expect outline("1. x {word} y") == ["#1 <x {word} y>"]
+  expect outline("{word} y") == ["stray 1"]
+}
+
+test "a number loses its leading zeros, and may be of any length" {
+  long = "9".repeat(40)
+  expect outline("0010. x 00. y {long}. z") == ["#10 <x>", "#0 <y>", "#{long} <z>"]
+}
+
+test "one closing mark is dropped" {
+  mark = each(".", ",", ";")
+  expect outline("1. x{mark} 2. x {mark} 3. x.{mark} 4. {mark}")
+    == ["#1 <x>", "#2 <x>", "#3 <x.>", "#4 <>"]
+}
+
+test "only a number that's followed straight by a part has no entry" {
+  expect outline("1.{each(" ", "\n", "\n\n")}(a) x") == ["#1(a) <x>"]
+  expect outline("1. 2. x (a) (b) y 3.") == ["#1 <>", "#2 <x>", "#2(a) <>", "#2(b) <y>", "#3 <>"]
+}
+
+test "a part needs a number since the last heading, comment or stray line" {
+  expect outline("(a) x 2. y") == ["stray 1"]
+  expect outline("1. (a) x\n\n(b) y") == ["#1(a) <x>", "#1(b) <y>"]
+  expect outline("1.\n{each("# 2.", "Review")}\n(b) y") == ["#1 <>", "stray 3"]
+  expect outline("1. x\nSee Example 3.\n(b) y") == ["#1 <x>", "stray 2", "stray 3"]
+}
+
+test "a section is shown as it was first written" {
+  word = each("Section", "chapter", "LESSON", "ReView")
+  expect outline(" {word} \t6. Größe\nReview\n{word.upper_ascii()} 6. GRÖSSE\n1. x")
+    == ["{word} 6. Größe#1 <x>"]
+  expect outline(each("Sections 1", "Review: 1. x", "Unit Review", "Section6")) == ["stray 1"]
+}
+
+test "a line with a break in the middle is stray, however it starts" {
+  expect outline("{each("1. x", "# note", "Section 1")}{each("\r", "\u{2028}")}2. y") == ["stray 1"]
+  expect outline("\u{c}1. x\u{c}") == ["#1 <x>"]
+}
