@@ -13,8 +13,13 @@ pub data Place { file: Text, line: Int }
 // Words on one line. Columns count characters from 1, and `end` is the one after the last word.
 data Span { line: Int, start: Int, end: Int, text: Text }
 
-// `place` is that of the label. An entry with no words has an empty span, just after its label.
-pub type Entry { pub readonly name: Name, pub readonly place: Place, span: Span }
+// `place` is that of the label. There's a span for each line on which the entry has words.
+pub type Entry {
+  pub readonly name: Name,
+  pub readonly place: Place,
+  label_end: Int,
+  spans: List<Span> = [],
+}
 
 // It has a `mistake` if it's stray for having a break in the middle.
 pub data Stray { place: Place, mistake: Unreadable? }
@@ -24,19 +29,30 @@ pub type Item = entry(Entry) | stray(Stray)
 const closing_marks = ascii_set(".,;")
 
 pub fn Entry.text(self) -> Text {
-  var text = copy @span.text
+  var text = @spans.map(span => span.text).join(" ")
   if text.bytes.last() is some(last) and closing_marks.has(last) { _ = text.pop() }
   text.trim_end()
 }
 
-fn Entry.has_words(self) -> Bool { not @span.text.is_empty() }
+// Takes a column of `text()`, or the one just past it, and returns its line and column in the file.
+pub fn Entry.locate(self, column: Int) -> (Int, Int) {
+  if @spans.is_empty() { return (@place.line, @label_end) }
+
+  var offset = column - 1
+  for span in @spans {
+    if span.start + offset <= span.end { return (span.line, span.start + offset) }
+    offset -= span.end - span.start + 1
+  }
+
+  panic("the column is beyond the entry")
+}
 
 fn Entry.add(edit self, take word: Span) {
-  if @has_words() {
-    @span.text.add(" ".repeat(word.start - @span.end) + word.text)
-    @span.end = word.end
+  if edit @spans.last() is some(span) and span.line == word.line {
+    span.text.add(" ".repeat(word.start - span.end) + word.text)
+    span.end = word.end
   } else {
-    @span = word
+    @spans.push(word)
   }
 }
 
@@ -73,9 +89,11 @@ type Reader {
 const heading_words: List<Text> = ["section", "chapter", "lesson", "review"]
 
 fn Reader.read_line(edit self, line: Int, text: Str, edit sections: Sections) {
-  @previous = :nothing
   words = words_of(line, text)
-  first = words.first() else return
+  first = words.first() else {
+    @previous = :nothing
+    return
+  }
 
   if answer_key.stray_break(text) is some(mistake) {
     @add_stray(line, mistake)
@@ -84,10 +102,20 @@ fn Reader.read_line(edit self, line: Int, text: Str, edit sections: Sections) {
   } else if heading_words.has(first.text.lower_ascii()) {
     @end_exercise()
     @section = sections.title_of(words)
-  } else if @name_for(first.text) is not none {
+  } else if @name_for(first.text) is not none or carries_on(@previous, first.text) {
     for word in words { @read_word(word) }
   } else {
     @add_stray(line, none)
+  }
+}
+
+// Whether a line that starts with this word, which isn't a label, is more of the entry above it.
+fn carries_on(above: Previous, word: Str) -> Bool {
+  match above {
+    :nothing => false
+    :label | :operator => true
+    :operand =>
+      word.char_list().first() is some(c) and (notation.is_opener(c) or notation.is_operator(c))
   }
 }
 
@@ -138,11 +166,11 @@ fn Reader.read_word(edit self, word: Span) {
 
 fn Reader.start_entry(edit self, take name: Name, label: Span) {
   follows_bare_number =
-    @items.last() is some(:entry(last)) and last.name.part.is_empty() and not last.has_words()
+    @items.last() is some(:entry(last)) and last.name.part.is_empty() and last.spans.is_empty()
   if follows_bare_number and not name.part.is_empty() { _ = @items.pop() }
 
   @number = name.number
   @previous = :label
-  span = Span { line: label.line, start: label.end, end: label.end, text: "" }
-  @items.push(:entry(Entry { name, place: Place { file: @file, line: label.line }, span }))
+  place = Place { file: @file, line: label.line }
+  @items.push(:entry(Entry { name, place, label_end: label.end }))
 }

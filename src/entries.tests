@@ -62,3 +62,55 @@ test "a line with a break in the middle is stray, however it starts" {
   expect outline("{each("1. x", "# note", "Section 1")}{each("\r", "\u{2028}")}2. y") == ["stray 1"]
   expect outline("\u{c}1. x\u{c}") == ["#1 <x>"]
 }
+
+test "a line carries on if it starts with an opening bracket or an operator" {
+  start = each("(y)(z)", "[y]", "\{y}", "+ y", "−y", "× y", "^2")
+  expect outline("1. x  \n   {start}  2. z") == ["#1 <x {start}>", "#2 <z>"]
+  expect outline("1. x\n{each("y", "2", "²", ")", "= y")}  2. z") == ["#1 <x>", "stray 2"]
+}
+
+test "a line carries on from one that ends in an operator or a label" {
+  expect outline("1. x -\n27. 2.\n3x 3. (a)\ny *\n(b)")
+    == ["#1 <x - 27>", "#2 <3x>", "#3(a) <y * (b)>"]
+  expect outline("1. x²\n2.\n3. y³\nz") == ["#1 <x²>", "#2 <>", "#3 <y³>", "stray 4"]
+}
+
+test "a line only carries on from an entry on the line just above" {
+  between = each("", "# -", "Lesson 4 -")
+  expect outline("1. x -\n{between}\n- 2") == ["#1 <x ->", "stray 3"]
+  expect outline("1. x -\n{between}\n2. y") == ["#1 <x ->", outline("{between}\n2. y")[0]]
+  expect outline("1. x\ny -\n- 2") == ["#1 <x>", "stray 2", "stray 3"]
+}
+
+test "a closing mark stays if the entry carries on" {
+  expect outline("1. x,\n+ 1,") == ["#1 <x, + 1>"]
+}
+
+table Token | text: Str {
+  number    | " 1. "
+  part      | " (a) "
+  letter    | "θ"
+  power     | "x²"
+  minus     | "−"
+  opener    | "("
+  comma     | ","
+  space     | " "
+  wide      | "\u{3000}"
+  line_end  | "\n"
+  comment   | "\n# "
+  heading   | "\nReview "
+}
+
+test "each character of an entry is located where it stands in the file" (tokens: List<Token>) {
+  text = "1. " + tokens.map(token => token.text).join("")
+  lines = text.lines().map(line => line.char_list())
+  for item in items_of(text) {
+    :entry(entry) = item else continue
+    chars = entry.text().char_list()
+    for at, c in chars {
+      (line, column) = entry.locate(at + 1)
+      if c != ' ' { expect lines[line - 1][column - 1] == c }
+      if at == chars.size - 1 { expect entry.locate(at + 2) == (line, column + 1) }
+    }
+  }
+}

@@ -160,7 +160,7 @@ fn read_product(edit input: Scanner) -> Expression {
     if eat(edit input, ["*", "·", "⋅", "×"]) {
       factors.push(read_signed(edit input))
     } else if input.peek() is some(next)
-        and (is_letter(next) or next is '0'..='9' | '(' | '[' | '{') {
+        and (is_letter(next) or next is '0'..='9' or is_opener(next)) {
       factors.push(read_power(edit input))
     } else {
       return :product(factors)
@@ -207,6 +207,8 @@ fn is_letter(c: Char) -> Bool { c is 'a'..='z' | 'A'..='Z' | 'α'..='ω' }
 pub fn is_operator(c: Char) -> Bool { c is '+' | '-' | '−' | '–' | '*' | '·' | '⋅' | '×' | '^' }
 
 pub fn is_raised_digit(c: Char) -> Bool { raised_digits.has(c) }
+
+pub fn is_opener(c: Char) -> Bool { c is '(' | '[' | '{' }
 
 fn is_at_digit(input: Scanner) -> Bool { input.peek() is some('0'..='9') }
 
