@@ -1,5 +1,6 @@
 // Reads a book's exercises, or its answers, as they're printed: under headings, and several to a
 // line, such as "1. x^2 - 9   2. (a) x^2 + 1   (b) x^3 - 8".
+import printf
 import unicode
 import ./answer_key
 import ./notation { Unreadable }
@@ -8,7 +9,11 @@ import ./notation { Unreadable }
 // label such as "(b)".
 pub data Name { section: Text, number: Text, part: Text }
 
+pub fn Name.is_even(self) -> Bool { @number.bytes.last() is some('0' | '2' | '4' | '6' | '8') }
+
 pub data Place { file: Text, line: Int }
+
+pub fn Place.text(self) -> Text { printf.replace_control_chars("{@file}:{@line}") }
 
 // Words on one line. Columns count characters from 1, and `end` is the one after the last word.
 data Span { line: Int, start: Int, end: Int, text: Text }

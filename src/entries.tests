@@ -114,3 +114,7 @@ test "each character of an entry is located where it stands in the file" (tokens
     }
   }
 }
+
+test "a bare number with a full stop is a label, even straight after another" {
+  expect outline("2. 7.  3. 8,") == ["#2 <>", "#7 <>", "#3 <8>"]
+}

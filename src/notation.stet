@@ -81,6 +81,14 @@ pub fn read_expression(edit input: Scanner) -> Expression {
   }
 }
 
+// The first thing that keeps the whole text from being one expression.
+pub fn first_mistake(text: Str) -> Unreadable? {
+  var input = scan.new(text)
+  _ = read_expression(edit input) catch mistake { return mistake }
+  expect_end(edit input) catch mistake { return mistake }
+  none
+}
+
 const prime_phrases: List<Text> = [
   "prime", "irreducible", "not factorable", "cannot be factored", "does not factor",
 ]

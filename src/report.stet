@@ -16,20 +16,26 @@ import ./work { Budget, OutOfWork }
 pub data Settings { limit: work.Limit = work.default_limit, is_brief: Bool = false }
 
 // Those that most need attention come first. `factored` is for a problem that came without an
-// answer.
+// answer. `repeated`, `unanswered` and `unmatched` are for names that don't pair up in a book.
 pub table Outcome | exit_code: u8 {
   unreadable      | 2
   wrong           | 1
   unfinished      | 1
+  repeated        | 1
+  unanswered      | 1
+  unmatched       | 1
   undecided       | 3
   right           | 0
   factored        | 0
 }
 
-pub data Report { outcome: Outcome, lines: List<Text> }
+// `mistake` is why a problem's text was unreadable.
+pub data Report { outcome: Outcome, lines: List<Text>, mistake: Unreadable? = none }
 
 pub fn solve(text: Str, settings: Settings) -> Report {
   claim every work_out returned worked { result.outcome == worked.outcome }
+  claim result.outcome is not :repeated | :unanswered | :unmatched
+  claim (result.mistake is not none) == (result.outcome is :unreadable)
 
   work_through(text, settings) catch e {
     match e {
@@ -46,8 +52,13 @@ pub fn refusal(problem: Unreadable) -> Report {
   Report {
     outcome: :unreadable,
     lines: ["Unreadable at column {problem.column}: {problem.message}"],
+    mistake: problem,
   }
 }
+
+pub fn book_line(answer: Str) -> Text { "Book:     {answer}" }
+
+pub fn verdict_line(outcome: Outcome) -> Text { "Verdict:  {outcome.name}" }
 
 // What a book says of a problem: that it equals an expression, or that it can't be split.
 type Statement = equals(Expression) | prime(column: Int)
@@ -95,7 +106,7 @@ spec fn is_fair_to_prime(outcome: Outcome, found: Factorization) -> Bool {
     :right => not splits and verdict.is_shown_prime(found)
     :wrong => splits
     :undecided => not splits
-    :unfinished | :factored | :unreadable => false
+    :unfinished | :factored | :unreadable | :repeated | :unanswered | :unmatched => false
   }
 }
 
@@ -106,7 +117,7 @@ fn work_out(problem: Expression, given: Answer?, settings: Settings) -> Report {
       :wrong => not are_equal(problem, answer)
       :right | :unfinished => are_equal(problem, answer)
       :undecided => true
-      :factored | :unreadable => false
+      :factored | :unreadable | :repeated | :unanswered | :unmatched => false
     }
   }
 
@@ -164,7 +175,7 @@ fn work_out(problem: Expression, given: Answer?, settings: Settings) -> Report {
     :prime(column) => judge_prime(found, column)
   }
 
-  heading: List<Text> = ["Book:     {answer.text}", "Verdict:  {judged.outcome.name}"]
+  heading: List<Text> = [book_line(answer.text), verdict_line(judged.outcome)]
   Report { outcome: judged.outcome, lines: lines + heading + judged.lines.map(line => "  {line}") }
 }
 

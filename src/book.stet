@@ -1,0 +1,100 @@
+// Checks a book's exercises against the answers at the back, once they've been matched by name.
+import printf
+import ./entries { Entry, Name, Place }
+import ./matching { Group }
+import ./notation { Unreadable }
+import ./report { Report, Settings }
+
+// Which exercises the book has to answer.
+pub type Coverage = every_number | odd_numbers
+
+fn Coverage.includes(self, name: Name) -> Bool { self is :every_number or not name.is_even() }
+
+fn check_group(group: Group, coverage: Coverage, settings: Settings) -> Report {
+  // A name gets the first outcome that fits.
+  spec is_repeated = group.exercises.size > 1 or group.answers.size > 1
+  spec lacks_answer =
+    group.exercises.size == 1 and group.answers.size == 0 and coverage.includes(group.name)
+  claim (result.outcome is :repeated) == is_repeated
+  claim (result.outcome is :unmatched) == (not is_repeated and group.exercises.size == 0)
+  claim (result.outcome is :unanswered) == (lacks_answer and result.outcome is not :unreadable)
+
+  // Nothing is factored or judged but a name's only exercise, with its only answer.
+  claim before solve_pair(exercise, answer, used) {
+    group.exercises == [exercise]
+      and (if answer is some(only) { group.answers == [only] } else { group.answers.size == 0 })
+      and used == settings
+  }
+
+  claim if not is_repeated and group.exercises.size == 1 { solve_pair returned _ }
+  claim every solve_pair returned solved { lacks_answer or result == solved }
+
+  // An answer that's absent, doubled or misnumbered never passes, even as undecided.
+  claim if result.outcome.exit_code is 0 | 3 {
+    group.exercises.size == 1
+      and group.answers.size <= 1
+      and (group.answers.size == 1 or (coverage is :odd_numbers and group.name.is_even()))
+  }
+
+  if group.exercises.size > 1 or group.answers.size > 1 { return with_verdict([], :repeated) }
+
+  exercise = group.exercises.first() else {
+    shown =
+      group.answers.map(answer => report.book_line(printf.replace_control_chars(answer.text())))
+    return with_verdict(shown, :unmatched)
+  }
+
+  solved = solve_pair(exercise, group.answers.first(), settings)
+  if solved.outcome is not :unreadable
+      and group.answers.is_empty()
+      and coverage.includes(group.name) {
+    return with_verdict(solved.lines, :unanswered)
+  }
+
+  solved
+}
+
+fn with_verdict(take lines: List<Text>, outcome: report.Outcome) -> Report {
+  Report { outcome, lines: lines + [report.verdict_line(outcome)] }
+}
+
+fn solve_pair(exercise: Entry, answer: Entry?, settings: Settings) -> Report {
+  // It's worked by the function that works the command line, from just the same text.
+  claim before report.solve(text, used) {
+    used == settings
+      and text
+        == if answer is some(given) {
+          "{exercise.text()} = {given.text()}"
+        } else {
+          exercise.text()
+        }
+  }
+
+  // That report is passed on unchanged, unless it has a mistake to place.
+  claim if result.outcome is not :unreadable { report.solve returned _ }
+  claim every report.solve returned solved {
+    result.outcome == solved.outcome and (solved.outcome is :unreadable or result == solved)
+  }
+
+  // The exercise is read alone first, so that an = in it can't bring in an answer of its own.
+  problem = exercise.text()
+  if notation.first_mistake(problem) is some(mistake) { return refusal(exercise, mistake) }
+
+  given = answer else return report.solve(problem, settings)
+  solved = report.solve("{problem} = {given.text()}", settings)
+  mistake = solved.mistake else return solved
+  refusal(given, Unreadable { ..mistake, column: mistake.column - "{problem} = ".char_count() })
+}
+
+// The mistake's column is counted in the entry's text.
+fn refusal(entry: Entry, mistake: Unreadable) -> Report {
+  (line, column) = entry.locate(mistake.column)
+  refusal_at(Place { ..entry.place, line }, Unreadable { ..mistake, column })
+}
+
+fn refusal_at(place: Place, mistake: Unreadable) -> Report {
+  Report {
+    outcome: :unreadable,
+    lines: ["Unreadable at {place.text()}, column {mistake.column}: {mistake.message}"],
+  }
+}

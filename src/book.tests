@@ -1,0 +1,86 @@
+const brief = Settings { is_brief: true }
+
+fn blocks_in(exercises: Str, answers: Str) -> List<matching.Block> {
+  var sections = entries.Sections()
+  asked = entries.read_items("ex", exercises.lines().map(line => "{line}"), edit sections)
+  answered = entries.read_items("ans", answers.lines().map(line => "{line}"), edit sections)
+  matching.blocks_of(asked, answered)
+}
+
+// The report on the first name.
+fn checked(
+  exercises: Str,
+  answers: Str,
+  coverage: Coverage = :every_number,
+  settings: Settings = brief,
+) -> Report {
+  blocks = blocks_in(exercises, answers)
+  [:group(group), ..] = blocks else panic("it doesn't start with an entry")
+  check_group(group, coverage, settings)
+}
+
+test "a repeated name isn't read, whatever else is wrong with it" {
+  (exercises, answers) = each(("1. x 1. x", "1. x"), ("1. ? 01.", ""), ("", "1. x 1. ?"))
+  expect checked(exercises, answers).lines == ["Verdict:  repeated"]
+}
+
+test "an unmatched answer is shown safely, and isn't read" {
+  expect checked("", "1. x/2 =\t\u{1b}[2J.").lines
+    == ["Book:     x/2 = \u{fffd}[2J", "Verdict:  unmatched"]
+}
+
+fn complaint(exercises: Str, answers: Str) -> Text {
+  checked(exercises, answers).lines.join("\n").trim_prefix("Unreadable at ")
+}
+
+test complaint {
+  "1.  2. x", "1. ?"                          => "ex:1, column 3: expected a number, a letter or a bracket"
+  "1. x", "\n 1."                             => "ans:2, column 4: expected a number, a letter or a bracket"
+  "1. x", "1. ;"                              => "ans:1, column 4: expected a number, a letter or a bracket"
+  "1. x +", "1. x"                            => "ex:1, column 7: expected a number, a letter or a bracket"
+  "1. x = x", ""                              => "ex:1, column 6: didn't expect '='"
+  "1. x = x", "1. x"                          => "ex:1, column 6: didn't expect '='"
+  "1. ? = x", "1. x"                          => "ex:1, column 4: didn't expect '?'"
+  "1. θ² −\n1", "1. (θ − 1)\n\t(θ + 1   2. x" => "ans:2, column 8: expected ')'"
+  "1. 7", "1.\n  Prime."                      => "ans:2, column 3: numbers aren't tested for being prime"
+}
+
+test "with only odd answers, an even number and its parts need none" {
+  number = each(0..12)
+  exercise = "{each("", "0", "7".repeat(30))}{number}. {each("", "(a)")} x"
+  due: report.Outcome = if number % 2 == 0 { :factored } else { :unanswered }
+  expect checked(exercise, "", :odd_numbers).outcome == due
+  expect checked(exercise, "", :every_number).outcome == :unanswered
+}
+
+test "an exercise is unanswered even if the work runs out" {
+  expect checked("1. x^4 + 1", "", settings: Settings { limit: 0 }).outcome == :unanswered
+  expect checked("1. x^99999999999", "").lines
+    == ["Undecided: it's too large to multiply out within the work limit.", "Verdict:  unanswered"]
+}
+
+// A line may break at each |.
+table Written | text: Str {
+  squares     | "4x² −|4"
+  factors     | "4(x |+ 1) |(x -|1)"
+  unfinished  | "|(2x + 2) |[2x - 2]"
+  stubborn    | "|x^4 +|1"
+  prime       | "|Does not factor"
+  number      | "(7)"
+  fraction    | "x |+ 1/2"
+  huge        | "x^99999999999"
+}
+
+fn Written.on_one_line(self) -> Text { @text.replace(" |", "|").replace("|", " ").trim() }
+
+test "a pair is reported as on the command line, however it's laid out" {
+  (exercise, answer) = (each(Written.all), each(Written.all))
+  settings = Settings { limit: each(0, 1_000_000) }
+  (gap, end) = each((" ", ""), ("\n  ", ".  4. x"))
+  typeset =
+    [exercise, answer].map(side => "2. {side.text.replace(" |", "|").replace("|", gap)}{end}")
+  found = checked(typeset[0], "1. y;  {typeset[1]}", each(Coverage.all), settings)
+  alone = report.solve("{exercise.on_one_line()} = {answer.on_one_line()}", settings)
+  expect found.outcome == alone.outcome
+  expect found.lines == alone.lines or alone.outcome is :unreadable
+}
