@@ -170,20 +170,10 @@ pub fn Tally.worst(self) -> Outcome? {
 }
 
 pub fn Tally.summary(self) -> Text {
-  var text =
-    "Summary of {@lines.values().sum(numbers => numbers.size).with_noun("problem", "problems")}"
-  for outcome in Outcome.all {
-    numbers = @lines.get(outcome) else continue
-    text.add("\n  {numbers.size} {outcome.name}")
-    if outcome is :factored { text.add(", with no answer to check") }
-    if outcome is not :right {
-      text.add(
-        ": {if numbers.size == 1 { "line" } else { "lines" }} {numbers.map(n => "{n}").join(", ")}"
-      )
-    }
-  }
-
-  text
+  report.summary(@lines, (outcome, numbers) => {
+    if outcome is :right { return none }
+    "{if numbers.size == 1 { "line" } else { "lines" }} {numbers.map(n => "{n}").join(", ")}"
+  })
 }
 
 test "labels" {

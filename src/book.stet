@@ -1,14 +1,75 @@
 // Checks a book's exercises against the answers at the back, once they've been matched by name.
 import printf
-import ./entries { Entry, Name, Place }
-import ./matching { Group }
+import ./entries { Entry, Name, Place, Stray }
+import ./matching { Block, Group }
 import ./notation { Unreadable }
-import ./report { Report, Settings }
+import ./report { Outcome, Report, Settings }
 
 // Which exercises the book has to answer.
 pub type Coverage = every_number | odd_numbers
 
 fn Coverage.includes(self, name: Name) -> Bool { self is :every_number or not name.is_even() }
+
+// The titles of the blocks that had each outcome.
+pub type Tally { titles: Map<Outcome, List<Text>> = Map() }
+
+pub fn Tally.new() -> Tally { Tally {} }
+
+pub spec fn Tally.listed(self, outcome: Outcome) -> [Text] { @titles.get(outcome) else [] }
+
+// Returns what to print for the block.
+pub fn Tally.check_block(edit self, block: Block, coverage: Coverage, settings: Settings) -> Text {
+  // It's counted once, under the outcome that it had, and no earlier block is forgotten.
+  claim report_on returned _
+  claim every report_on returned checked {
+    every outcome: Outcome {
+      @listed(outcome)
+        == (old self).listed(outcome)
+          + if outcome == checked.outcome { [block.title()] } else { [] }
+    }
+  }
+
+  checked = report_on(block, coverage, settings)
+  title = block.title()
+  @titles.get_or_insert(checked.outcome, []).push(title)
+
+  var heading = "{title}\n"
+  if block is :group(group) {
+    places = (group.exercises + group.answers).map(entry => entry.place.text())
+    heading.add("From:     {places.join(", ")}\n")
+  }
+
+  "{heading}{checked.lines.join("\n")}\n"
+}
+
+// That of the outcome that most needs attention.
+pub fn Tally.exit_code(self) -> u8 {
+  // A book never exits with 0 while one of its blocks needs attention.
+  claim if result == 0 {
+    every outcome: Outcome { outcome is :right | :factored or @listed(outcome).size == 0 }
+  }
+
+  Outcome.all.first_where(outcome => @titles.has(outcome))?.exit_code else 0
+}
+
+pub fn Tally.summary(self) -> Text {
+  report.summary(@titles, (outcome, titles) => {
+    if outcome is :right | :factored { none } else { titles.join(", ") }
+  })
+}
+
+fn report_on(block: Block, coverage: Coverage, settings: Settings) -> Report {
+  claim if block is :stray(_) { result.outcome is :unreadable }
+
+  match block {
+    :group(group) => check_group(group, coverage, settings)
+    :stray(Stray { place, mistake: some(mistake) }) => refusal_at(place, mistake)
+    :stray(_) => Report {
+      outcome: :unreadable,
+      lines: ["Unreadable: it isn't a heading, and has no exercise number"],
+    }
+  }
+}
 
 fn check_group(group: Group, coverage: Coverage, settings: Settings) -> Report {
   // A name gets the first outcome that fits.
@@ -54,7 +115,7 @@ fn check_group(group: Group, coverage: Coverage, settings: Settings) -> Report {
   solved
 }
 
-fn with_verdict(take lines: List<Text>, outcome: report.Outcome) -> Report {
+fn with_verdict(take lines: List<Text>, outcome: Outcome) -> Report {
   Report { outcome, lines: lines + [report.verdict_line(outcome)] }
 }
 

@@ -1,6 +1,6 @@
 const brief = Settings { is_brief: true }
 
-fn blocks_in(exercises: Str, answers: Str) -> List<matching.Block> {
+fn blocks_in(exercises: Str, answers: Str) -> List<Block> {
   var sections = entries.Sections()
   asked = entries.read_items("ex", exercises.lines().map(line => "{line}"), edit sections)
   answered = entries.read_items("ans", answers.lines().map(line => "{line}"), edit sections)
@@ -48,7 +48,7 @@ test complaint {
 test "with only odd answers, an even number and its parts need none" {
   number = each(0..12)
   exercise = "{each("", "0", "7".repeat(30))}{number}. {each("", "(a)")} x"
-  due: report.Outcome = if number % 2 == 0 { :factored } else { :unanswered }
+  due: Outcome = if number % 2 == 0 { :factored } else { :unanswered }
   expect checked(exercise, "", :odd_numbers).outcome == due
   expect checked(exercise, "", :every_number).outcome == :unanswered
 }

@@ -9,6 +9,11 @@ import ./notation { Unreadable }
 // label such as "(b)".
 pub data Name { section: Text, number: Text, part: Text }
 
+pub fn Name.text(self) -> Text {
+  label = "#{@number}{@part}"
+  if @section.is_empty() { label } else { "{printf.replace_control_chars(@section)} {label}" }
+}
+
 pub fn Name.is_even(self) -> Bool { @number.bytes.last() is some('0' | '2' | '4' | '6' | '8') }
 
 pub data Place { file: Text, line: Int }

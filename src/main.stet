@@ -2,6 +2,9 @@ import cli
 import io
 import system
 import ./answer_key { Tally }
+import ./book { Coverage }
+import ./entries { Item, Sections }
+import ./matching
 import ./report { Outcome, Settings }
 import ./work
 
@@ -9,12 +12,23 @@ import ./work
 data Options {
   problem: cli.AnyText?,  // "x^2 - 1", or with an answer to check, "x^2 - 1 = (x - 1)(x + 1)"
   key: cli.FileOrDash?,  // check a file that has a problem on each line
+  exercises: cli.File?,  // check a book's numbered exercises against its --answers
+  answers: cli.File?,  // the answers at the back of that book
+  odd: Bool,  // that book's even-numbered exercises need no answers
   brief: Bool,  // leave out the moves and the evidence
   work: work.Limit = work.default_limit,  // give up on a problem after this many steps
-} where (problem is none) != (key is none), "give either a PROBLEM or --key FILE"
+}
+  where (exercises is none) == (answers is none), "--exercises and --answers are both needed",
+    not odd or exercises is not none, "--odd needs --exercises and --answers",
+    [problem is not none, key is not none, exercises is not none].count(is_given => is_given) == 1,
+    "give either a PROBLEM or --key FILE, or else --exercises FILE --answers FILE"
 
 Options is cli.Cli {
-  problem as "PROBLEM", key as "--key FILE", work as "--work STEPS"
+  problem as "PROBLEM",
+  key as "--key FILE",
+  exercises as "--exercises FILE",
+  answers as "--answers FILE",
+  work as "--work STEPS"
 }
 
 fn solve_one(problem: Str, settings: Settings) -> u8 {
@@ -39,6 +53,37 @@ fn check_key(path: Path?, settings: Settings) -> u8 {
   worst.exit_code
 }
 
+type NoEntries { file: Text }
+
+NoEntries is Shown {
+  fn text(self) -> LogLine { "{@file} has no numbered entries in it" }
+}
+
+fn read_items(file: cli.File, edit sections: Sections) -> List<Item> {
+  var lines = List<Text>()
+  io.reader(file.path()).each_line(line => lines.push(line.utf8_lossy()))
+  items = entries.read_items(file.text(), lines, edit sections)
+  if not items.any(item => item is :entry(_)) { fail NoEntries { file: file.text() } }
+  items
+}
+
+fn check_book(
+  exercises: cli.File,
+  answers: cli.File,
+  coverage: Coverage,
+  settings: Settings,
+) -> u8 {
+  var sections = Sections(), tally = book.Tally()
+  asked = read_items(exercises, edit sections) catch e { return complain("{e}") }
+  answered = read_items(answers, edit sections) catch e { return complain("{e}") }
+  for block in matching.blocks_of(asked, answered) {
+    Console.print(tally.check_block(block, coverage, settings))
+  }
+
+  Console.print(tally.summary())
+  tally.exit_code()
+}
+
 fn complain(message: Str) -> u8 {
   io.report(Outcome.unreadable.exit_code, "factorit: {system.unquoted_line(message)}")
 }
@@ -47,5 +92,10 @@ fn main() -> u8 {
   options = cli.read<Options>("factorit") catch e { return cli.report(e) }
   settings = Settings { limit: options.work, is_brief: options.brief }
   if options.problem is some(problem) { return solve_one(problem.text(), settings) }
+  if options.exercises is some(exercises) and options.answers is some(answers) {
+    coverage: Coverage = if options.odd { :odd_numbers } else { :every_number }
+    return check_book(exercises, answers, coverage, settings)
+  }
+
   check_key(options.key?.path(), settings)
 }

@@ -508,3 +508,101 @@ test "a problem on the command line has no label" with scenarios {
     expect run_command("--brief '(2) (x + 1) = 2(x + 1)'") == CommandResult { stdout }
   })
 }
+
+fn run_book(options: Str, exercises: [u8], answers: [u8]) -> CommandResult {
+  write_file("ex.txt", exercises)
+  write_file("ans.txt", answers)
+  run_command("{options} --exercises ex.txt --answers ans.txt")
+}
+
+test "a book needs both its files, and goes with nothing else" with scenarios {
+  both = "--exercises ex.txt --answers ans.txt"
+  with_tool(() => {
+    expect run_book("--odd", "1. x", "1. x").exit_code == 0
+    mistaken: List<Text> = [
+      "--exercises ex.txt",
+      "--answers ans.txt",
+      "--answers ans.txt x",
+      "--odd",
+      "--odd x",
+      "--odd --key ex.txt",
+      "--key ex.txt --answers ans.txt",
+      "{both} x",
+      "{both} --key ex.txt",
+      "{both} --key ex.txt x",
+    ]
+    for options in mistaken {
+      refused = run_command(options)
+      expect refused.exit_code == 2 and refused.stdout == "" and refused.stderr.contains("--help")
+    }
+  })
+}
+
+test "a book's file that can't be read, or has no entries, is named with no report" with scenarios {
+  empty = each("", "Section 1\n# to come\n", "x^2 - 1\n(a) x")
+  with_tool(() => {
+    expect run_book("--brief", "1. x^2 - 1\n", empty) == CommandResult {
+      exit_code: 2,
+      stderr: "factorit: \"ans.txt\" has no numbered entries in it\n",
+    }
+
+    expect run_command("--exercises ex.txt --answers lost.txt")
+      == CommandResult { exit_code: 2, stderr: "factorit: \"lost.txt\": no such file or folder\n" }
+    expect run_book("", empty, "1. x") == CommandResult {
+      exit_code: 2,
+      stderr: "factorit: \"ex.txt\" has no numbered entries in it\n",
+    }
+  })
+}
+
+test "a book's lines end as a key's do, and its headings are shown safely" with scenarios {
+  exercises = "\u{feff}Review \u{1b}\r\n1. x +\r\n1.\r\n# aside\r2. y\r\n"
+  stdout = """
+    Review \u{fffd} #1
+    From:     ex.txt:2, ans.txt:2
+    Problem:  x + 1
+    Factored: x + 1
+    Book:     prime
+    Verdict:  right
+
+    ex.txt:4
+    Unreadable at ex.txt:4, column 8: a line has to end with LF or CR LF
+
+    Summary of 2 problems
+      1 unreadable: ex.txt:4
+      1 right
+
+    """
+  with_tool(() => {
+    expect run_book("--brief", exercises, "review \u{1b}\n1. prime")
+      == CommandResult { exit_code: 2, stdout }
+  })
+}
+
+test "a book's summary and exit code put first what most needs attention" with scenarios {
+  summary = """
+    Summary of 9 problems
+      1 unreadable: #9
+      1 wrong: #8
+      1 unfinished: #7
+      1 repeated: #6
+      1 unanswered: #5
+      1 unmatched: #4
+      1 undecided: #2
+      1 right
+      1 factored, with no answer to check
+
+    """
+  huge = "2. x^99999999999"
+  with_tool(() => {
+    all = run_book(
+      "--odd",
+      "0. x 1. x {huge} 5. x 6. x 7. 2x + 2 8. x 9. ?",
+      "1. x 4. x 6. x 6. x 7. 2x + 2 8. y",
+    )
+    expect all.exit_code == 2 and all.stdout.ends_with(summary)
+    for answers in ["2. x", "1. x 1. x", "1. x 4. x"] {
+      expect run_book("--odd", "1. x {huge}", answers).exit_code == 1
+    }
+  })
+}

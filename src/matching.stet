@@ -7,6 +7,13 @@ pub data Group { name: Name, exercises: List<Entry>, answers: List<Entry> }
 // What one block of the report is about.
 pub type Block = group(Group) | stray(Stray)
 
+pub fn Block.title(self) -> Text {
+  match self {
+    :group(group) => group.name.text()
+    :stray(stray) => stray.place.text()
+  }
+}
+
 pub spec fn entries_named(items: [Item], name: Name) -> [Entry] {
   items.flat_map(item => if item is :entry(entry) and entry.name == name { [entry] } else { [] })
 }

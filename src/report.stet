@@ -60,6 +60,21 @@ pub fn book_line(answer: Str) -> Text { "Book:     {answer}" }
 
 pub fn verdict_line(outcome: Outcome) -> Text { "Verdict:  {outcome.name}" }
 
+// Counts the problems that had each outcome. `listing` names them, or returns none to leave them
+// unnamed.
+pub fn summary<T>(problems: Map<Outcome, List<T>>, listing: fn(Outcome, [T]) -> Text?) -> Text {
+  var total = 0, rows = ""
+  for outcome in Outcome.all {
+    alike = problems.get(outcome) else continue
+    total += alike.size
+    rows.add("\n  {alike.size} {outcome.name}")
+    if outcome is :factored { rows.add(", with no answer to check") }
+    if listing(outcome, alike) is some(names) { rows.add(": {names}") }
+  }
+
+  "Summary of {total.with_noun("problem", "problems")}{rows}"
+}
+
 // What a book says of a problem: that it equals an expression, or that it can't be split.
 type Statement = equals(Expression) | prime(column: Int)
 
