@@ -60,6 +60,8 @@ pub fn Tally.summary(self) -> Text {
 
 fn report_on(block: Block, coverage: Coverage, settings: Settings) -> Report {
   claim if block is :stray(_) { result.outcome is :unreadable }
+  claim if block is :group(group) { check_group(group, coverage, settings) returned _ }
+  claim every check_group returned checked { result == checked }
 
   match block {
     :group(group) => check_group(group, coverage, settings)

@@ -118,3 +118,38 @@ test "each character of an entry is located where it stands in the file" (tokens
 test "a bare number with a full stop is a label, even straight after another" {
   expect outline("2. 7.  3. 8,") == ["#2 <>", "#7 <>", "#3 <8>"]
 }
+
+// A line may break at each |.
+table Body | text: Str {
+  empty    | ""
+  sum      | "|x² +|1"
+  power    | "|x|− y³"
+  product  | "|2(x + 1)|[x -|3]"
+  words    | "|not factorable"
+}
+
+table Gap | text: Str {
+  space   | " "
+  tab     | "\t"
+  line    | "\r\n"
+  blank   | "\n \n  "
+}
+
+data Printed { number: u8, has_parts: Bool, body: Body, is_broken: Bool, has_stop: Bool, gap: Gap }
+
+test "every entry is read back once, in order, however it's laid out" (book: List<Printed>) {
+  var text = "", expected = List<Text>()
+  for printed in book {
+    set = printed.body.text.replace("|", if printed.is_broken { "\n" } else { " " })
+    stop = if printed.has_stop and printed.body is not :empty { "." } else { "" }
+    parts: List<Text> = if printed.has_parts { ["(a)", "(z)"] } else { [""] }
+    text.add("{printed.gap.text}{printed.number}.")
+    for part in parts {
+      if printed.has_parts { text.add(printed.gap.text + part) }
+      text.add(set + stop)
+      expected.push("#{printed.number}{part} <{printed.body.text.replace("|", " ").trim()}>")
+    }
+  }
+
+  expect outline(text) == expected
+}
