@@ -25,6 +25,7 @@ Verdict:  wrong
     ./factorit 'x^5 + x + 1'                  # with no answer to check
     ./factorit --brief --key examples/key.txt # a whole key, without the moves and the evidence
     ./factorit --work 1000 'x^4 + 1'          # with a lower work limit
+    ./factorit --exercises ex.txt --answers ans.txt  # a book, with its answers at the back
 
 - **Writing a polynomial.** Each letter is a variable. `3x^2`, `3*x**2` and `3x²` are all read, and
   so are `−`, `·`, `×`, `[ ]` and `{ }`.
@@ -47,8 +48,53 @@ Verdict:  wrong
 - **The work limit** is a billion steps, or a few seconds, for each problem and for each factor of a
   book's answer. A piece that it cuts short is marked undecided. A problem with huge numbers, such
   as `x^99991 - 2^99991`, can take about 2 GB of memory before it's stopped.
-- **Exit codes.** 2 if anything is unreadable, or else 1 if an answer is wrong or unfinished, or
-  else 3 if a verdict is undecided, or a piece of a problem that has no answer, or else 0.
+- **Exit codes.** 2 if anything is unreadable, or else 1 if an answer is wrong or unfinished, or a
+  name in a book is repeated, unanswered or unmatched, or else 3 if a verdict is undecided, or a
+  piece of a problem that has no answer, or else 0.
+
+## Checking a book
+`--exercises FILE --answers FILE` pairs each exercise with the answer that has its name, such as
+`Section 6.1 #3(b)`, or `#3` before any heading. With `--odd`, even-numbered exercises need no
+answer, though one that's given is still judged. Both files are written the same way, with blank
+lines, comments, spaces and line endings as in a key:
+
+    Section 6.1
+    # Factor completely.
+    1. x^2 - 9   2. x^3 + 2x^2
+       - 3x - 6.   3. (a) x^2 + 1;  (b) x^3 - 8
+
+- **A heading** is a line whose first word is `Section`, `Chapter`, `Lesson` or `Review`. Headings
+  with the same words, in any capitals, are one section.
+  - The whole line is the heading, so in `Section 6.1  1. x^2 - 9` the exercise isn't read.
+  - `Section 6.1` and `Section 6.1 Answers` differ, and `Review:` isn't a heading. Headings don't
+    nest, so a `Lesson 1` under each of two chapters is one section.
+- **A label** is a word that doesn't follow `+`, `-`, `*` or `^`, in any spelling. It's a number such
+  as `12.`, whose leading zeros are dropped, or a part from `(a)` to `(z)`. A part belongs to the
+  last number, and needs one since the last heading, comment or stray line.
+  - `3)`, `3a.`, `3(b)`, `(B)`, `(ii)` and `3.x` aren't labels.
+  - Whatever looks like a label is taken for one. `1. (x) (x + 1)` is part (x), and both `1. 7.` and
+    `1. (x + 1) 7.` start an exercise 7. Write `x(x + 1)`, and leave out those full stops.
+- **An entry** runs from a label to the next, or to the line's end, less one closing full stop, comma
+  or semicolon. A number that's followed straight by a part has no entry of its own.
+  - Words in it are read as letters, so `1. Factor x^2 - 9` is a different problem.
+- **A line carries on** from an entry on the line just above if it starts with no label, and either
+  it starts with an opening bracket or an operator, or that line ends in an operator or a label.
+  - A mistyped part such as `(B) x + 1` starts with a bracket, so it's multiplied into that entry.
+  - An entry that ends in an operator by mistake takes in the next label.
+- **Any other line is stray,** even if it has labels further on, and counts as unreadable. Put `# `
+  before a book's instructions.
+
+Each name or stray line gets a block, in order of first appearance, exercises first. A name has the
+first outcome that fits:
+1. **Repeated,** if either file has it more than once. Nothing is factored or judged.
+2. **Unmatched,** if it has no exercise. The answer is shown, but not read.
+3. **Unreadable,** as a problem is, or if an entry is empty or has `=`. The first mistake is placed by
+   its file, line and column.
+4. **Unanswered,** if it needs an answer and has none. The exercise is still factored.
+5. Whatever `PROBLEM = ANSWER`, or the problem alone, gets on the command line.
+
+A file that can't be read, or has no entries, gives exit code 2 and no report. Both files are held in
+memory, which takes about 3 KB for each short exercise with its answer.
 
 ## How it factors
 It tries common factors, identities, trinomials, grouping and rational roots. A stubborn piece in
@@ -90,6 +136,15 @@ back, and each reason goes through a check. If either fails, the program crashes
   -1. It's never unfinished, and a problem that multiplies out to a number gets no verdict.
 - Once a key's line has been read, it's counted exactly once, under the outcome that it had, unless
   it's blank or a comment. A comment can't hide a second line behind a bare CR or a like break.
+- Once a book's files have been read into entries and stray lines:
+  - Each name and each stray line has exactly one block. A name's block has all the exercises and
+    answers with that name, and no others.
+  - A name is repeated or unmatched exactly when the rules above say so, and nothing is factored or
+    judged for it. It's unanswered exactly when its one exercise needs an answer, has none and
+    isn't called unreadable.
+  - Unless it's called unreadable, a pair gets the very report that the command line's solver gives
+    for the text `EXERCISE = ANSWER`, with the same options.
+  - A block that's checked is counted once, under the outcome that it had.
 
 **Taken on trust:** the textbook theorems behind the two reasons modulo a prime, which are Ben-Or's
 criterion, unique factoring modulo a prime, Hensel's lemma and Mignotte's bound. They're tested on
@@ -106,4 +161,7 @@ pieces that are known to split, and Ben-Or's against trial division.
 - Which answers say "prime", and that one is called right whenever its proof has been found.
 - Reading a key's lines and its labels, and that a label never changes a problem's factors or its
   verdict.
-- A key's summary and the exit codes.
+- Reading a book's headings, labels and entries, which numbers are even, which entries are
+  unreadable, and where their mistakes are placed.
+- That each of a book's blocks is checked and printed, in order.
+- The summaries and the exit codes.
