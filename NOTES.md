@@ -1,9 +1,12 @@
 # Notes
 
 ## Open questions about the spec
-1. Should a heading's line be able to hold entries, as in `Section 6.1  1. x^2 - 1`? The ticket
-   makes the whole line a heading, which `Chapter 6. Factoring` needs. So that exercise isn't read,
-   and if its answer is set the same way, or is absent, no block reports it.
+1. What should the list of corrections say when the work limit stops a problem from being factored
+   completely? The ticket wants a line for every faulty answer, but rules 2 and 3 forbid a guess. So
+   the line is there, and says "undecided" in place of "should read".
+2. Should a heading of one word be able to hold entries? By the ticket's rule the second word is
+   never a label, so `Review  1. x^2 - 1  2. x^2 - 4` is exercise 2 of a section that's called
+   `Review 1. x^2 - 1`. If the answers are set the same way, no block reports exercise 1.
 
 ## Rules that must always hold
 1. The factors multiply back to exactly the polynomial that I gave, and so does each move on the way.
@@ -21,6 +24,9 @@
    only against the one exercise that has its name.
 10. A book's exercise and its answer get the same factors and verdict as `PROBLEM = ANSWER` on the
     command line, wherever they stand in the files.
+11. Every wrong, unfinished or missing answer is on the list of corrections exactly once.
+12. Asking for that list never changes the summary or the exit code.
+13. Entries on a heading's line get the same names and verdicts as they would on the line below it.
 
 ## Other rules
 - Signs may sit anywhere in an answer, and a repeated factor may be written out: `-(1 - x)(x - 1)`
@@ -51,6 +57,10 @@
 - An unreadable line of a key doesn't stop the others. A key with no problems in it is an error.
 - `--work` can raise the limit on multiplying out a problem or an answer, but can't lower it.
 - Brackets may be nested about 500 deep.
+- A correction is worked out from the problem alone. So it's undecided if the work ran out on the
+  problem, even if the book's own factors could have been finished.
+- A single term is corrected as it's factored, so `6x^2` should read `6x^2`, and `-x` should read
+  `prime`.
 
 ### In a book's two files
 - The operators are `+`, `-`, `*` and `^`, in any of their spellings. `/`, `=` and a raised digit
