@@ -65,9 +65,17 @@ lines, comments, spaces and line endings as in a key:
 
 - **A heading** is a line whose first word is `Section`, `Chapter`, `Lesson` or `Review`. Headings
   with the same words, in any capitals, are one section.
-  - The whole line is the heading, so in `Section 6.1  1. x^2 - 9` the exercise isn't read.
   - `Section 6.1` and `Section 6.1 Answers` differ, and `Review:` isn't a heading. Headings don't
     nest, so a `Lesson 1` under each of two chapters is one section.
+- **A heading's line may hold entries.** From its third word on, the first number label ends the
+  heading, and the rest is read as if it were on the line below. So `Section 6.1  1. x^2 - 1` holds
+  exercise 1, while `Chapter 6. Factoring` and `Lesson 4 - 2.` are all heading.
+  - An entry is taken for more of the heading, and isn't checked, if its number is the second word
+    or follows a dash or another operator, as in `Review  1. x^2 - 1` and `Section 6.1 - 1. x^2 - 1`.
+    Start those on the line below. A part with no number before it is more of the heading too.
+  - A title that has a label in it is cut short there, so `Chapter 6 Part 2.` starts an exercise 2.
+    Leave out that full stop.
+  - A heading still has to start its line. Further along, it's read as part of an entry.
 - **A label** is a word that doesn't follow `+`, `-`, `*` or `^`, in any spelling. It's a number such
   as `12.`, whose leading zeros are dropped, or a part from `(a)` to `(z)`. A part belongs to the
   last number, and needs one since the last heading, comment or stray line.

@@ -111,12 +111,26 @@ fn Reader.read_line(edit self, line: Int, text: Str, edit sections: Sections) {
     @end_exercise()
   } else if heading_words.has(first.text.lower_ascii()) {
     @end_exercise()
-    @section = sections.title_of(words)
+    end = end_of_heading(words)
+    @section = sections.title_of(words[..end])
+    for word in words[end..] { @read_word(word) }
   } else if @name_for(first.text) is not none or carries_on(@previous, first.text) {
     for word in words { @read_word(word) }
   } else {
     @add_stray(line, none)
   }
+}
+
+// Entries may follow a heading, from its first number label on. The second word is never one, since
+// it's the heading's own number in "Chapter 6. Factoring".
+fn end_of_heading(words: [Span]) -> Int {
+  for at in 2..words.size {
+    if number_of(words[at].text) is not none and not ends_in_operator(words[at - 1].text) {
+      return at
+    }
+  }
+
+  words.size
 }
 
 // Whether a line that starts with this word, which isn't a label, is more of the entry above it.
@@ -159,10 +173,19 @@ fn Reader.name_for(self, word: Str) -> Name? {
     return Name { section: @section, number: try @number, part: word }
   }
 
+  Name { section: @section, number: try number_of(word), part: "" }
+}
+
+// The number in a word such as "12.", without its leading zeros.
+fn number_of(word: Str) -> Text? {
   digits = try word.strip_suffix(".")
   if digits.is_empty() or not digits.bytes.all(byte => byte.is_digit()) { return none }
   number = digits[digits.skip(0, "0")..]
-  Name { section: @section, number: if number.is_empty() { "0" } else { number }, part: "" }
+  if number.is_empty() { "0" } else { number }
+}
+
+fn ends_in_operator(word: Str) -> Bool {
+  word.char_list().last() is some(last) and notation.is_operator(last)
 }
 
 fn Reader.read_word(edit self, word: Span) {
@@ -170,8 +193,7 @@ fn Reader.read_word(edit self, word: Span) {
 
   some(:entry(entry)) = edit @items.last() else panic("a word is only read after a label")
   entry.add(word)
-  ends_in_operator = word.text.char_list().last() is some(last) and notation.is_operator(last)
-  @previous = if ends_in_operator { :operator } else { :operand }
+  @previous = if ends_in_operator(word.text) { :operator } else { :operand }
 }
 
 fn Reader.start_entry(edit self, take name: Name, label: Span) {

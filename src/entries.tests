@@ -153,3 +153,42 @@ test "every entry is read back once, in order, however it's laid out" (book: Lis
 
   expect outline(text) == expected
 }
+
+test "a heading ends at its first number label, from the third word on" {
+  heading = each("Section 6.1", "Chapter 6.", "Chapter 6. Factoring", "Lesson 4 - 2.", "Review (a)")
+  expect outline("{heading}  01. x 2. (a) y") == ["{heading}#1 <x>", "{heading}#2(a) <y>"]
+}
+
+test "a heading takes in all that wouldn't be a number label" {
+  heading = each(
+    "Review",
+    "Chapter 6.",
+    "Lesson 4 - 2.",
+    "Lesson 4– 2.",
+    "Section 6 (a) x",
+    "Section 6 1.x 1) 1a. 6.1. .",
+  )
+  expect outline("{heading}\n3. y") == ["{heading}#3 <y>"]
+}
+
+test "the limits of entries on a heading's line are as README.md gives them" {
+  expect outline("Review  1. x  2. y") == ["Review 1. x#2 <y>"]
+  expect outline("Section 6.1 - 1. x  2. y") == ["Section 6.1 - 1. x#2 <y>"]
+  expect outline("Chapter 6 Part 2.") == ["Chapter 6 Part#2 <>"]
+  expect outline("Lesson 1  1. x Lesson 2  1. y") == ["Lesson 1#1 <x Lesson 2>", "Lesson 1#1 <y>"]
+}
+
+// Where stray lines stand is left out, since moving an entry down moves them too.
+fn outline_without_places(text: Str) -> List<Text> {
+  outline(text).map(shown => if shown.starts_with("stray") { "stray" } else { shown })
+}
+
+test "entries on a heading's line are read as on the line below" (
+  before: List<Token>,
+  after: List<Token>,
+) {
+  heading = each("Section 6.1", "Chapter 6. Factoring", "Lesson 4 - 2.")
+  above = "1. {before.map(token => token.text).join("")}\n{heading}"
+  rest = "2. {after.map(token => token.text).join("")}"
+  expect outline_without_places("{above} {rest}") == outline_without_places("{above}\n{rest}")
+}

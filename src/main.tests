@@ -951,3 +951,61 @@ test "the work limit applies to a book" with scenarios {
       == CommandResult { exit_code: 3, stdout }
   })
 }
+
+test "a heading's line may hold entries" with scenarios {
+  exercises = """
+    Section 6.1
+    1. x^2 - 1
+    2. (a) x^2 + 1
+    Chapter 6. Factoring
+    1. x^2 - 4
+    Lesson 4 - 2.
+    1. 2x + 2
+
+    """
+  answers = """
+    Section 6.1  1. (x - 1)^2   2.
+    (a) prime
+    Chapter 6. Factoring  1. (x - 2)
+    (x + 2)
+    Lesson 4 - 2.  1. 2(x + ?)
+
+    """
+  stdout = """
+    Section 6.1 #1
+    From:     ex.txt:2, ans.txt:1
+    Problem:  x^2 - 1
+    Factored: (x - 1)(x + 1)
+    Book:     (x - 1)^2
+    Verdict:  wrong
+      It multiplies out to x^2 - 2x + 1, which is off by -2x + 2.
+      At x = 2 it is 1, but the problem is 3.
+
+    Section 6.1 #2(a)
+    From:     ex.txt:3, ans.txt:2
+    Problem:  x^2 + 1
+    Factored: x^2 + 1
+    Book:     prime
+    Verdict:  right
+
+    Chapter 6. Factoring #1
+    From:     ex.txt:5, ans.txt:3
+    Problem:  x^2 - 4
+    Factored: (x - 2)(x + 2)
+    Book:     (x - 2) (x + 2)
+    Verdict:  right
+
+    Lesson 4 - 2. #1
+    From:     ex.txt:7, ans.txt:5
+    Unreadable at ans.txt:5, column 25: didn't expect '?'
+
+    Summary of 4 problems
+      1 unreadable: Lesson 4 - 2. #1
+      1 wrong: Section 6.1 #1
+      2 right
+
+    """
+  with_tool(() => {
+    expect run_book("--brief", exercises, answers) == CommandResult { exit_code: 2, stdout }
+  })
+}
