@@ -91,6 +91,7 @@ fn check_group(group: Group, coverage: Coverage, settings: Settings) -> Report {
 
   claim if not is_repeated and group.exercises.size == 1 { solve_pair returned _ }
   claim every solve_pair returned solved { lacks_answer or result == solved }
+  claim every solve_pair returned solved { result.found == solved.found }
 
   // An answer that's absent, doubled or misnumbered never passes, even as undecided.
   claim if result.outcome.exit_code is 0 | 3 {
@@ -111,7 +112,7 @@ fn check_group(group: Group, coverage: Coverage, settings: Settings) -> Report {
   if solved.outcome is not :unreadable
       and group.answers.is_empty()
       and coverage.includes(group.name) {
-    return with_verdict(solved.lines, :unanswered)
+    return Report { ..with_verdict(solved.lines, :unanswered), found: solved.found }
   }
 
   solved

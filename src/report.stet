@@ -29,11 +29,17 @@ pub table Outcome | exit_code: u8 {
   factored        | 0
 }
 
-// `mistake` is why a problem's text was unreadable.
-pub data Report { outcome: Outcome, lines: List<Text>, mistake: Unreadable? = none }
+// `mistake` is why a problem's text was unreadable. `found` is there if the problem was factored,
+// even in part.
+pub data Report {
+  outcome: Outcome,
+  lines: List<Text>,
+  mistake: Unreadable? = none,
+  found: Factorization? = none,
+}
 
 pub fn solve(text: Str, settings: Settings) -> Report {
-  claim every work_out returned worked { result.outcome == worked.outcome }
+  claim every work_out returned worked { result == worked }
   claim result.outcome is not :repeated | :unanswered | :unmatched
   claim (result.mistake is not none) == (result.outcome is :unreadable)
 
@@ -175,12 +181,18 @@ fn work_out(problem: Expression, given: Answer?, settings: Settings) -> Report {
     }
   }
 
+  // The factorization that's passed on is that of the problem, and never that of its answer.
+  claim if succeeds {
+    result.found is some(found) and expansion.is_expansion(found.original, problem)
+  }
+
   var reading = settings.reading_budget(), search = Budget(settings.limit)
   found = factoring.factor(expansion.expand(problem, edit reading), edit search)
   lines = factorization_lines(found, settings)
   answer = given else return Report {
     outcome: if found.undecided().is_empty() { :factored } else { :undecided },
     lines,
+    found,
   }
 
   judged = match answer.statement {
@@ -191,7 +203,11 @@ fn work_out(problem: Expression, given: Answer?, settings: Settings) -> Report {
   }
 
   heading: List<Text> = [book_line(answer.text), verdict_line(judged.outcome)]
-  Report { outcome: judged.outcome, lines: lines + heading + judged.lines.map(line => "  {line}") }
+  Report {
+    outcome: judged.outcome,
+    lines: lines + heading + judged.lines.map(line => "  {line}"),
+    found,
+  }
 }
 
 spec fn outcome_of(judged: Verdict) -> Outcome {

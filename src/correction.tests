@@ -1,0 +1,57 @@
+import ./report { Settings }
+import ./work
+
+const undecided = "undecided, since the work limit ran out before the problem was fully factored"
+
+// No problem here has the letter w.
+fn corrected(problem: Str, limit: work.Limit = work.default_limit) -> Text {
+  text_for(report.solve("{problem} = w", Settings { limit })) else "nothing"
+}
+
+test "a problem that splits should read as it's factored" {
+  expect corrected("16 - x^4") == "should read -(x - 2)(x + 2)(x^2 + 4)"
+  expect corrected("x^2 + 2x + 1") == "should read (x + 1)^2"
+  expect corrected("2x^2 + 2") == "should read 2(x^2 + 1)"
+  expect corrected("6x^2") == "should read 6x^2"
+}
+
+test "a problem that doesn't split, its sign aside, should read prime" {
+  expect corrected(each("x^2 + 9", "-x^2 - 1", "1 - x", "(x + 1)^2 - 2x")) == "should read prime"
+  expect corrected(each("x", "-x"), limit: each(0, work.default_limit)) == "should read prime"
+}
+
+test "a problem that multiplies out to a number should read that number" {
+  number = each(0, 1, -1, 7, -12)
+  expect corrected("x + ({number}) - x", limit: each(0, work.default_limit))
+    == "should read {number}"
+}
+
+test "nothing is guessed when the work runs out, even after a split" {
+  expect corrected(each("x^4 + 1", "-x^4 - 1", "2x^4 + 2"), limit: 3000) == undecided
+  expect corrected("x^2 - 1", limit: 0) == undecided
+  expect text_for(Report { outcome: :unanswered, lines: [] }) == undecided
+}
+
+table Piece | text: Str {
+  minus     | "(-1)"
+  zero      | "(0)"
+  number    | "(6)"
+  letter    | "(x)"
+  linear    | "(1 - 2x)"
+  squares   | "(x^2 - y^2)"
+  quadratic | "(x^2 + 9)"
+  stubborn  | "(x^4 + 1)"
+}
+
+test "an answer that's set as corrected is right, and less work never changes it" (
+  pieces: List<Piece>,
+  work_bits: u8,
+) {
+  problem = "1{pieces.first_items(4).map(piece => piece.text).join("")}"
+  text = corrected(problem)
+  answer = text.strip_prefix("should read ") else panic("it has no correction")
+  expect report.solve("{problem} = {answer}", Settings {}).outcome == :right
+
+  hurried = corrected(problem, limit: 1 << (Int(work_bits) % 20))
+  expect hurried == text or hurried == undecided
+}
