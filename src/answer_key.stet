@@ -2,6 +2,7 @@
 import printf
 import unicode
 import ./notation { Unreadable }
+import ./printer { Checked }
 import ./report { Outcome, Settings }
 
 // The line numbers that had each outcome.
@@ -36,8 +37,8 @@ pub spec fn looks_like_two_lines(line: Str) -> Bool {
   }
 }
 
-// Returns what to print for the line, or none if it's blank or a comment.
-pub fn Tally.check_line(edit self, number: Int, line: [u8], settings: Settings) -> Text? {
+// Returns none if the line is blank or a comment.
+pub fn Tally.check_line(edit self, number: Int, line: [u8], settings: Settings) -> Checked? {
   // Only a blank line or a comment is passed over. Any other is counted once, and none is
   // forgotten.
   claim (result is none)
@@ -55,6 +56,7 @@ pub fn Tally.check_line(edit self, number: Int, line: [u8], settings: Settings) 
 
   // It's counted under the outcome that it had.
   claim every report.solve returned solved { @lists(solved.outcome, number) }
+  claim every report.solve returned solved { result is some(checked) and checked.solved == solved }
 
   // A byte that isn't UTF-8 becomes a character that no polynomial has, so it's refused there.
   text = line.utf8_lossy()
@@ -70,8 +72,8 @@ pub fn Tally.check_line(edit self, number: Int, line: [u8], settings: Settings) 
 
   @lines.get_or_insert(solved.outcome, []).push(number)
   name = printf.replace_control_chars(exercise.name)
-  heading = if name.is_empty() { "Line {number}" } else { "Line {number}, exercise {name}" }
-  "{heading}\n{solved.lines.join("\n")}\n"
+  title = if name.is_empty() { "Line {number}" } else { "Line {number}, exercise {name}" }
+  Checked { title, solved }
 }
 
 // The first break that has something written on both sides of it.

@@ -82,7 +82,7 @@ test "a break at either end of a line hides nothing" (end: Break) {
 
 fn printed(line: Str) -> Text? {
   var tally = Tally()
-  tally.check_line(1, line, Settings {})
+  tally.check_line(1, line, Settings {})?.block()
 }
 
 test "any space does what a plain one does, on a blank line and around a label" {

@@ -3,6 +3,7 @@ import printf
 import ./entries { Entry, Name, Place, Stray }
 import ./matching { Block, Group }
 import ./notation { Unreadable }
+import ./printer { Checked }
 import ./report { Outcome, Report, Settings }
 
 // Which exercises the book has to answer.
@@ -17,8 +18,12 @@ pub fn Tally.new() -> Tally { Tally {} }
 
 pub spec fn Tally.listed(self, outcome: Outcome) -> [Text] { @titles.get(outcome) else [] }
 
-// Returns what to print for the block.
-pub fn Tally.check_block(edit self, block: Block, coverage: Coverage, settings: Settings) -> Text {
+pub fn Tally.check_block(
+  edit self,
+  block: Block,
+  coverage: Coverage,
+  settings: Settings,
+) -> Checked {
   // It's counted once, under the outcome that it had, and no earlier block is forgotten.
   claim report_on returned _
   claim every report_on returned checked {
@@ -29,17 +34,19 @@ pub fn Tally.check_block(edit self, block: Block, coverage: Coverage, settings: 
     }
   }
 
-  checked = report_on(block, coverage, settings)
-  title = block.title()
-  @titles.get_or_insert(checked.outcome, []).push(title)
+  claim every report_on returned checked { result.solved == checked }
+  claim result.title == block.title()
 
-  var heading = "{title}\n"
-  if block is :group(group) {
-    places = (group.exercises + group.answers).map(entry => entry.place.text())
-    heading.add("From:     {places.join(", ")}\n")
+  solved = report_on(block, coverage, settings)
+  title = block.title()
+  @titles.get_or_insert(solved.outcome, []).push(title)
+
+  places: List<Text> = match block {
+    :group(group) => (group.exercises + group.answers).map(entry => entry.place.text())
+    :stray(_) => []
   }
 
-  "{heading}{checked.lines.join("\n")}\n"
+  Checked { title, places, solved }
 }
 
 // That of the outcome that most needs attention.

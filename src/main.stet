@@ -5,6 +5,7 @@ import ./answer_key { Tally }
 import ./book { Coverage }
 import ./entries { Item, Sections }
 import ./matching
+import ./printer { Form, Printer }
 import ./report { Outcome, Settings }
 import ./work
 
@@ -15,10 +16,12 @@ data Options {
   exercises: cli.File?,  // check a book's numbered exercises against its --answers
   answers: cli.File?,  // the answers at the back of that book
   odd: Bool,  // that book's even-numbered exercises need no answers
+  corrections: Bool,  // list what each faulty answer in a key or a book should read
   brief: Bool,  // leave out the moves and the evidence
   work: work.Limit = work.default_limit,  // give up on a problem after this many steps
 }
-  where (exercises is none) == (answers is none), "--exercises and --answers are both needed",
+  where not corrections or problem is none, "--corrections is for a key or a book, not a PROBLEM",
+    (exercises is none) == (answers is none), "--exercises and --answers are both needed",
     not odd or exercises is not none, "--odd needs --exercises and --answers",
     [problem is not none, key is not none, exercises is not none].count(is_given => is_given) == 1,
     "give either a PROBLEM or --key FILE, or else --exercises FILE --answers FILE"
@@ -39,17 +42,17 @@ fn solve_one(problem: Str, settings: Settings) -> u8 {
   solved.outcome.exit_code
 }
 
-fn check_key(path: Path?, settings: Settings) -> u8 {
-  var tally = Tally(), number = 0
+fn check_key(path: Path?, settings: Settings, form: Form) -> u8 {
+  var tally = Tally(), output = Printer(form), number = 0
   io.reader_or_stdin(path).each_line(line => {
     number += 1
-    if tally.check_line(number, line, settings) is some(text) { Console.print(text) }
+    if tally.check_line(number, line, settings) is some(checked) { output.print(checked) }
   }) catch e {
     return complain("{e}")
   }
 
   worst = tally.worst() else return complain("the key has no problems in it")
-  Console.print(tally.summary())
+  output.print_summary(tally.summary())
   worst.exit_code
 }
 
@@ -72,15 +75,16 @@ fn check_book(
   answers: cli.File,
   coverage: Coverage,
   settings: Settings,
+  form: Form,
 ) -> u8 {
-  var sections = Sections(), tally = book.Tally()
+  var sections = Sections(), tally = book.Tally(), output = Printer(form)
   asked = read_items(exercises, edit sections) catch e { return complain("{e}") }
   answered = read_items(answers, edit sections) catch e { return complain("{e}") }
   for block in matching.blocks_of(asked, answered) {
-    Console.print(tally.check_block(block, coverage, settings))
+    output.print(tally.check_block(block, coverage, settings))
   }
 
-  Console.print(tally.summary())
+  output.print_summary(tally.summary())
   tally.exit_code()
 }
 
@@ -92,10 +96,12 @@ fn main() -> u8 {
   options = cli.read<Options>("factorit") catch e { return cli.report(e) }
   settings = Settings { limit: options.work, is_brief: options.brief }
   if options.problem is some(problem) { return solve_one(problem.text(), settings) }
+
+  form: Form = if options.corrections { :corrections } else { :blocks }
   if options.exercises is some(exercises) and options.answers is some(answers) {
     coverage: Coverage = if options.odd { :odd_numbers } else { :every_number }
-    return check_book(exercises, answers, coverage, settings)
+    return check_book(exercises, answers, coverage, settings, form)
   }
 
-  check_key(options.key?.path(), settings)
+  check_key(options.key?.path(), settings, form)
 }

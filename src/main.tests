@@ -1009,3 +1009,144 @@ test "a heading's line may hold entries" with scenarios {
     expect run_book("--brief", exercises, answers) == CommandResult { exit_code: 2, stdout }
   })
 }
+
+test "a key's faulty answers are listed with what they should read" with scenarios {
+  key = """
+    1. x^2 - 9 = (x - 3)^2
+    2. x^2 + 5x + 6 = (x + 3)(x + 2)
+    3. x^4 - 16 = (x^2 + 4)(x^2 - 4)
+    4. x^3 - 8
+    -3x^2 + 12 = prime
+
+    """
+  stdout = """
+    Line 1, exercise 1: should read (x - 3)(x + 3)
+    Line 3, exercise 3: should read (x - 2)(x + 2)(x^2 + 4)
+    Line 5: should read -3(x - 2)(x + 2)
+
+    Summary of 5 problems
+      2 wrong: lines 1, 5
+      1 unfinished: line 3
+      1 right
+      1 factored, with no answer to check: line 4
+
+    """
+  with_tool(() => {
+    write_file("key.txt", key)
+    expect run_command("--corrections --key key.txt") == CommandResult { exit_code: 1, stdout }
+  })
+}
+
+test "a correction may be prime, or a number" with scenarios {
+  key = """
+    1. x^2 + 9 = (x + 3)^2
+    2. -x^2 - 1 = (1 - x)(1 + x)
+    3. (x + 1)^2 - x^2 - 2x + 5 = 5
+    4. x^2 + 2x + 1 = prime
+    5. 2x^2 + 2 = prime
+
+    """
+  stdout = """
+    Line 1, exercise 1: should read prime
+    Line 2, exercise 2: should read prime
+    Line 3, exercise 3: should read 6
+    Line 4, exercise 4: should read (x + 1)^2
+    Line 5, exercise 5: should read 2(x^2 + 1)
+
+    Summary of 5 problems
+      5 wrong: lines 1, 2, 3, 4, 5
+
+    """
+  with_tool(() => {
+    write_file("key.txt", key)
+    expect run_command("--brief --corrections --key key.txt")
+      == CommandResult { exit_code: 1, stdout }
+  })
+}
+
+test "with nothing to correct, only the summary is printed" with scenarios {
+  key = """
+    1. x^2 - 1 = (x + 1)(x - 1)
+    2. x^2 + 1 = prime
+
+    """
+  stdout = """
+    Summary of 2 problems
+      2 right
+
+    """
+  with_tool(() => {
+    write_file("key.txt", key)
+    expect run_command("--corrections --key key.txt") == CommandResult { stdout }
+  })
+}
+
+test "a book's corrections include its missing answers" with scenarios {
+  exercises = """
+    Section 6.1
+    1. 6x^2 + 9x   2. x^2 - 25   3. (a) x^4 - 81   (b) x^2 + 4
+    Section 6.2
+    1. 8a^3 - 27b^3   3. x^3 - x
+
+    """
+  answers = """
+    Section 6.2
+    1. (2a - 3b)(4a^2 - 6ab + 9b^2)
+    Section 6.1
+    1. 3x(2x + 3)   3. (a) (x^2 + 9)(x^2 - 9)
+
+    """
+  stdout = """
+    Section 6.1 #3(a): should read (x - 3)(x + 3)(x^2 + 9)
+    Section 6.1 #3(b): should read prime
+    Section 6.2 #1: should read (2a - 3b)(4a^2 + 6ab + 9b^2)
+    Section 6.2 #3: should read x(x - 1)(x + 1)
+
+    Summary of 6 problems
+      1 wrong: Section 6.2 #1
+      1 unfinished: Section 6.1 #3(a)
+      2 unanswered: Section 6.1 #3(b), Section 6.2 #3
+      1 right
+      1 factored, with no answer to check
+
+    """
+  with_tool(() => {
+    expect run_book("--corrections --odd", exercises, answers)
+      == CommandResult { exit_code: 1, stdout }
+  })
+}
+
+test "what's unreadable, repeated or unmatched gets no correction" with scenarios {
+  exercises = """
+    Factor completely.
+    1. x^2 - 1   2. x^2 - 4   3. x^2 - 9   4. x^2 - 16
+
+    """
+  answers = """
+    1. (x - 1)^2   1. (x - 1)(x + 1)   2. (x - 2)(x + 2   3. (x + 3)^2   5. (x - 4)(x + 4)
+
+    """
+  stdout = """
+    #3: should read (x - 3)(x + 3)
+    #4: should read (x - 4)(x + 4)
+
+    Summary of 6 problems
+      2 unreadable: ex.txt:1, #2
+      1 wrong: #3
+      1 repeated: #1
+      1 unanswered: #4
+      1 unmatched: #5
+
+    """
+  with_tool(() => {
+    expect run_book("--corrections", exercises, answers) == CommandResult { exit_code: 2, stdout }
+  })
+}
+
+test "a problem on the command line has no list of corrections" with scenarios {
+  with_tool(() => {
+    refused = run_command("--corrections {each("", "--key -", "--odd")} 'x^2 - 1 = (x - 1)^2'")
+    expect refused.exit_code == 2 and refused.stdout == ""
+    expect refused.stderr.contains("--corrections is for a key or a book")
+  })
+}
