@@ -1150,3 +1150,83 @@ test "a problem on the command line has no list of corrections" with scenarios {
     expect refused.stderr.contains("--corrections is for a key or a book")
   })
 }
+
+test "an answer stays on the list when its correction is undecided" with scenarios {
+  stdout = """
+    #1: undecided, since the work limit ran out before the problem was fully factored
+    #2: undecided, since the work limit ran out before the problem was fully factored
+    #3: undecided, since the work limit ran out before the problem was fully factored
+
+    Summary of 4 problems
+      2 wrong: #1, #2
+      1 unanswered: #3
+      1 undecided: #4
+
+    """
+  exercises = "1. x^4 + 1  2. 2x^4 + 2  3. x^99999999999  4. x^4 + 1"
+  with_tool(() => {
+    expect run_book("--corrections --work 3000", exercises, "1. x  2. prime  4. prime")
+      == CommandResult { exit_code: 1, stdout }
+  })
+}
+
+// An empty answer is left out. `due` is what the answer should read.
+table Pair   | problem: Str | answer: Str       | due: Str {
+  right      | "x^2 - 1"    | "(x + 1)(x - 1)"  | "(x - 1)(x + 1)"
+  wrong      | "4 - x^2"    | "(x - 2)(x + 2)"  | "-(x - 2)(x + 2)"
+  unfinished | "2x^2 - 2"   | "(2x + 2)(x - 1)" | "2(x - 1)(x + 1)"
+  not_prime  | "x^2 + x"    | "prime"           | "x(x + 1)"
+  prime      | "x^2 + 4"    | "(x + 2)^2"       | "prime"
+  number     | "x - x"      | "x"               | "0"
+  no_answer  | "x^3 - x"    | ""                | "x(x - 1)(x + 1)"
+  unreadable | "x/2"        | ""                | ""
+  undecided  | "x"          | "x^99999999999"   | ""
+}
+
+// Takes a run that printed a block for each pair, and returns what it would be with --corrections.
+fn as_listed(run: CommandResult, pairs: [Pair]) -> CommandResult {
+  blocks = run.stdout.split_text("\n\n").list()
+  var listed = ""
+  for at, pair in pairs {
+    lines = blocks[at].lines()
+    if ["wrong", "unfinished", "unanswered"].any(word => lines.has("Verdict:  {word}")) {
+      listed.add("{lines[0]}: should read {pair.due}\n")
+    }
+  }
+
+  if not listed.is_empty() { listed.add("\n") }
+  CommandResult { ..run, stdout: listed + blocks[pairs.size] }
+}
+
+test "a key's list has just its faulty blocks, with the same summary and exit code" (
+  first: Pair,
+  others: List<Pair>,
+) with scenarios {
+  pairs = [first] + others
+  key = pairs.map(
+    pair => "1. {pair.problem}{if pair.answer == "" { "" } else { " = " }}{pair.answer}"
+  )
+  with_tool(() => {
+    write_file("key.txt", key.join("\n"))
+    expect run_command("--corrections --key key.txt")
+      == as_listed(run_command("--key key.txt"), pairs)
+  })
+}
+
+test "a book's list has just its faulty blocks, with the same summary and exit code" (
+  drawn: List<Pair>,
+  is_odd: Bool,
+) with scenarios {
+  pairs = [Pair.right] + drawn
+  var exercises = "Lesson 1", answers = "Lesson 1"
+  for at, pair in pairs {
+    exercises.add("  {at}. {pair.problem}")
+    if pair.answer != "" { answers.add("  {at}. {pair.answer}") }
+  }
+
+  options = if is_odd { "--odd" } else { "" }
+  with_tool(() => {
+    expect run_book("--corrections {options}", exercises, answers)
+      == as_listed(run_book(options, exercises, answers), pairs)
+  })
+}
