@@ -104,6 +104,29 @@ first outcome that fits:
 A file that can't be read, or has no entries, gives exit code 2 and no report. Both files are held in
 memory, which takes about 3 KB for each short exercise with its answer.
 
+## Listing the corrections
+With a key or a book, `--corrections` prints a list for the typesetter in place of the blocks. Each
+block that's wrong, unfinished or unanswered gets one line. The summary and the exit code stay as
+they are.
+
+```
+$ ./factorit --corrections --key examples/key.txt
+Line 4, exercise 3: should read 2(x - 2)(x + 2)(x^2 + 4)
+Line 5, exercise 4: should read (x - 3)(x + 2)
+Line 7, exercise 6: should read (x^2 + x + 1)(x^3 - x^2 + 1)
+
+Summary of 7 problems
+  1 wrong: line 5
+  2 unfinished: lines 4, 7
+  4 right
+```
+
+- An answer should read as the problem's complete factorization. It should read `prime` if the
+  problem doesn't split, its sign aside, and a number if the problem multiplies out to one.
+- If the work limit runs out before the problem is fully factored, the line says `undecided` in
+  place of `should read`. Raise `--work`, or settle it by hand, before you send the list on.
+- A block that's unreadable, repeated, unmatched or undecided gets no line, so read the summary too.
+
 ## How it factors
 It tries common factors, identities, trinomials, grouping and rational roots. A stubborn piece in
 one letter is factored modulo a prime, lifted and recombined. One in several letters is brought down
@@ -153,6 +176,13 @@ back, and each reason goes through a check. If either fails, the program crashes
   - Unless it's called unreadable, a pair gets the very report that the command line's solver gives
     for the text `EXERCISE = ANSWER`, with the same options.
   - A block that's checked is counted once, under the outcome that it had.
+- Of a block that's passed on for the list of corrections:
+  - It gets exactly one line, under its own title, if it's wrong, unfinished or unanswered, and
+    otherwise none.
+  - Its correction is a number exactly when the problem multiplies out to one, and is that number.
+  - It's a product exactly when any other problem was split with no piece left undecided, and then
+    it has the factors that were found, which multiply back to the problem.
+  - It's "prime" only if the problem is, up to its sign, a letter or a piece that passed the check.
 
 **Taken on trust:** the textbook theorems behind the two reasons modulo a prime, which are Ben-Or's
 criterion, unique factoring modulo a prime, Hensel's lemma and Mignotte's bound. They're tested on
@@ -170,6 +200,8 @@ pieces that are known to split, and Ben-Or's against trial division.
 - Reading a key's lines and its labels, and that a label never changes a problem's factors or its
   verdict.
 - Reading a book's headings, labels and entries, which numbers are even, which entries are
-  unreadable, and where their mistakes are placed.
+  unreadable, and where their mistakes are placed. That includes entries on a heading's line.
 - That each of a book's blocks is checked and printed, in order.
-- The summaries and the exit codes.
+- That each block is passed on for the list of corrections, how a correction is written, and that
+  it's "prime" whenever the proof has been found.
+- The summaries and the exit codes, and that `--corrections` changes neither.
