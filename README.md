@@ -135,8 +135,13 @@ every reason for which a piece may be called unsplittable. src/grounds.stet says
 means, and src/proofs/ has the lemmas.
 
 ## How sure it is
-The proofs start from the expression that was read, and stop before the text that's printed. They
-cover runs that end without a crash, and assume the claims of the `big` library.
+The proofs start from the expression that was read, and stop before the text that's printed. So if a
+word or a label is read as part of a problem, the verdict and the correction are for a problem that
+you didn't mean. A block's `Problem:` line shows what was read, but the list of corrections doesn't.
+
+The proofs cover runs that end without a crash, and assume the claims of the `big` library. A
+problem or an answer that's too large to multiply out is reported as undecided, and the rules below
+about factors, verdicts and corrections don't cover it.
 
 **Checked on every call.** The methods only propose a move or a reason. Each move is multiplied
 back, and each reason goes through a check. If either fails, the program crashes and doesn't use it.
@@ -147,17 +152,16 @@ back, and each reason goes through a check. If either fails, the program crashes
 - The factors multiply back to exactly the original coefficients, even when the work runs out.
 - Each factor is a number or a letter, or has a reason that passed the check, or is on the list of
   undecided pieces.
-- A piece that passes for a classroom reason has no split at all. Those reasons are degree one, the
-  discriminant, a cubic with no rational root, Eisenstein's criterion, being linear in a letter, and
-  a substitution that leads to one of the first four.
-- A piece that passes for a reason modulo a prime meets the conditions of the theorems that it
-  cites: the factors multiply to it there, all differ and meet Ben-Or's criterion, and either no
-  degree fits, or the lifts are true, the modulus is over twice Mignotte's bound and no
-  recombination is a factor. The check has its own bound and its own trial of recombinations.
-- Of an answer that's an expression, unless it or the problem is too large to multiply out, which
-  leaves the answer undecided:
-  - It's called wrong exactly when it differs from the problem. The product that comes with that
-    verdict is true, and so are the two values, which are left out if they're too large.
+- A piece that's called unsplittable for a classroom reason has no split at all. Those reasons are
+  degree one, the discriminant, a cubic with no rational root, Eisenstein's criterion, and being
+  linear in a letter.
+- A piece that's called unsplittable for a reason modulo a prime meets every condition of the
+  theorems that the reason uses. The theorems themselves are taken on trust, as listed below.
+- A reason may first bring a piece down to one letter by substitution. If what's left has no split,
+  then the piece has none either.
+- Of an answer that's an expression:
+  - It's called wrong exactly when it differs from the problem. What it's then said to multiply out
+    to is true, and so are any values that are given to show the difference.
   - It's called unfinished only if one of its factors is a product of two or more polynomials other
     than 1 and -1.
   - It's called right only if each factor is a single term or, up to its sign, passed the check.
@@ -176,13 +180,13 @@ back, and each reason goes through a check. If either fails, the program crashes
   - Unless it's called unreadable, a pair gets the very report that the command line's solver gives
     for the text `EXERCISE = ANSWER`, with the same options.
   - A block that's checked is counted once, under the outcome that it had.
-- Of a block that's passed on for the list of corrections:
-  - It gets exactly one line, under its own title, if it's wrong, unfinished or unanswered, and
-    otherwise none.
-  - Its correction is a number exactly when the problem multiplies out to one, and is that number.
-  - It's a product exactly when any other problem was split with no piece left undecided, and then
-    it has the factors that were found, which multiply back to the problem.
-  - It's "prime" only if the problem is, up to its sign, a letter or a piece that passed the check.
+- Once a block reaches the list of corrections, it gets exactly one line, with the block's title, if
+  it's wrong, unfinished or unanswered. Any other block gets none.
+- The correction that's worked out for a problem:
+  - is the problem's value, if the problem multiplies out to a number.
+  - is otherwise a product exactly when the problem was split with no piece left undecided. That
+    product multiplies back to the problem.
+  - is "prime" only if the problem is, up to its sign, a letter or a piece that passed the check.
 
 **Taken on trust:** the textbook theorems behind the two reasons modulo a prime, which are Ben-Or's
 criterion, unique factoring modulo a prime, Hensel's lemma and Mignotte's bound. They're tested on
@@ -202,6 +206,6 @@ pieces that are known to split, and Ben-Or's against trial division.
 - Reading a book's headings, labels and entries, which numbers are even, which entries are
   unreadable, and where their mistakes are placed. That includes entries on a heading's line.
 - That each of a book's blocks is checked and printed, in order.
-- That each block is passed on for the list of corrections, how a correction is written, and that
-  it's "prime" whenever the proof has been found.
+- That each block reaches the list of corrections, that its line gives the correction that was
+  worked out, and that the correction is "prime" whenever the proof has been found.
 - The summaries and the exit codes, and that `--corrections` changes neither.
