@@ -53,3 +53,53 @@ These follow the rules in README.md and NOTES.md, but could hurt an editor. The 
 5. **In a key, a colon before the `=` makes a label of all that's before it.**
    `7. x^2 - 1: Answer = (x - 1)(x + 1)` is listed as `should read Aenrsw`, and
    `1. x^2 - 9: x^2 - 4 = (x - 2)(x + 2)` is right, with `x^2 - 9` never looked at.
+
+## 2027-01-07, second review, at 7b4c2bd
+Two new bugs, neither in a factorization or a verdict, and no panic. The code hasn't changed since
+the review above, so its bug in a key's titles is still there.
+
+**Tried,** on the built program, where that review didn't look:
+- The printed evidence for 3,923 generated problems, reworked with SymPy: 7,060 reasons, and the
+  roots, remainders, lifts, bounds and substitutions in the moves. All were true.
+- The corrections for those problems, sent back in as the book's answers. All were judged right.
+- Keys and books of 300,000 lines with control characters, invisible letters and broken UTF-8. All
+  80,000 unexpected characters that a book's report named were at the line and column that it gave.
+- Odd command lines, brackets nested to the limit and past it, output that can't be written, and a
+  key that's replaced, emptied or added to while it's read.
+- 72 problems with many letters or large powers, timed with their full working.
+
+### Bugs
+1. **A report or a list that can't be written is lost without warning, if any answer is faulty.**
+   - Input: `echo '1. x^2 - 1 = (x - 1)^2' | factorit --key - --corrections > /dev/full`, which
+     stands for a full disk.
+   - Right: a message, and an exit code that says the run failed. With a right answer it does print
+     `The program couldn't write its standard output.` and exits with 101.
+   - Got: no message, and exit code 1, just as when the list is written. A list with anything on it
+     never exits with 0, so this is the usual case. With room for 1,024 bytes, a list of 50
+     corrections stopped in its 22nd line, again in silence, and the typesetter would get only those.
+     Blocks, books and a run that exits with 3 do the same.
+2. **The work limit doesn't hold a large problem to a few seconds and about 2 GB,** as README.md says
+   it does. No textbook has such a problem, but it's a smaller one than README.md's own example.
+   - Input: `factorit 'x^70001 - 2^70001'`
+   - Right: undecided within those bounds, as `x^99991 - 2^99991` is, in 2 s and 1.8 GB.
+   - Got: undecided after 80 s and 6.5 GB, with 3 GB of output. With `--brief` it's 41 s and 3.7 GB.
+     As a key's line with `= prime`, `--corrections` takes 99 s and 5.5 GB to print four lines.
+     `x^30011 - 7^30011` takes about 45 s and 3.4 GB.
+
+### For the owner to decide
+These break no stated rule, but could hurt an editor. The worst is first.
+1. **A file option that's given twice drops the first file in silence.** `--key ch1 --key ch2`
+   checks only ch2, and exits with 0 though ch1 has a wrong answer. So does `--answers` given twice.
+   Should that be a usage error?
+2. **A key's answer that runs onto the next line is taken for a new problem.** A wrong answer passes
+   with exit code 0 in `1. x^2 - 1 = (x - 1)(x + 1)` with `(x + 2)` below it, and in `1. x^2 - 1` with
+   `Answer: (x - 1)^2` below it. The only sign is "factored, with no answer to check" in the summary.
+3. **In a book set in two columns, a carried line joins the right-hand exercise,** even when it's
+   under the left-hand one. Take `1. x^3 + 2x^2    2. x^2 - 9`, with `- 3x - 6` under exercise 1. Both
+   right answers are called wrong, and the list says `#1: should read x^2(x + 2)` and
+   `#2: should read prime`. Nothing is counted as unreadable.
+4. **The list can name the wrong section.** `Exercises 6.2` is a stray line, so a wrong answer 3
+   under it is listed as `Section 6.1 #3`, after the heading before. The exit code is 2.
+5. **An answer that only repeats the problem is right if it simplifies to one piece or one term,**
+   as in `(x + 3)^2 - (x + 2)^2 = (x + 3)^2 - (x + 2)^2`. That's NOTES.md's rule that a sum is
+   simplified first, but an editor would expect `2x + 5`.
