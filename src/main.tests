@@ -1230,3 +1230,99 @@ test "a book's list has just its faulty blocks, with the same summary and exit c
       == as_listed(run_book(options, exercises, answers), pairs)
   })
 }
+
+test "a heading that seems to hold an entry is stray" with scenarios {
+  exercises = """
+    Section 6.1
+    1. x^2 - 1
+    Review  1. x^2 - 1
+    Section 6.2 - 1. x^2 - 4
+
+    """
+  answers = """
+    Section 6.1
+    1. (x - 1)(x + 1)
+    Review  1. (x - 1)^2
+    Section 6.2 - 1. (x - 2)^2
+
+    """
+  stdout = """
+    Section 6.1 #1
+    From:     ex.txt:2, ans.txt:2
+    Problem:  x^2 - 1
+    Factored: (x - 1)(x + 1)
+    Book:     (x - 1)(x + 1)
+    Verdict:  right
+
+    ex.txt:3
+    Unreadable: this heading seems to hold an entry
+
+    ex.txt:4
+    Unreadable: this heading seems to hold an entry
+
+    ans.txt:3
+    Unreadable: this heading seems to hold an entry
+
+    ans.txt:4
+    Unreadable: this heading seems to hold an entry
+
+    Summary of 5 problems
+      4 unreadable: ex.txt:3, ex.txt:4, ans.txt:3, ans.txt:4
+      1 right
+
+    """
+  with_tool(() => {
+    expect run_book("--brief", exercises, answers) == CommandResult { exit_code: 2, stdout }
+  })
+}
+
+test "a stray heading starts no section and holds no entries, but a title may have a formula"
+    with scenarios {
+  exercises = """
+    Section 6.4 Factoring x^2 + bx + c
+    1. x^2 + 5x + 6
+    Chapter 7. Sums of cubes  1. x^3 + 8
+    Review  1. ab + ac  2. x^2 - 4
+    3. x^2 + 1
+
+    """
+  answers = """
+    Section 6.4 Factoring x^2 + bx + c  1. (x + 2)(x + 3)
+    Chapter 7. Sums of cubes
+    1. (x + 2)(x^2 - 2x + 4)  3. prime
+
+    """
+  stdout = """
+    Section 6.4 Factoring x^2 + bx + c #1
+    From:     ex.txt:2, ans.txt:1
+    Problem:  x^2 + 5x + 6
+    Factored: (x + 2)(x + 3)
+    Book:     (x + 2)(x + 3)
+    Verdict:  right
+
+    Chapter 7. Sums of cubes #1
+    From:     ex.txt:3, ans.txt:3
+    Problem:  x^3 + 8
+    Factored: (x + 2)(x^2 - 2x + 4)
+    Book:     (x + 2)(x^2 - 2x + 4)
+    Verdict:  right
+
+    ex.txt:4
+    Unreadable: this heading seems to hold an entry
+
+    Chapter 7. Sums of cubes #3
+    From:     ex.txt:5, ans.txt:3
+    Problem:  x^2 + 1
+    Factored: x^2 + 1
+    Book:     prime
+    Verdict:  right
+
+    Summary of 4 problems
+      1 unreadable: ex.txt:4
+      3 right
+
+    """
+  with_tool(() => {
+    expect run_book("--brief", exercises, answers) == CommandResult { exit_code: 2, stdout }
+  })
+}
