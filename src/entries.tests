@@ -192,3 +192,42 @@ test "entries on a heading's line are read as on the line below" (
   rest = "2. {after.map(token => token.text).join("")}"
   expect outline_without_places("{above} {rest}") == outline_without_places("{above}\n{rest}")
 }
+
+table TitleWord | text: Str {
+  word          | "Factoring"
+  section       | "6.1"
+  numbered      | "6."
+  dash          | "-"
+  tied_dash     | "4–"
+  part          | "(a)"
+  formula       | "x^2 +"
+}
+
+// Each has a digit, a bracket or an operator, and most have just one of those.
+table Formula | text: Str {
+  digit       | "2x"
+  raised      | "x²"
+  round       | "(x)"
+  square      | "[x]y"
+  curly       | "\{x}"
+  unopened    | "x)"
+  sum         | "ab + ac"
+  sign        | "−x"
+  product     | "a·b"
+  answer      | "(x - 1)^2"
+}
+
+test "an entry on a heading's line is either read or reported, whatever the title" (
+  title: List<TitleWord>,
+  formula: Formula,
+  has_next: Bool,
+) {
+  heading = "{each(heading_words)} {title.map(word => word.text).join(" ")}"
+  read = outline("{heading}  17. {formula.text}{if has_next { "  18. y" } else { "" }}")
+
+  // After an operator, an earlier entry takes it in. That's checked, and found unreadable.
+  is_read = read.any(
+    shown => shown.ends_with("#17 <{formula.text}>") or shown.ends_with(" 17. {formula.text}>")
+  )
+  expect is_read or read == ["stray 1"]
+}
