@@ -4,9 +4,6 @@
 1. What should the list of corrections say when the work limit stops a problem from being factored
    completely? The ticket wants a line for every faulty answer, but rules 2 and 3 forbid a guess. So
    the line is there, and says "undecided" in place of "should read".
-2. Should a heading of one word be able to hold entries? By the ticket's rule the second word is
-   never a label, so `Review  1. x^2 - 1  2. x^2 - 4` is exercise 2 of a section that's called
-   `Review 1. x^2 - 1`. If the answers are set the same way, no block reports exercise 1.
 
 ## Rules that must always hold
 1. The factors multiply back to exactly the polynomial that I gave, and so does each move on the way.
@@ -27,6 +24,7 @@
 11. Every wrong, unfinished or missing answer is on the list of corrections exactly once.
 12. Asking for that list never changes the summary or the exit code.
 13. Entries on a heading's line get the same names and verdicts as they would on the line below it.
+    A line that's refused for seeming to hold an entry is stray, and so isn't a heading's line.
 
 ## Other rules
 - Signs may sit anywhere in an answer, and a repeated factor may be written out: `-(1 - x)(x - 1)`

@@ -70,12 +70,21 @@ lines, comments, spaces and line endings as in a key:
 - **A heading's line may hold entries.** From its third word on, the first number label ends the
   heading, and the rest is read as if it were on the line below. So `Section 6.1  1. x^2 - 1` holds
   exercise 1, while `Chapter 6. Factoring` and `Lesson 4 - 2.` are all heading.
-  - An entry is taken for more of the heading, and isn't checked, if its number is the second word
-    or follows a dash or another operator, as in `Review  1. x^2 - 1` and `Section 6.1 - 1. x^2 - 1`.
-    Start those on the line below. A part with no number before it is more of the heading too.
+  - A number that's the second word, or follows a dash or another operator, doesn't end the heading.
+    Nor does a part with no number before it.
   - A title that has a label in it is cut short there, so `Chapter 6 Part 2.` starts an exercise 2.
     Leave out that full stop.
   - A heading still has to start its line. Further along, it's read as part of an entry.
+- **A heading that seems to hold an entry is stray.** That's when one of its own words is a number
+  with a full stop, and a digit (even a raised one), a bracket of any kind or an operator comes later
+  in the heading, as in `Review  1. x^2 - 1` and `Section 6.2 - 1. x^2 - 4`. Start the entries on the
+  line below. The whole line is refused, so it holds no entries and starts no section: until it's
+  mended, the entries below it are in the section before.
+  - A real title can be refused, such as `Chapter 6. Factoring x^2 + c` or
+    `Chapter 6. Two-step problems`. Leave out the number's full stop, in both files.
+  - An entry is still taken for more of the heading, and isn't checked, if it has only letters, as
+    in `Review  1. prime`, or has no such number, as in `Review  (a) x + 1` and `Review  1.x + 1`.
+    Entries that start on the line below are always safe from this.
 - **A label** is a word that doesn't follow `+`, `-`, `*` or `^`, in any spelling. It's a number such
   as `12.`, whose leading zeros are dropped, or a part from `(a)` to `(z)`. A part belongs to the
   last number, and needs one since the last heading, comment or stray line.
@@ -204,7 +213,8 @@ pieces that are known to split, and Ben-Or's against trial division.
 - Reading a key's lines and its labels, and that a label never changes a problem's factors or its
   verdict.
 - Reading a book's headings, labels and entries, which numbers are even, which entries are
-  unreadable, and where their mistakes are placed. That includes entries on a heading's line.
+  unreadable, and where their mistakes are placed. That includes entries on a heading's line, and
+  which headings are refused.
 - That each of a book's blocks is checked and printed, in order.
 - That each block reaches the list of corrections, that its line gives the correction that was
   worked out, and that the correction is "prime" whenever the proof has been found.

@@ -72,10 +72,10 @@ fn report_on(block: Block, coverage: Coverage, settings: Settings) -> Report {
 
   match block {
     :group(group) => check_group(group, coverage, settings)
-    :stray(Stray { place, mistake: some(mistake) }) => refusal_at(place, mistake)
-    :stray(_) => Report {
-      outcome: :unreadable,
-      lines: ["Unreadable: it isn't a heading, and has no exercise number"],
+    :stray(Stray { place, fault }) => match fault {
+      :no_label => line_refusal("it isn't a heading, and has no exercise number")
+      :entry_in_heading => line_refusal("this heading seems to hold an entry")
+      :break_in_middle(mistake) => refusal_at(place, mistake)
     }
   }
 }
@@ -168,4 +168,8 @@ fn refusal_at(place: Place, mistake: Unreadable) -> Report {
     outcome: :unreadable,
     lines: ["Unreadable at {place.text()}, column {mistake.column}: {mistake.message}"],
   }
+}
+
+fn line_refusal(reason: Str) -> Report {
+  Report { outcome: :unreadable, lines: ["Unreadable: {reason}"] }
 }

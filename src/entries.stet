@@ -31,8 +31,10 @@ pub type Entry {
   spans: List<Span> = [],
 }
 
-// It has a `mistake` if it's stray for having a break in the middle.
-pub data Stray { place: Place, mistake: Unreadable? }
+// Why a line is stray.
+pub type Fault = no_label | entry_in_heading | break_in_middle(Unreadable)
+
+pub data Stray { place: Place, fault: Fault }
 
 pub type Item = entry(Entry) | stray(Stray)
 
@@ -106,18 +108,20 @@ fn Reader.read_line(edit self, line: Int, text: Str, edit sections: Sections) {
   }
 
   if answer_key.stray_break(text) is some(mistake) {
-    @add_stray(line, mistake)
+    @add_stray(line, :break_in_middle(mistake))
   } else if answer_key.is_skipped(text) {
     @end_exercise()
   } else if heading_words.has(first.text.lower_ascii()) {
-    @end_exercise()
     end = end_of_heading(words)
+    if seems_to_hold_entry(words[..end]) { return @add_stray(line, :entry_in_heading) }
+
+    @end_exercise()
     @section = sections.title_of(words[..end])
     for word in words[end..] { @read_word(word) }
   } else if @name_for(first.text) is not none or carries_on(@previous, first.text) {
     for word in words { @read_word(word) }
   } else {
-    @add_stray(line, none)
+    @add_stray(line, :no_label)
   }
 }
 
@@ -131,6 +135,17 @@ fn end_of_heading(words: [Span]) -> Int {
   }
 
   words.size
+}
+
+// A title can't always be told from an entry, so a number such as "1." can only have prose after
+// it.
+fn seems_to_hold_entry(heading: [Span]) -> Bool {
+  at = heading.find_where(word => number_of(word.text) is not none) else return false
+  heading[at + 1..].any(word => word.text.char_list().any(c => suggests_formula(c)))
+}
+
+fn suggests_formula(c: Char) -> Bool {
+  c.is_digit() or notation.is_raised_digit(c) or notation.is_bracket(c) or notation.is_operator(c)
 }
 
 // Whether a line that starts with this word, which isn't a label, is more of the entry above it.
@@ -161,9 +176,9 @@ fn Reader.end_exercise(edit self) {
   @previous = :nothing
 }
 
-fn Reader.add_stray(edit self, line: Int, take mistake: Unreadable?) {
+fn Reader.add_stray(edit self, line: Int, take fault: Fault) {
   @end_exercise()
-  @items.push(:stray(Stray { place: Place { file: @file, line }, mistake }))
+  @items.push(:stray(Stray { place: Place { file: @file, line }, fault }))
 }
 
 // The name that the word would give an entry, or none if it isn't a label here.

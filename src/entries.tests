@@ -173,6 +173,12 @@ test "a heading takes in all that wouldn't be a number label" {
 
 test "the limits of entries on a heading's line are as README.md gives them" {
   expect outline("Review  1. x  2. y") == ["Review 1. x#2 <y>"]
+  expect outline("Review  1. prime\n2. y") == ["Review 1. prime#2 <y>"]
+  expect outline("Review (a) x + 1\n2. y") == ["Review (a) x + 1#2 <y>"]
+  expect outline("Review 1.x + 1\n2. y") == ["Review 1.x + 1#2 <y>"]
+  expect outline(each("Chapter 6. Two-step problems", "Chapter 6. Factoring x^2 + c"))
+    == ["stray 1"]
+  expect outline("Chapter 6 Two-step problems  1. x") == ["Chapter 6 Two-step problems#1 <x>"]
   expect outline("Section 6.1 - 1. x  2. y") == ["Section 6.1 - 1. x#2 <y>"]
   expect outline("Chapter 6 Part 2.") == ["Chapter 6 Part#2 <>"]
   expect outline("Lesson 1  1. x Lesson 2  1. y") == ["Lesson 1#1 <x Lesson 2>", "Lesson 1#1 <y>"]
@@ -207,7 +213,7 @@ table TitleWord | text: Str {
 table Formula | text: Str {
   digit       | "2x"
   raised      | "x²"
-  round       | "(x)"
+  round       | "(xy)"
   square      | "[x]y"
   curly       | "\{x}"
   unopened    | "x)"
@@ -230,4 +236,24 @@ test "an entry on a heading's line is either read or reported, whatever the titl
     shown => shown.ends_with("#17 <{formula.text}>") or shown.ends_with(" 17. {formula.text}>")
   )
   expect is_read or read == ["stray 1"]
+}
+
+test "a heading is stray if a digit, a bracket or an operator comes after a number in it" {
+  start = each("Review 1.", "Chapter 06. Sums", "Section 6.1 - 1.")
+  mark = each("0123456789²()[]\{}+-−–*·⋅×^".char_list())
+  expect outline("{start} a{mark}b  2. y") == ["stray 1"]
+}
+
+test "a heading may have those before its number, and other marks after it" {
+  heading = each(
+    "Section 6.4 Factoring x^2 + bx + c",
+    "Lesson (4) - 2. Sums",
+    "Chapter 6. Sums, differences & cubes: why/when = how?",
+  )
+  expect outline("{heading}  1. (x + 1)") == ["{heading}#1 <(x + 1)>"]
+}
+
+test "a stray heading ends the exercise above it, and leaves the section as it was" {
+  expect outline("Lesson 1\n1. x -\nReview 2. x + 1  3. z\n{each("- 2", "(b) y")}\n4. y")
+    == ["Lesson 1#1 <x ->", "stray 3", "stray 4", "Lesson 1#4 <y>"]
 }

@@ -218,6 +218,8 @@ pub fn is_raised_digit(c: Char) -> Bool { raised_digits.has(c) }
 
 pub fn is_opener(c: Char) -> Bool { c is '(' | '[' | '{' }
 
+pub fn is_bracket(c: Char) -> Bool { is_opener(c) or c is ')' | ']' | '}' }
+
 fn is_at_digit(input: Scanner) -> Bool { input.peek() is some('0'..='9') }
 
 fn read_atom(edit input: Scanner) -> Expression {
