@@ -1326,3 +1326,32 @@ test "a stray heading starts no section and holds no entries, but a title may ha
     expect run_book("--brief", exercises, answers) == CommandResult { exit_code: 2, stdout }
   })
 }
+
+test "a correction shows its problem, so that a misread one can be seen" with scenarios {
+  exercises = """
+    1. x^3 + 2x^2    2. x^2 - 9
+       - 3x - 6
+    3. 3x(x - 2) + 5(x - 2)
+    4. x^2 - 9
+    (continued)
+
+    """
+  answers = """
+    1. (x + 2)(x^2 - 3)  2. (x - 3)(x + 3)  4. (x - 3)(x + 3)
+
+    """
+  stdout = """
+    #1: the answer to x^3 + 2x^2 should read x^2(x + 2)
+    #2: the answer to x^2 - 3x - 15 should read prime
+    #3: the answer to 3x^2 - x - 10 should read (x - 2)(3x + 5)
+    #4: the answer to -9cdein^2otu + x^2 should read prime
+
+    Summary of 4 problems
+      3 wrong: #1, #2, #4
+      1 unanswered: #3
+
+    """
+  with_tool(() => {
+    expect run_book("--corrections", exercises, answers) == CommandResult { exit_code: 1, stdout }
+  })
+}
