@@ -1355,3 +1355,37 @@ test "a correction shows its problem, so that a misread one can be seen" with sc
     expect run_book("--corrections", exercises, answers) == CommandResult { exit_code: 1, stdout }
   })
 }
+
+// What may get read into a problem, whether or not the book meant it to.
+table Addition | text: Str {
+  remark       | "(continued)"
+  part         | "(B)"
+  carried      | "- 3x - 6"
+  square       | "+ y²"
+  factor       | "[2θ - 4]"
+  minus        | "* -1"
+  zero         | "* 0"
+  canceling    | "- x^2"
+}
+
+// No problem here has the letter w.
+test "each correction can be checked from its own line, however the problem was read" (
+  additions: List<Addition>,
+  is_book: Bool,
+) with scenarios {
+  lines = ["1. x^2 - 9"] + additions.first_items(5).map(addition => "{addition.text}")
+  with_tool(() => {
+    write_file("key.txt", "{lines.join(" ")} = w")
+    write_file("ex.txt", lines.join("\n"))
+    write_file("ans.txt", "1. w")
+    files = if is_book { "--exercises ex.txt --answers ans.txt" } else { "--key key.txt" }
+    block = run_command(files).stdout.lines().map(line => "{line}")
+    shown = block.filter_map(line => line.strip_prefix("Problem:  "))[0]
+
+    listed = run_command("--corrections {files}").stdout
+    (start, some(answer)) =
+      listed.lines()[0].cut_text(" should read ") else panic("it isn't listed")
+    expect start == "{block[0]}: the answer to {shown}"
+    expect run_command("'{shown} = {answer}'").stdout.contains("Verdict:  right\n")
+  })
+}
