@@ -1,9 +1,7 @@
 # Notes
 
 ## Open questions about the spec
-1. What should the list of corrections say when the work limit stops a problem from being factored
-   completely? The ticket wants a line for every faulty answer, but rules 2 and 3 forbid a guess. So
-   the line is there, and says "undecided" in place of "should read".
+None.
 
 ## Rules that must always hold
 1. The factors multiply back to exactly the polynomial that I gave, and so does each move on the way.
@@ -25,6 +23,7 @@
 12. Asking for that list never changes the summary or the exit code.
 13. Entries on a heading's line get the same names and verdicts as they would on the line below it.
     A line that's refused for seeming to hold an entry is stray, and so isn't a heading's line.
+14. Every "should read" line is true of the problem that it shows.
 
 ## Other rules
 - Signs may sit anywhere in an answer, and a repeated factor may be written out: `-(1 - x)(x - 1)`

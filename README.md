@@ -120,9 +120,9 @@ they are.
 
 ```
 $ ./factorit --corrections --key examples/key.txt
-Line 4, exercise 3: should read 2(x - 2)(x + 2)(x^2 + 4)
-Line 5, exercise 4: should read (x - 3)(x + 2)
-Line 7, exercise 6: should read (x^2 + x + 1)(x^3 - x^2 + 1)
+Line 4, exercise 3: the answer to 2x^4 - 32 should read 2(x - 2)(x + 2)(x^2 + 4)
+Line 5, exercise 4: the answer to x^2 - x - 6 should read (x - 3)(x + 2)
+Line 7, exercise 6: the answer to x^5 + x + 1 should read (x^2 + x + 1)(x^3 - x^2 + 1)
 
 Summary of 7 problems
   1 wrong: line 5
@@ -130,10 +130,15 @@ Summary of 7 problems
   4 right
 ```
 
+- **Compare each line's problem with the page before you send the list on.** It's the problem as it
+  was read, multiplied out, just as after `Problem:` in its block. If a word, a label or a line from
+  another column was read into it, the line is for a problem that the book doesn't have, and the
+  book's answer may be right. So `x^2 - 9` with `(continued)` below it shows as
+  `-9cdein^2otu + x^2`. Mend the file, and run it again.
 - An answer should read as the problem's complete factorization. It should read `prime` if the
   problem doesn't split, its sign aside, and a number if the problem multiplies out to one.
-- If the work limit runs out before the problem is fully factored, the line says `undecided` in
-  place of `should read`. Raise `--work`, or settle it by hand, before you send the list on.
+- If the work limit runs out before the problem is fully factored, the line says `undecided`, and
+  shows no problem or answer. Raise `--work`, or settle it by hand, before you send the list on.
 - A block that's unreadable, repeated, unmatched or undecided gets no line, so read the summary too.
 
 ## How it factors
@@ -146,7 +151,7 @@ means, and src/proofs/ has the lemmas.
 ## How sure it is
 The proofs start from the expression that was read, and stop before the text that's printed. So if a
 word or a label is read as part of a problem, the verdict and the correction are for a problem that
-you didn't mean. A block's `Problem:` line shows what was read, but the list of corrections doesn't.
+you didn't mean. A block's `Problem:` line shows what was read, and so does each correction.
 
 The proofs cover runs that end without a crash, and assume the claims of the `big` library. A
 problem or an answer that's too large to multiply out is reported as undecided, and the rules below
@@ -217,5 +222,6 @@ pieces that are known to split, and Ben-Or's against trial division.
   which headings are refused.
 - That each of a book's blocks is checked and printed, in order.
 - That each block reaches the list of corrections, that its line gives the correction that was
-  worked out, and that the correction is "prime" whenever the proof has been found.
+  worked out and the problem that it's for, and that the correction is "prime" whenever the proof
+  has been found.
 - The summaries and the exit codes, and that `--corrections` changes neither.

@@ -8,6 +8,9 @@ import ./verdict
 
 type Correction = number(Poly) | prime | factors(List<Factor>) | undecided
 
+const undecided_text =
+  "undecided, since the work limit ran out before the problem was fully factored"
+
 // Returns none unless the answer was wrong, unfinished or missing.
 pub fn text_for(solved: Report) -> Text? {
   claim (result is not none) == (solved.outcome is :wrong | :unfinished | :unanswered)
@@ -15,18 +18,16 @@ pub fn text_for(solved: Report) -> Text? {
   if solved.outcome is not :wrong | :unfinished | :unanswered { return none }
 
   // An unanswered exercise may have been too large to multiply out.
-  correction: Correction = if solved.found is some(found) {
-    correction_of(found)
-  } else {
-    :undecided
+  found = solved.found else return undecided_text
+  answer: Text = match correction_of(found) {
+    :number(number) => number.text()
+    :prime => "prime"
+    :factors(factors) => product.text(factors)
+    :undecided => return undecided_text
   }
 
-  match correction {
-    :number(number) => "should read {number.text()}"
-    :prime => "should read prime"
-    :factors(factors) => "should read {product.text(factors)}"
-    :undecided => "undecided, since the work limit ran out before the problem was fully factored"
-  }
+  // The problem may have been misread, and only the editor can tell.
+  "the answer to {found.original.text()} should read {answer}"
 }
 
 spec fn is_complete(found: Factorization) -> Bool {

@@ -9,21 +9,30 @@ fn corrected(problem: Str, limit: work.Limit = work.default_limit) -> Text {
 }
 
 test "a problem that splits should read as it's factored" {
-  expect corrected("16 - x^4") == "should read -(x - 2)(x + 2)(x^2 + 4)"
-  expect corrected("x^2 + 2x + 1") == "should read (x + 1)^2"
-  expect corrected("2x^2 + 2") == "should read 2(x^2 + 1)"
-  expect corrected("6x^2") == "should read 6x^2"
+  expect corrected("16 - x^4") == "the answer to -x^4 + 16 should read -(x - 2)(x + 2)(x^2 + 4)"
+  expect corrected("x^2 + 2x + 1") == "the answer to x^2 + 2x + 1 should read (x + 1)^2"
+  expect corrected("2x^2 + 2") == "the answer to 2x^2 + 2 should read 2(x^2 + 1)"
+  expect corrected("6x^2") == "the answer to 6x^2 should read 6x^2"
 }
 
 test "a problem that doesn't split, its sign aside, should read prime" {
-  expect corrected(each("x^2 + 9", "-x^2 - 1", "1 - x", "(x + 1)^2 - 2x")) == "should read prime"
-  expect corrected(each("x", "-x"), limit: each(0, work.default_limit)) == "should read prime"
+  (problem, shown) = each(
+    ("x^2 + 9", "x^2 + 9"),
+    ("-x^2 - 1", "-x^2 - 1"),
+    ("1 - x", "-x + 1"),
+    ("(x + 1)^2 - 2x", "x^2 + 1"),
+  )
+  expect corrected(problem) == "the answer to {shown} should read prime"
+
+  letter = each("x", "-x")
+  expect corrected(letter, limit: each(0, work.default_limit))
+    == "the answer to {letter} should read prime"
 }
 
 test "a problem that multiplies out to a number should read that number" {
   number = each(0, 1, -1, 7, -12)
   expect corrected("x + ({number}) - x", limit: each(0, work.default_limit))
-    == "should read {number}"
+    == "the answer to {number} should read {number}"
 }
 
 test "nothing is guessed when the work runs out, even after a split" {
@@ -49,8 +58,10 @@ test "an answer that's set as corrected is right, and less work never changes it
 ) {
   problem = "1{pieces.first_items(4).map(piece => piece.text).join("")}"
   text = corrected(problem)
-  answer = text.strip_prefix("should read ") else panic("it has no correction")
+  (shown, some(answer)) =
+    text.trim_prefix("the answer to ").cut_text(" should read ") else panic("it has no correction")
   expect report.solve("{problem} = {answer}", Settings {}).outcome == :right
+  expect report.solve("{shown} = {answer}", Settings {}).outcome == :right
 
   hurried = corrected(problem, limit: 1 << (Int(work_bits) % 20))
   expect hurried == text or hurried == undecided

@@ -1020,9 +1020,9 @@ test "a key's faulty answers are listed with what they should read" with scenari
 
     """
   stdout = """
-    Line 1, exercise 1: should read (x - 3)(x + 3)
-    Line 3, exercise 3: should read (x - 2)(x + 2)(x^2 + 4)
-    Line 5: should read -3(x - 2)(x + 2)
+    Line 1, exercise 1: the answer to x^2 - 9 should read (x - 3)(x + 3)
+    Line 3, exercise 3: the answer to x^4 - 16 should read (x - 2)(x + 2)(x^2 + 4)
+    Line 5: the answer to -3x^2 + 12 should read -3(x - 2)(x + 2)
 
     Summary of 5 problems
       2 wrong: lines 1, 5
@@ -1047,11 +1047,11 @@ test "a correction may be prime, or a number" with scenarios {
 
     """
   stdout = """
-    Line 1, exercise 1: should read prime
-    Line 2, exercise 2: should read prime
-    Line 3, exercise 3: should read 6
-    Line 4, exercise 4: should read (x + 1)^2
-    Line 5, exercise 5: should read 2(x^2 + 1)
+    Line 1, exercise 1: the answer to x^2 + 9 should read prime
+    Line 2, exercise 2: the answer to -x^2 - 1 should read prime
+    Line 3, exercise 3: the answer to 6 should read 6
+    Line 4, exercise 4: the answer to x^2 + 2x + 1 should read (x + 1)^2
+    Line 5, exercise 5: the answer to 2x^2 + 2 should read 2(x^2 + 1)
 
     Summary of 5 problems
       5 wrong: lines 1, 2, 3, 4, 5
@@ -1097,10 +1097,10 @@ test "a book's corrections include its missing answers" with scenarios {
 
     """
   stdout = """
-    Section 6.1 #3(a): should read (x - 3)(x + 3)(x^2 + 9)
-    Section 6.1 #3(b): should read prime
-    Section 6.2 #1: should read (2a - 3b)(4a^2 + 6ab + 9b^2)
-    Section 6.2 #3: should read x(x - 1)(x + 1)
+    Section 6.1 #3(a): the answer to x^4 - 81 should read (x - 3)(x + 3)(x^2 + 9)
+    Section 6.1 #3(b): the answer to x^2 + 4 should read prime
+    Section 6.2 #1: the answer to 8a^3 - 27b^3 should read (2a - 3b)(4a^2 + 6ab + 9b^2)
+    Section 6.2 #3: the answer to x^3 - x should read x(x - 1)(x + 1)
 
     Summary of 6 problems
       1 wrong: Section 6.2 #1
@@ -1127,8 +1127,8 @@ test "what's unreadable, repeated or unmatched gets no correction" with scenario
 
     """
   stdout = """
-    #3: should read (x - 3)(x + 3)
-    #4: should read (x - 4)(x + 4)
+    #3: the answer to x^2 - 9 should read (x - 3)(x + 3)
+    #4: the answer to x^2 - 16 should read (x - 4)(x + 4)
 
     Summary of 6 problems
       2 unreadable: ex.txt:1, #2
@@ -1190,7 +1190,8 @@ fn as_listed(run: CommandResult, pairs: [Pair]) -> CommandResult {
   for at, pair in pairs {
     lines = blocks[at].lines()
     if ["wrong", "unfinished", "unanswered"].any(word => lines.has("Verdict:  {word}")) {
-      listed.add("{lines[0]}: should read {pair.due}\n")
+      problem = lines.filter_map(line => line.strip_prefix("Problem:  "))[0]
+      listed.add("{lines[0]}: the answer to {problem} should read {pair.due}\n")
     }
   }
 

@@ -24,7 +24,10 @@ expect_right 1
 # The answers are all on their heading's line. The odd ones are wrong, and the even ones are missing.
 { echo 'Section 1'; seq 1 20000 | awk '{ printf "%d. x^2 - %d^2\n", $1, $1 }'; } > ex
 { printf 'Section 1'; seq 1 2 20000 | awk '{ printf "  %d. (x - %d)^2", $1, $1 }'; } > ans
-seq 1 20000 | awk '{ printf "Section 1 #%d: should read (x - %d)(x + %d)\n", $1, $1, $1 }' > due
+seq 1 20000 | awk '{
+  printf "Section 1 #%d: the answer to x^2 - %d ", $1, $1 * $1
+  printf "should read (x - %d)(x + %d)\n", $1, $1
+}' > due
 code=0
 "$PROGRAM" --corrections --exercises ex --answers ans > out || code=$?
 [ "$code" = 1 ] || { echo "expected exit code 1, but got $code"; exit 1; }
