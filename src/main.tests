@@ -1390,3 +1390,39 @@ test "each correction can be checked from its own line, however the problem was 
     expect run_command("'{shown} = {answer}'").stdout.contains("Verdict:  right\n")
   })
 }
+
+test "a second key isn't checked in place of the first" with scenarios {
+  stderr = "factorit: --key was given twice (see --help)\n"
+  with_tool(() => {
+    write_file("ch1.txt", "1. x^2 - 1 = (x - 1)^2\n")
+    write_file("ch2.txt", "1. x^2 - 1 = (x - 1)(x + 1)\n")
+    expect run_command("--key ch1.txt --key ch2.txt") == CommandResult { exit_code: 2, stderr }
+  })
+}
+
+test "no option takes a value twice, even the same one" with scenarios {
+  (name, value, others) = each(
+    ("--key", "ex.txt", ""),
+    ("--key", "-", ""),
+    ("--exercises", "ex.txt", "--answers ans.txt"),
+    ("--answers", "ans.txt", "--exercises ex.txt"),
+    ("--work", "1000000000", "x"),
+  )
+  stderr = "factorit: {name} was given twice (see --help)\n"
+  with_tool(() => {
+    write_file("ex.txt", "1. x^2 - 1\n")
+    write_file("ans.txt", "1. (x - 1)(x + 1)\n")
+    expect run_command("{name} {value} {others}", input: "x").exit_code == 0
+    for again in ["{name} {value}", "{name}={value}"] {
+      expect run_command("{name} {value} {others} {again}", input: "x")
+        == CommandResult { exit_code: 2, stderr }
+    }
+  })
+}
+
+test "an option that takes no value may be repeated" with scenarios {
+  flag = each("--brief", "--odd", "--corrections")
+  with_tool(() => {
+    expect run_book("{flag} {flag}", "1. x 2. y", "1. y") == run_book(flag, "1. x 2. y", "1. y")
+  })
+}
