@@ -24,6 +24,7 @@ None.
 13. Entries on a heading's line get the same names and verdicts as they would on the line below it.
     A line that's refused for seeming to hold an entry is stray, and so isn't a heading's line.
 14. Every "should read" line is true of the problem that it shows.
+15. No file that I name is passed over in silence.
 
 ## Other rules
 - Signs may sit anywhere in an answer, and a repeated factor may be written out: `-(1 - x)(x - 1)`

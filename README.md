@@ -27,6 +27,8 @@ Verdict:  wrong
     ./factorit --work 1000 'x^4 + 1'          # with a lower work limit
     ./factorit --exercises ex.txt --answers ans.txt  # a book, with its answers at the back
 
+- **An option that takes a value** can only be given once, so check each key in a run of its own.
+  Giving one twice is a usage error, with exit code 2 and no report.
 - **Writing a polynomial.** Each letter is a variable. `3x^2`, `3*x**2` and `3x²` are all read, and
   so are `−`, `·`, `×`, `[ ]` and `{ }`.
 - **An answer in words.** `prime`, `irreducible`, `not factorable`, `cannot be factored` or

@@ -93,7 +93,7 @@ fn complain(message: Str) -> u8 {
 }
 
 fn main() -> u8 {
-  options = cli.read<Options>("factorit") catch e { return cli.report(e) }
+  options = cli.read<Options>("factorit", reject_repeats: true) catch e { return cli.report(e) }
   settings = Settings { limit: options.work, is_brief: options.brief }
   if options.problem is some(problem) { return solve_one(problem.text(), settings) }
 
