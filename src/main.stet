@@ -93,6 +93,9 @@ fn complain(message: Str) -> u8 {
 }
 
 fn main() -> u8 {
+  // An exit code that tells of the verdicts means that all of the output was written.
+  claim after Console.print(_) returned _ { result is not 0 | 1 | 3 or Stdout.flush returned :done }
+
   options = cli.read<Options>("factorit", reject_repeats: true) catch e { return cli.report(e) }
   settings = Settings { limit: options.work, is_brief: options.brief }
   if options.problem is some(problem) { return solve_one(problem.text(), settings) }
