@@ -25,6 +25,7 @@ None.
     A line that's refused for seeming to hold an entry is stray, and so isn't a heading's line.
 14. Every "should read" line is true of the problem that it shows.
 15. No file that I name is passed over in silence.
+16. An exit code of 0, 1 or 3 means that all of the output was written.
 
 ## Other rules
 - Signs may sit anywhere in an answer, and a repeated factor may be written out: `-(1 - x)(x - 1)`

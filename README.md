@@ -53,6 +53,8 @@ Verdict:  wrong
 - **Exit codes.** 2 if anything is unreadable, or else 1 if an answer is wrong or unfinished, or a
   name in a book is repeated, unanswered or unmatched, or else 3 if a verdict is undecided, or a
   piece of a problem that has no answer, or else 0.
+  - If any of the output can't be written, as on a full disk, it says so and exits with 101, whatever
+    the verdicts. A reader that stops early, such as `head`, ends the run quietly with 141.
 
 ## Checking a book
 `--exercises FILE --answers FILE` pairs each exercise with the answer that has its name, such as
@@ -203,6 +205,8 @@ back, and each reason goes through a check. If either fails, the program crashes
   - is otherwise a product exactly when the problem was split with no piece left undecided. That
     product multiplies back to the problem.
   - is "prime" only if the problem is, up to its sign, a letter or a piece that passed the check.
+- A run that checks a problem, a key or a book only exits with 0, 1 or 3 if, after its last line, the
+  runtime has confirmed that all of the output was written.
 
 **Taken on trust:** the textbook theorems behind the two reasons modulo a prime, which are Ben-Or's
 criterion, unique factoring modulo a prime, Hensel's lemma and Mignotte's bound. They're tested on
@@ -226,4 +230,5 @@ pieces that are known to split, and Ben-Or's against trial division.
 - That each block reaches the list of corrections, that its line gives the correction that was
   worked out and the problem that it's for, and that the correction is "prime" whenever the proof
   has been found.
-- The summaries and the exit codes, and that `--corrections` changes neither.
+- The summaries and the rest of the exit codes, and that `--corrections` changes neither.
+- The message for lost output, and that an option's value can't be given twice.

@@ -92,10 +92,7 @@ fn complain(message: Str) -> u8 {
   io.report(Outcome.unreadable.exit_code, "factorit: {system.unquoted_line(message)}")
 }
 
-fn main() -> u8 {
-  // An exit code that tells of the verdicts means that all of the output was written.
-  claim after Console.print(_) returned _ { result is not 0 | 1 | 3 or Stdout.flush returned :done }
-
+fn run() -> u8 {
   options = cli.read<Options>("factorit", reject_repeats: true) catch e { return cli.report(e) }
   settings = Settings { limit: options.work, is_brief: options.brief }
   if options.problem is some(problem) { return solve_one(problem.text(), settings) }
@@ -107,4 +104,20 @@ fn main() -> u8 {
   }
 
   check_key(options.key?.path(), settings, form)
+}
+
+// The runtime uses the same codes, but it only looks for lost output if main returns 0.
+const lost_output_code: u8 = 101
+const closed_pipe_code: u8 = 141
+
+fn main() -> u8 {
+  // An exit code that tells of the verdicts means that all of the output was written.
+  claim after Console.print(_) returned _ { result is not 0 | 1 | 3 or Stdout.flush returned :done }
+
+  exit_code = run()
+  match Stdout.flush() {
+    :done => exit_code
+    :failed(:closed) => closed_pipe_code
+    :failed(_) => io.report(lost_output_code, "The program couldn't write its standard output.")
+  }
 }
