@@ -1426,3 +1426,32 @@ test "an option that takes no value may be repeated" with scenarios {
     expect run_book("{flag} {flag}", "1. x 2. y", "1. y") == run_book(flag, "1. x 2. y", "1. y")
   })
 }
+
+test "a label keeps its closing bracket, unless that closes nothing" with scenarios {
+  key = """
+    3(a): x^2 - 1 = (x - 1)^2
+    Review 4 (b): x^2 - 4 = prime
+    (c): 2x^2 - 2 = (2x + 2)(x - 1)
+    3a) x^2 + 1 = (x + 1)^2
+    3a): x^2 - 9 = (x - 3)^2
+    3 (a) x^2 - 1 = (x - 1)(x + 1)
+
+    """
+  stdout = """
+    Line 1, exercise 3(a): the answer to x^2 - 1 should read (x - 1)(x + 1)
+    Line 2, exercise Review 4 (b): the answer to x^2 - 4 should read (x - 2)(x + 2)
+    Line 3, exercise (c): the answer to 2x^2 - 2 should read 2(x - 1)(x + 1)
+    Line 4, exercise 3a: the answer to x^2 + 1 should read prime
+    Line 5, exercise 3a: the answer to x^2 - 9 should read (x - 3)(x + 3)
+    Line 6: the answer to 3ax^2 - 1 should read prime
+
+    Summary of 6 problems
+      5 wrong: lines 1, 2, 4, 5, 6
+      1 unfinished: line 3
+
+    """
+  with_tool(() => {
+    write_file("key.txt", key)
+    expect run_command("--corrections --key key.txt") == CommandResult { exit_code: 1, stdout }
+  })
+}
