@@ -182,3 +182,22 @@ test "the heading has one space after a label, however its colon was set" {
   expect printed("Review 4 : (a) x")?.starts_with("Line 1, exercise Review 4 (a)\n") == true
   expect printed(": (a) x")?.starts_with("Line 1, exercise (a)\n") == true
 }
+
+table LabelWord | text: Str {
+  number        | "3"
+  word          | "Review"
+  part          | "(a)"
+  numbered      | "4(ii)"
+  nested        | "(b (2))"
+  square        | "[c]"
+}
+
+test "a label before a colon is shown whole, but for a last bracket that closes nothing" (
+  words: List<LabelWord>,
+  last: LabelWord,
+) {
+  // An earlier bracket that closes nothing is part of the name.
+  name = each("", "1) ") + (words + [last]).map(word => word.text).join(" ")
+  ending = each(":", ".:", "):", ").:")
+  expect printed("{name}{ending} x = x")?.starts_with("Line 1, exercise {name}\n") == true
+}
