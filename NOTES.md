@@ -50,6 +50,8 @@ None.
   but `Lesson 4-2: x + 1` is read.
 - Only labels in brackets may follow another label, so `(a) 3. x` is unreadable. A label that ends
   in a colon takes in all that's before it. The letters in brackets may be of any alphabet.
+- A key's label is shown without its closing colon or full stop, and without a last `)` that closes
+  nothing. So `3(a):` is `3(a)`, while `3a)` and `3a):` are `3a`.
 - `# 12. x = y` is a comment, since that's how an editor sets an exercise aside.
 - A key's lines end with LF or CR LF. A line with any other kind of break in the middle of it, such
   as a bare CR, is unreadable, even if it starts as a comment.

@@ -114,11 +114,23 @@ fn exercise_of(line: Str) -> Exercise {
     rest = rest.trim_start()[word.size..]
   }
 
-  name = first.trim().trim_suffix(":").trim_suffix(".").trim_suffix(")")
+  name = without_lone_closer(first.trim().trim_suffix(":").trim_suffix("."))
   Exercise {
     name: if bracketed.is_empty() { name } else { "{name.trim()} {bracketed.join(" ")}".trim() },
     problem: " ".repeat(plain.char_count() - rest.char_count()) + rest,
   }
+}
+
+// The last bracket in "3a)" only ends the label, but the one in "3(a)" is part of its name.
+fn without_lone_closer(label: Str) -> Str {
+  before = label.strip_suffix(")") else return label
+  var depth = 0
+  for byte in before.bytes {
+    if byte == '(' { depth += 1 }
+    if byte == ')' and depth > 0 { depth -= 1 }
+  }
+
+  if depth == 0 { before } else { label }
 }
 
 // The start of the line, up to the end of its first word, if that's all digits and a tab follows
