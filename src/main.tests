@@ -1455,3 +1455,24 @@ test "a label keeps its closing bracket, unless that closes nothing" with scenar
     expect run_command("--corrections --key key.txt") == CommandResult { exit_code: 1, stdout }
   })
 }
+
+test "only a line that gives an answer shows its problem" with scenarios {
+  key = """
+    1. x^4 + 1 = (x^2 + 1)^2
+    2. x = 2x
+
+    """
+  stdout = """
+    Line 1, exercise 1: undecided, since the work limit ran out before the problem was fully factored
+    Line 2, exercise 2: the answer to x should read prime
+
+    Summary of 2 problems
+      2 wrong: lines 1, 2
+
+    """
+  with_tool(() => {
+    write_file("key.txt", key)
+    expect run_command("--corrections --work 0 --key key.txt")
+      == CommandResult { exit_code: 1, stdout }
+  })
+}
