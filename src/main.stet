@@ -114,6 +114,9 @@ fn main() -> u8 {
   // An exit code that tells of the verdicts means that all of the output was written.
   claim after Console.print(_) returned _ { result is not 0 | 1 | 3 or Stdout.flush returned :done }
 
+  // Nothing but the help is written in a way that the claim above wouldn't see.
+  claim never uses Console.print except [Console.print, cli.read, cli.report]
+
   exit_code = run()
   match Stdout.flush() {
     :done => exit_code
