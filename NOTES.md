@@ -1,7 +1,8 @@
 # Notes
 
 ## Open questions about the spec
-None.
+1. Is a raised digit a digit, in the rule that refuses a heading? It's taken as one, so that
+   `Review  1. x²` is refused as `Review  1. x^2` is. So is the title `Chapter 6. Factoring x²`.
 
 ## Rules that must always hold
 1. The factors multiply back to exactly the polynomial that I gave, and so does each move on the way.

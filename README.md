@@ -86,9 +86,9 @@ lines, comments, spaces and line endings as in a key:
   mended, the entries below it are in the section before.
   - A real title can be refused, such as `Chapter 6. Factoring x^2 + c` or
     `Chapter 6. Two-step problems`. Leave out the number's full stop, in both files.
-  - An entry is still taken for more of the heading, and isn't checked, if it has only letters, as
-    in `Review  1. prime`, or has no such number, as in `Review  (a) x + 1` and `Review  1.x + 1`.
-    Entries that start on the line below are always safe from this.
+  - An entry is still taken for more of the heading, and isn't checked, if it has no digit, bracket
+    or operator, as in `Review  1. prime`, or no such number before it, as in `Review  (a) x + 1` and
+    `Review  1.x + 1`. That can't happen to an entry that starts on the line below.
 - **A label** is a word that doesn't follow `+`, `-`, `*` or `^`, in any spelling. It's a number such
   as `12.`, whose leading zeros are dropped, or a part from `(a)` to `(z)`. A part belongs to the
   last number, and needs one since the last heading, comment or stray line.
