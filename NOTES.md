@@ -1,32 +1,24 @@
 # Notes
 
-## Open questions about the spec
-1. Is a raised digit a digit, in the rule that refuses a heading? It's taken as one, so that
-   `Review  1. x²` is refused as `Review  1. x^2` is. So is the title `Chapter 6. Factoring x²`.
-
 ## Rules that must always hold
 1. The factors multiply back to exactly the polynomial that I gave, and so does each move on the way.
-2. A piece is called unsplittable only with a proof.
-3. When the work limit runs out, I'm told "undecided", and never given a guess.
-4. A book's answer is never rejected for the order of its factors.
-5. An answer is called right only if it equals the problem and none of its factors can be split.
+2. A piece is called unsplittable only with a proof. When the work limit runs out, I'm told
+   "undecided", and never given a guess.
+3. An answer is called right only if it equals the problem and none of its factors can be split.
    One that says "prime" is called right only with a proof that the problem can't be split.
-6. An answer is called wrong only if it differs from the problem, and unfinished only if one of its
-   factors really splits. One that says "prime" is called wrong only if the problem really splits,
-   and is never unfinished.
-7. No line of my answer key is passed over in silence.
-8. Putting a label before a problem never changes its factors or its verdict.
-9. Every exercise and every answer of a book is accounted for exactly once, and an answer is judged
-   only against the one exercise that has its name.
-10. A book's exercise and its answer get the same factors and verdict as `PROBLEM = ANSWER` on the
-    command line, wherever they stand in the files.
-11. Every wrong, unfinished or missing answer is on the list of corrections exactly once.
-12. Asking for that list never changes the summary or the exit code.
-13. Entries on a heading's line get the same names and verdicts as they would on the line below it.
-    A line that's refused for seeming to hold an entry is stray, and so isn't a heading's line.
-14. Every "should read" line is true of the problem that it shows.
-15. No file that I name is passed over in silence.
-16. An exit code of 0, 1 or 3 means that all of the output was written.
+4. An answer is called wrong only if it differs from the problem, and unfinished only if one of its
+   factors really splits, so it's never rejected for the order of its factors. One that says "prime"
+   is called wrong only if the problem really splits, and is never unfinished.
+5. Nothing that I give is passed over in silence. Every file that I name, every line of a key, and
+   every exercise and answer of a book is accounted for exactly once.
+6. A book's answer is judged only against the one exercise that has its name.
+7. A problem and its answer get the same factors and verdict as `PROBLEM = ANSWER` on the command
+   line, whatever label is before them and wherever they stand in a book's files. Entries on a
+   heading's line also get the same names as they would on the line below it.
+8. Every wrong, unfinished or missing answer is on the list of corrections exactly once, and every
+   "should read" line is true of the problem that it shows.
+9. Asking for that list never changes the summary or the exit code.
+10. An exit code of 0, 1 or 3 means that all of the output was written.
 
 ## Other rules
 - Signs may sit anywhere in an answer, and a repeated factor may be written out: `-(1 - x)(x - 1)`
