@@ -2,7 +2,7 @@
 // line, such as "1. x^2 - 9   2. (a) x^2 + 1   (b) x^3 - 8".
 import printf
 import unicode
-import ./answer_key
+import ./file_lines
 import ./notation { Unreadable }
 
 // `section` is empty before any heading. `number` has no leading zeros, and `part` is empty or a
@@ -107,9 +107,9 @@ fn Reader.read_line(edit self, line: Int, text: Str, edit sections: Sections) {
     return
   }
 
-  if answer_key.stray_break(text) is some(mistake) {
+  if file_lines.stray_break(text) is some(mistake) {
     @add_stray(line, :break_in_middle(mistake))
-  } else if answer_key.is_skipped(text) {
+  } else if file_lines.is_skipped(text) {
     @end_exercise()
   } else if heading_words.has(first.text.lower_ascii()) {
     end = end_of_heading(words)
