@@ -2,40 +2,22 @@
 import printf
 import ./file_lines { is_blank_or_comment, looks_like_two_lines }
 import ./key_labels
-import ./notation { Unreadable }
 import ./printer { Checked }
-import ./report { Outcome, Settings }
+import ./report { Settings }
+import ./tally { Tally, counts_once }
 
-// The line numbers that had each outcome.
-pub type Tally { lines: Map<Outcome, List<Int>> = Map() }
-
-pub fn Tally.new() -> Tally { Tally {} }
-
-pub spec fn Tally.count(self) -> Int { @lines.values().sum(numbers => numbers.size) }
-
-pub spec fn Tally.lists(self, outcome: Outcome, number: Int) -> Bool {
-  @lines.get(outcome) is some(numbers) and numbers.has(number)
-}
-
-// Returns none if the line is blank or a comment.
-pub fn Tally.check_line(edit self, number: Int, line: [u8], settings: Settings) -> Checked? {
-  // Only a blank line or a comment is passed over. Any other is counted once, and none is
-  // forgotten.
+// Counts the line in `tally`, by its number. Returns none if it's blank or a comment.
+pub fn check_line(edit tally: Tally<Int>, number: Int, line: [u8], settings: Settings) -> Checked? {
+  // Only a blank line or a comment is passed over.
   claim (result is none)
     == (is_blank_or_comment(line.utf8_lossy()) and not looks_like_two_lines(line.utf8_lossy()))
-  claim @count() == (old self).count() + if result is none { 0 } else { 1 }
-  claim if result is not none {
-    any outcome: Outcome { @lists(outcome, number) }
+
+  // Any other is counted once, under the outcome that it had.
+  claim match result {
+    some(checked) => counts_once(old tally, tally, number, checked.solved.outcome)
+    none => identical(tally, old tally)
   }
 
-  claim every outcome: Outcome {
-    every earlier: Int {
-      if (old self).lists(outcome, earlier) { @lists(outcome, earlier) }
-    }
-  }
-
-  // It's counted under the outcome that it had.
-  claim every report.solve returned solved { @lists(solved.outcome, number) }
   claim every report.solve returned solved { result is some(checked) and checked.solved == solved }
 
   // A byte that isn't UTF-8 becomes a character that no polynomial has, so it's refused there.
@@ -50,24 +32,14 @@ pub fn Tally.check_line(edit self, number: Int, line: [u8], settings: Settings) 
     report.solve(exercise.problem, settings)
   }
 
-  @lines.get_or_insert(solved.outcome, []).push(number)
+  tally.add(number, solved.outcome)
   name = printf.replace_control_chars(exercise.name)
   title = if name.is_empty() { "Line {number}" } else { "Line {number}, exercise {name}" }
   Checked { title, solved }
 }
 
-// The outcome that most needs attention, or none if the key had no problems in it.
-pub fn Tally.worst(self) -> Outcome? {
-  // A key never exits with 0 while one of its lines needs attention.
-  claim if result is some(worst) and worst.exit_code == 0 {
-    every outcome: Outcome { outcome is :right | :factored or not @lines.has(outcome) }
-  }
-
-  Outcome.all.first_where(outcome => @lines.has(outcome))
-}
-
-pub fn Tally.summary(self) -> Text {
-  report.summary(@lines, (outcome, numbers) => {
+pub fn summary(tally: Tally<Int>) -> Text {
+  tally.summary((outcome, numbers) => {
     if outcome is :right { return none }
     "{if numbers.size == 1 { "line" } else { "lines" }} {numbers.map(n => "{n}").join(", ")}"
   })

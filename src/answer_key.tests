@@ -1,6 +1,8 @@
+import ./outcome { Outcome }
+
 fn outcome_of(line: Str) -> Outcome? {
-  var tally = Tally()
-  _ = tally.check_line(1, line, Settings {})
+  var tally = Tally<Int>()
+  _ = check_line(edit tally, 1, line, Settings {})
   tally.worst()
 }
 
@@ -81,8 +83,8 @@ test "a break at either end of a line hides nothing" (end: Break) {
 }
 
 fn printed(line: Str) -> Text? {
-  var tally = Tally()
-  tally.check_line(1, line, Settings {})?.block()
+  var tally = Tally<Int>()
+  check_line(edit tally, 1, line, Settings {})?.block()
 }
 
 test "any space does what a plain one does, on a blank line and around a label" {

@@ -3,43 +3,32 @@ import printf
 import ./entries { Entry, Name, Place, Stray }
 import ./matching { Block, Group }
 import ./notation { Unreadable }
+import ./outcome { Outcome }
 import ./printer { Checked }
-import ./report { Outcome, Report, Settings }
+import ./report { Report, Settings }
+import ./tally { Tally, counts_once }
 
 // Which exercises the book has to answer.
 pub type Coverage = every_number | odd_numbers
 
 fn Coverage.includes(self, name: Name) -> Bool { self is :every_number or not name.is_even() }
 
-// The titles of the blocks that had each outcome.
-pub type Tally { titles: Map<Outcome, List<Text>> = Map() }
-
-pub fn Tally.new() -> Tally { Tally {} }
-
-pub spec fn Tally.listed(self, outcome: Outcome) -> [Text] { @titles.get(outcome) else [] }
-
-pub fn Tally.check_block(
-  edit self,
+// Counts the block in `tally`, by its title.
+pub fn check_block(
+  edit tally: Tally<Text>,
   block: Block,
   coverage: Coverage,
   settings: Settings,
 ) -> Checked {
-  // It's counted once, under the outcome that it had, and no earlier block is forgotten.
+  // It's counted once, under the outcome that it had.
+  claim counts_once(old tally, tally, block.title(), result.solved.outcome)
   claim report_on returned _
-  claim every report_on returned checked {
-    every outcome: Outcome {
-      @listed(outcome)
-        == (old self).listed(outcome)
-          + if outcome == checked.outcome { [block.title()] } else { [] }
-    }
-  }
-
   claim every report_on returned checked { result.solved == checked }
   claim result.title == block.title()
 
   solved = report_on(block, coverage, settings)
   title = block.title()
-  @titles.get_or_insert(solved.outcome, []).push(title)
+  tally.add(title, solved.outcome)
 
   places: List<Text> = match block {
     :group(group) => (group.exercises + group.answers).map(entry => entry.place.text())
@@ -49,18 +38,8 @@ pub fn Tally.check_block(
   Checked { title, places, solved }
 }
 
-// That of the outcome that most needs attention.
-pub fn Tally.exit_code(self) -> u8 {
-  // A book never exits with 0 while one of its blocks needs attention.
-  claim if result == 0 {
-    every outcome: Outcome { outcome is :right | :factored or @listed(outcome).size == 0 }
-  }
-
-  Outcome.all.first_where(outcome => @titles.has(outcome))?.exit_code else 0
-}
-
-pub fn Tally.summary(self) -> Text {
-  report.summary(@titles, (outcome, titles) => {
+pub fn summary(tally: Tally<Text>) -> Text {
+  tally.summary((outcome, titles) => {
     if outcome is :right | :factored { none } else { titles.join(", ") }
   })
 }

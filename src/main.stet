@@ -1,12 +1,14 @@
 import cli
 import io
 import system
-import ./answer_key { Tally }
+import ./answer_key
 import ./book { Coverage }
 import ./entries { Item, Sections }
 import ./matching
+import ./outcome { Outcome }
 import ./printer { Form, Printer }
-import ./report { Outcome, Settings }
+import ./report { Settings }
+import ./tally { Tally }
 import ./work
 
 // Factors polynomials with whole-number coefficients, shows why, and checks a book's answers.
@@ -43,16 +45,18 @@ fn solve_one(problem: Str, settings: Settings) -> u8 {
 }
 
 fn check_key(path: Path?, settings: Settings, form: Form) -> u8 {
-  var tally = Tally(), output = Printer(form), number = 0
+  var tally = Tally<Int>(), output = Printer(form), number = 0
   io.reader_or_stdin(path).each_line(line => {
     number += 1
-    if tally.check_line(number, line, settings) is some(checked) { output.print(checked) }
+    if answer_key.check_line(edit tally, number, line, settings) is some(checked) {
+      output.print(checked)
+    }
   }) catch e {
     return complain("{e}")
   }
 
   worst = tally.worst() else return complain("the key has no problems in it")
-  output.print_summary(tally.summary())
+  output.print_summary(answer_key.summary(tally))
   worst.exit_code
 }
 
@@ -77,15 +81,16 @@ fn check_book(
   settings: Settings,
   form: Form,
 ) -> u8 {
-  var sections = Sections(), tally = book.Tally(), output = Printer(form)
+  var sections = Sections(), tally = Tally<Text>(), output = Printer(form)
   asked = read_items(exercises, edit sections) catch e { return complain("{e}") }
   answered = read_items(answers, edit sections) catch e { return complain("{e}") }
   for block in matching.blocks_of(asked, answered) {
-    output.print(tally.check_block(block, coverage, settings))
+    output.print(book.check_block(edit tally, block, coverage, settings))
   }
 
-  output.print_summary(tally.summary())
-  tally.exit_code()
+  worst = tally.worst() else panic("each file has an entry")
+  output.print_summary(book.summary(tally))
+  worst.exit_code
 }
 
 fn complain(message: Str) -> u8 {

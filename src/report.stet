@@ -5,6 +5,7 @@ import ./evidence { Unsplittable }
 import ./expansion
 import ./factoring { Factorization, Step }
 import ./notation { Expression, Unreadable }
+import ./outcome { Outcome }
 import ./points { Point }
 import ./poly { Poly }
 import ./product
@@ -14,20 +15,6 @@ import ./work { Budget, OutOfWork }
 
 // Run-wide choices. With `is_brief`, the moves and the evidence are left out.
 pub data Settings { limit: work.Limit = work.default_limit, is_brief: Bool = false }
-
-// Those that most need attention come first. `factored` is for a problem that came without an
-// answer. `repeated`, `unanswered` and `unmatched` are for names that don't pair up in a book.
-pub table Outcome | exit_code: u8 {
-  unreadable      | 2
-  wrong           | 1
-  unfinished      | 1
-  repeated        | 1
-  unanswered      | 1
-  unmatched       | 1
-  undecided       | 3
-  right           | 0
-  factored        | 0
-}
 
 // `mistake` is why a problem's text was unreadable. `found` is there if the problem was factored,
 // even in part.
@@ -65,21 +52,6 @@ pub fn refusal(problem: Unreadable) -> Report {
 pub fn book_line(answer: Str) -> Text { "Book:     {answer}" }
 
 pub fn verdict_line(outcome: Outcome) -> Text { "Verdict:  {outcome.name}" }
-
-// Counts the problems that had each outcome. `listing` names them, or returns none to leave them
-// unnamed.
-pub fn summary<T>(problems: Map<Outcome, List<T>>, listing: fn(Outcome, [T]) -> Text?) -> Text {
-  var total = 0, rows = ""
-  for outcome in Outcome.all {
-    alike = problems.get(outcome) else continue
-    total += alike.size
-    rows.add("\n  {alike.size} {outcome.name}")
-    if outcome is :factored { rows.add(", with no answer to check") }
-    if listing(outcome, alike) is some(names) { rows.add(": {names}") }
-  }
-
-  "Summary of {total.with_noun("problem", "problems")}{rows}"
-}
 
 // What a book says of a problem: that it equals an expression, or that it can't be split.
 type Statement = equals(Expression) | prime(column: Int)
