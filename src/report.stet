@@ -1,5 +1,4 @@
 // Works one problem, and writes out what was found.
-import scan
 import ./difference { Difference }
 import ./evidence { Unsplittable }
 import ./expansion
@@ -9,6 +8,7 @@ import ./outcome { Outcome }
 import ./points { Point }
 import ./poly { Poly }
 import ./product
+import ./question { Answer }
 import ./verdict { Verdict }
 import ./wording
 import ./work { Budget, OutOfWork }
@@ -53,38 +53,12 @@ pub fn book_line(answer: Str) -> Text { "Book:     {answer}" }
 
 pub fn verdict_line(outcome: Outcome) -> Text { "Verdict:  {outcome.name}" }
 
-// What a book says of a problem: that it equals an expression, or that it can't be split.
-type Statement = equals(Expression) | prime(column: Int)
-
-// The book's answer is kept as it was written too, to be shown back.
-data Answer { statement: Statement, text: Text }
-
-// Reads "PROBLEM" or "PROBLEM = ANSWER".
-fn read_problem(text: Str) -> (Expression, Answer?) {
-  var input = scan.new(text), answer: Answer? = none
-  problem = notation.read_expression(edit input)
-  if notation.eat(edit input, ["="]) {
-    start = input.offset()
-    statement: Statement = if notation.eat_prime(edit input) is some(column) {
-      :prime(column)
-    } else {
-      :equals(notation.read_expression(edit input))
-    }
-
-    written = notation.with_plain_spaces(input.text_since(start))
-    answer = Answer { statement, text: written.trim() }
-  }
-
-  notation.expect_end(edit input)
-  (problem, answer)
-}
-
 // A low limit cuts the search short, but shouldn't stop what was written from being multiplied out.
 fn Settings.reading_budget(self) -> Budget { Budget(max(@limit, work.default_limit)) }
 
 fn work_through(text: Str, settings: Settings) -> Report {
-  (problem, given) = read_problem(text)
-  work_out(problem, given, settings)
+  asked = question.read(text)
+  work_out(asked.problem, asked.answer, settings)
 }
 
 spec fn are_equal(a: Expression, b: Expression) -> Bool {
