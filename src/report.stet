@@ -9,7 +9,7 @@ import ./points { Point }
 import ./poly { Poly }
 import ./product
 import ./question { Answer }
-import ./verdict { Verdict }
+import ./verdict { PrimeVerdict, Verdict }
 import ./wording
 import ./work { Budget, OutOfWork }
 
@@ -23,6 +23,18 @@ pub data Report {
   lines: List<Text>,
   mistake: Unreadable? = none,
   found: Factorization? = none,
+}
+
+// What was made of a book's answer. It's `too_large` if it couldn't be multiplied out.
+pub type Judgment = on_expression(Verdict) | on_prime(PrimeVerdict) | too_large
+
+pub fn Judgment.outcome(self) -> Outcome {
+  match self {
+    :on_expression(:right(_)) | :on_prime(:right) => :right
+    :on_expression(:unfinished(_)) => :unfinished
+    :on_expression(:wrong(_, _)) | :on_prime(:wrong) => :wrong
+    :on_expression(:undecided(_)) | :on_prime(:undecided) | :too_large => :undecided
+  }
 }
 
 pub fn solve(text: Str, settings: Settings) -> Report {
@@ -98,7 +110,7 @@ fn work_out(problem: Expression, given: Answer?, settings: Settings) -> Report {
   // The outcome is the verdict that this answer was given against this problem, unchanged.
   claim if succeeds {
     every judge_answer(found, answer, used) returned judged {
-      result.outcome == judged.outcome
+      result.outcome == judged.outcome()
         and expansion.is_expansion(found.original, problem)
         and given?.statement is some(:equals(written))
         and written == answer
@@ -112,7 +124,7 @@ fn work_out(problem: Expression, given: Answer?, settings: Settings) -> Report {
 
   claim if succeeds {
     every judge_prime(found, _) returned judged {
-      result.outcome == judged.outcome and expansion.is_expansion(found.original, problem)
+      result.outcome == judged.outcome() and expansion.is_expansion(found.original, problem)
     }
   }
 
@@ -141,17 +153,18 @@ fn work_out(problem: Expression, given: Answer?, settings: Settings) -> Report {
     found,
   }
 
-  judged = match answer.statement {
+  judgment: Judgment = match answer.statement {
     :equals(expression) => judge_answer(found, expression, settings) catch OutOfWork {} {
-      Report { outcome: :undecided, lines: ["It's too large to compare within the work limit."] }
+      :too_large
     }
     :prime(column) => judge_prime(found, column)
   }
 
-  heading: List<Text> = [book_line(answer.text), verdict_line(judged.outcome)]
+  heading: List<Text> = [book_line(answer.text), verdict_line(judgment.outcome())]
+  reasons = judgment_lines(found, judgment, settings)
   Report {
-    outcome: judged.outcome,
-    lines: lines + heading + judged.lines.map(line => "  {line}"),
+    outcome: judgment.outcome(),
+    lines: lines + heading + reasons.map(line => "  {line}"),
     found,
   }
 }
@@ -165,57 +178,50 @@ spec fn outcome_of(judged: Verdict) -> Outcome {
   }
 }
 
-fn judge_answer(found: Factorization, answer: Expression, settings: Settings) -> Report {
+fn judge_answer(found: Factorization, answer: Expression, settings: Settings) -> Judgment {
   // An answer is called wrong exactly when, as it's written, it differs from the problem.
   claim if succeeds {
-    (result.outcome is :wrong) == not expansion.is_expansion(found.original, answer)
+    (result.outcome() is :wrong) == not expansion.is_expansion(found.original, answer)
   }
 
   claim if succeeds {
     any judged: Verdict {
       verdict.is_due_as_written(judged, found, answer, settings.limit)
-        and result.outcome == outcome_of(judged)
+        and result.outcome() == outcome_of(judged)
     }
   }
 
   var reading = settings.reading_budget()
-  match verdict.judge_as_written(found, answer, settings.limit, edit reading) {
-    :right(proofs) => Report {
-      outcome: :right,
-      lines: if settings.is_brief { [] } else { further_evidence(found, proofs) },
-    }
-    :unfinished(splits) => Report {
-      outcome: :unfinished,
-      lines: splits.map(
-        split => "{split.original.text()} still splits, into {product.text(split.factors)}."
-      ),
-    }
-    :wrong(multiplied, shown) => Report {
-      outcome: :wrong,
-      lines: difference_lines(found.original, multiplied, shown),
-    }
-    :undecided(pieces) => Report {
-      outcome: :undecided,
-      lines: pieces.map(
-        piece => "It multiplies back, but the work limit ran out on {piece.text()}."
-      ),
-    }
-  }
+  :on_expression(verdict.judge_as_written(found, answer, settings.limit, edit reading))
 }
 
-fn judge_prime(found: Factorization, column: Int) -> Report {
+fn judge_prime(found: Factorization, column: Int) -> Judgment {
   claim fails == (found.original.top_degree() == 0)
-  claim if succeeds { is_fair_to_prime(result.outcome, found) }
+  claim if succeeds { is_fair_to_prime(result.outcome(), found) }
 
   judged = verdict.judge_prime(found)
     else fail Unreadable { column, message: "numbers aren't tested for being prime" }
-  match judged {
-    :right => Report { outcome: :right, lines: [] }
-    :wrong => Report { outcome: :wrong, lines: ["It splits, into {product.text(found.factors)}."] }
-    :undecided => Report {
-      outcome: :undecided,
-      lines: found.undecided().map(piece => "The work limit ran out on {piece.text()}."),
+  :on_prime(judged)
+}
+
+fn judgment_lines(found: Factorization, judgment: Judgment, settings: Settings) -> List<Text> {
+  match judgment {
+    :on_expression(:right(proofs)) => if settings.is_brief {
+      []
+    } else {
+      further_evidence(found, proofs)
     }
+    :on_expression(:unfinished(splits)) => splits.map(
+      split => "{split.original.text()} still splits, into {product.text(split.factors)}."
+    )
+    :on_expression(:wrong(multiplied, shown)) => difference_lines(found.original, multiplied, shown)
+    :on_expression(:undecided(pieces)) =>
+      pieces.map(piece => "It multiplies back, but the work limit ran out on {piece.text()}.")
+    :on_prime(:right) => []
+    :on_prime(:wrong) => ["It splits, into {product.text(found.factors)}."]
+    :on_prime(:undecided) =>
+      found.undecided().map(piece => "The work limit ran out on {piece.text()}.")
+    :too_large => ["It's too large to compare within the work limit."]
   }
 }
 
