@@ -27,7 +27,7 @@ pub fn check_line(edit tally: Tally<Int>, number: Int, line: [u8], settings: Set
 
   exercise = key_labels.exercise_of(text)
   solved = if stray is some(mistake) {
-    report.refusal(mistake)
+    report.refused(:at_column(mistake))
   } else {
     report.solve(exercise.problem, settings)
   }

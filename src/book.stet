@@ -1,6 +1,7 @@
 // Checks a book's exercises against the answers at the back, once they've been matched by name.
 import printf
-import ./entries { Entry, Name, Place, Stray }
+import ./entries { Entry, Name, Stray }
+import ./file_lines { Place }
 import ./matching { Block, Group }
 import ./notation { Unreadable }
 import ./outcome { Outcome }
@@ -51,11 +52,11 @@ fn report_on(block: Block, coverage: Coverage, settings: Settings) -> Report {
 
   match block {
     :group(group) => check_group(group, coverage, settings)
-    :stray(Stray { place, fault }) => match fault {
-      :no_label => line_refusal("it isn't a heading, and has no exercise number")
-      :entry_in_heading => line_refusal("this heading seems to hold an entry")
-      :break_in_middle(mistake) => refusal_at(place, mistake)
-    }
+    :stray(Stray { place, fault }) => report.refused(match fault {
+      :no_label => :whole_line("it isn't a heading, and has no exercise number")
+      :entry_in_heading => :whole_line("this heading seems to hold an entry")
+      :break_in_middle(mistake) => :in_file(place, mistake)
+    })
   }
 }
 
@@ -128,27 +129,19 @@ fn solve_pair(exercise: Entry, answer: Entry?, settings: Settings) -> Report {
 
   // The exercise is read alone first, so that an = in it can't bring in an answer of its own.
   problem = exercise.text()
-  if notation.first_mistake(problem) is some(mistake) { return refusal(exercise, mistake) }
+  if notation.first_mistake(problem) is some(mistake) { return refused_entry(exercise, mistake) }
 
   given = answer else return report.solve(problem, settings)
   solved = report.solve("{problem} = {given.text()}", settings)
   mistake = solved.mistake else return solved
-  refusal(given, Unreadable { ..mistake, column: mistake.column - "{problem} = ".char_count() })
+  refused_entry(given, Unreadable {
+    ..mistake,
+    column: mistake.column - "{problem} = ".char_count(),
+  })
 }
 
 // The mistake's column is counted in the entry's text.
-fn refusal(entry: Entry, mistake: Unreadable) -> Report {
+fn refused_entry(entry: Entry, mistake: Unreadable) -> Report {
   (line, column) = entry.locate(mistake.column)
-  refusal_at(Place { ..entry.place, line }, Unreadable { ..mistake, column })
-}
-
-fn refusal_at(place: Place, mistake: Unreadable) -> Report {
-  Report {
-    outcome: :unreadable,
-    lines: ["Unreadable at {place.text()}, column {mistake.column}: {mistake.message}"],
-  }
-}
-
-fn line_refusal(reason: Str) -> Report {
-  Report { outcome: :unreadable, lines: ["Unreadable: {reason}"] }
+  report.refused(:in_file(Place { ..entry.place, line }, Unreadable { ..mistake, column }))
 }

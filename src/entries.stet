@@ -2,7 +2,7 @@
 // line, such as "1. x^2 - 9   2. (a) x^2 + 1   (b) x^3 - 8".
 import printf
 import unicode
-import ./file_lines
+import ./file_lines { Place }
 import ./notation { Unreadable }
 
 // `section` is empty before any heading. `number` has no leading zeros, and `part` is empty or a
@@ -15,10 +15,6 @@ pub fn Name.text(self) -> Text {
 }
 
 pub fn Name.is_even(self) -> Bool { @number.bytes.last() is some('0' | '2' | '4' | '6' | '8') }
-
-pub data Place { file: Text, line: Int }
-
-pub fn Place.text(self) -> Text { printf.replace_control_chars("{@file}:{@line}") }
 
 // Words on one line. Columns count characters from 1, and `end` is the one after the last word.
 data Span { line: Int, start: Int, end: Int, text: Text }

@@ -1,6 +1,11 @@
 // The rules for the lines of any file, whether it's a key or one of a book's.
+import printf
 import unicode
 import ./notation { Unreadable }
+
+pub data Place { file: Text, line: Int }
+
+pub fn Place.text(self) -> Text { printf.replace_control_chars("{@file}:{@line}") }
 
 // A comment's first word is nothing but # signs.
 pub spec fn is_blank_or_comment(line: Str) -> Bool {

@@ -3,6 +3,7 @@ import ./difference { Difference }
 import ./evidence { Unsplittable }
 import ./expansion
 import ./factoring { Factorization, Step }
+import ./file_lines { Place }
 import ./notation { Expression, Unreadable }
 import ./outcome { Outcome }
 import ./points { Point }
@@ -44,7 +45,7 @@ pub fn solve(text: Str, settings: Settings) -> Report {
 
   work_through(text, settings) catch e {
     match e {
-      Unreadable(problem) => refusal(problem)
+      Unreadable(mistake) => refused(:at_column(mistake))
       OutOfWork(_) => Report {
         outcome: :undecided,
         lines: ["Undecided: it's too large to multiply out within the work limit."],
@@ -53,12 +54,28 @@ pub fn solve(text: Str, settings: Settings) -> Report {
   }
 }
 
-pub fn refusal(problem: Unreadable) -> Report {
+// Why something is unreadable, and where.
+pub type Refusal =
+  | at_column(Unreadable)       // in the text that was given as the problem and its answer
+  | in_file(Place, Unreadable)  // in one of a book's files
+  | whole_line(reason: Text)
+
+pub fn refused(refusal: Refusal) -> Report {
   Report {
     outcome: :unreadable,
-    lines: ["Unreadable at column {problem.column}: {problem.message}"],
-    mistake: problem,
+    lines: [refusal_line(refusal)],
+    mistake: if refusal is :at_column(mistake) { mistake } else { none },
   }
+}
+
+fn refusal_line(refusal: Refusal) -> Text {
+  (position, reason): (Text, Text) = match refusal {
+    :at_column(mistake) => (" at column {mistake.column}", mistake.message)
+    :in_file(place, mistake) => (" at {place.text()}, column {mistake.column}", mistake.message)
+    :whole_line(why) => ("", why)
+  }
+
+  "Unreadable{position}: {reason}"
 }
 
 pub fn book_line(answer: Str) -> Text { "Book:     {answer}" }
