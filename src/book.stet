@@ -8,6 +8,7 @@ import ./outcome { Outcome }
 import ./printer { Checked }
 import ./report { Report, Settings }
 import ./tally { Tally, counts_once }
+import ./write_up
 
 // Which exercises the book has to answer.
 pub type Coverage = every_number | odd_numbers
@@ -91,7 +92,7 @@ fn check_group(group: Group, coverage: Coverage, settings: Settings) -> Report {
 
   exercise = group.exercises.first() else {
     shown =
-      group.answers.map(answer => report.book_line(printf.replace_control_chars(answer.text())))
+      group.answers.map(answer => write_up.book_line(printf.replace_control_chars(answer.text())))
     return with_verdict(shown, :unmatched)
   }
 
@@ -106,7 +107,7 @@ fn check_group(group: Group, coverage: Coverage, settings: Settings) -> Report {
 }
 
 fn with_verdict(take lines: List<Text>, outcome: Outcome) -> Report {
-  Report { outcome, lines: lines + [report.verdict_line(outcome)] }
+  Report { outcome, lines: lines + [write_up.verdict_line(outcome)] }
 }
 
 fn solve_pair(exercise: Entry, answer: Entry?, settings: Settings) -> Report {
