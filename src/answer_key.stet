@@ -3,18 +3,19 @@ import printf
 import ./file_lines { is_blank_or_comment, looks_like_two_lines }
 import ./key_labels
 import ./printer { Checked }
-import ./report { Settings }
+import ./report { Report }
 import ./tally { Tally, counts_once }
+import ./work { Limit }
 
 // Counts the line in `tally`, by its number. Returns none if it's blank or a comment.
-pub fn check_line(edit tally: Tally<Int>, number: Int, line: [u8], settings: Settings) -> Checked? {
+pub fn check_line(edit tally: Tally<Int>, number: Int, line: [u8], limit: Limit) -> Checked? {
   // Only a blank line or a comment is passed over.
   claim (result is none)
     == (is_blank_or_comment(line.utf8_lossy()) and not looks_like_two_lines(line.utf8_lossy()))
 
   // Any other is counted once, under the outcome that it had.
   claim match result {
-    some(checked) => counts_once(old tally, tally, number, checked.solved.outcome)
+    some(checked) => counts_once(old tally, tally, number, checked.solved.outcome())
     none => identical(tally, old tally)
   }
 
@@ -26,13 +27,13 @@ pub fn check_line(edit tally: Tally<Int>, number: Int, line: [u8], settings: Set
   if stray is none and file_lines.is_skipped(text) { return none }
 
   exercise = key_labels.exercise_of(text)
-  solved = if stray is some(mistake) {
-    report.refused(:at_column(mistake))
+  solved: Report = if stray is some(mistake) {
+    :unreadable(:at_column(mistake))
   } else {
-    report.solve(exercise.problem, settings)
+    report.solve(exercise.problem, limit)
   }
 
-  tally.add(number, solved.outcome)
+  tally.add(number, solved.outcome())
   name = printf.replace_control_chars(exercise.name)
   title = if name.is_empty() { "Line {number}" } else { "Line {number}, exercise {name}" }
   Checked { title, solved }

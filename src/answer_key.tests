@@ -1,8 +1,9 @@
 import ./outcome { Outcome }
+import ./write_up
 
 fn outcome_of(line: Str) -> Outcome? {
   var tally = Tally<Int>()
-  _ = check_line(edit tally, 1, line, Settings {})
+  _ = check_line(edit tally, 1, line, work.default_limit)
   tally.worst()
 }
 
@@ -84,7 +85,7 @@ test "a break at either end of a line hides nothing" (end: Break) {
 
 fn printed(line: Str) -> Text? {
   var tally = Tally<Int>()
-  check_line(edit tally, 1, line, Settings {})?.block()
+  check_line(edit tally, 1, line, work.default_limit)?.block(:full)
 }
 
 test "any space does what a plain one does, on a blank line and around a label" {
@@ -165,8 +166,9 @@ test "labels are named in order, and leave the problem as it is on the command l
   heading = if names.is_blank() { "Line 1" } else { "Line 1, exercise {names.trim()}" }
 
   // It's indented, so that any column is counted from the line's start.
-  alone = report.solve(" ".repeat(labels.char_count()) + problem.text, Settings {})
-  expect printed(labels + problem.text) == "{heading}\n{alone.lines.join("\n")}\n"
+  alone = report.solve(" ".repeat(labels.char_count()) + problem.text)
+  expect printed(labels + problem.text)
+    == "{heading}\n{write_up.lines_of(alone, :full).join("\n")}\n"
 }
 
 test "a label may end with its line, which then has no problem" (

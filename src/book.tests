@@ -1,4 +1,5 @@
-const brief = Settings { is_brief: true }
+import ./outcome { Outcome }
+import ./write_up { lines_of }
 
 fn blocks_in(exercises: Str, answers: Str) -> List<Block> {
   var sections = entries.Sections()
@@ -12,25 +13,29 @@ fn checked(
   exercises: Str,
   answers: Str,
   coverage: Coverage = :every_number,
-  settings: Settings = brief,
+  limit: Limit = work.default_limit,
 ) -> Report {
   blocks = blocks_in(exercises, answers)
   [:group(group), ..] = blocks else panic("it doesn't start with an entry")
-  check_group(group, coverage, settings)
+  check_group(group, coverage, limit)
+}
+
+fn brief_lines(exercises: Str, answers: Str) -> List<Text> {
+  lines_of(checked(exercises, answers), :brief)
 }
 
 test "a repeated name isn't read, whatever else is wrong with it" {
   (exercises, answers) = each(("1. x 1. x", "1. x"), ("1. ? 01.", ""), ("", "1. x 1. ?"))
-  expect checked(exercises, answers).lines == ["Verdict:  repeated"]
+  expect brief_lines(exercises, answers) == ["Verdict:  repeated"]
 }
 
 test "an unmatched answer is shown safely, and isn't read" {
-  expect checked("", "1. x/2 =\t\u{1b}[2J.").lines
+  expect brief_lines("", "1. x/2 =\t\u{1b}[2J.")
     == ["Book:     x/2 = \u{fffd}[2J", "Verdict:  unmatched"]
 }
 
 fn complaint(exercises: Str, answers: Str) -> Text {
-  checked(exercises, answers).lines.join("\n").trim_prefix("Unreadable at ")
+  brief_lines(exercises, answers).join("\n").trim_prefix("Unreadable at ")
 }
 
 test complaint {
@@ -49,13 +54,13 @@ test "with only odd answers, an even number and its parts need none" {
   number = each(0..12)
   exercise = "{each("", "0", "7".repeat(30))}{number}. {each("", "(a)")} x"
   due: Outcome = if number % 2 == 0 { :factored } else { :unanswered }
-  expect checked(exercise, "", :odd_numbers).outcome == due
-  expect checked(exercise, "", :every_number).outcome == :unanswered
+  expect checked(exercise, "", :odd_numbers).outcome() == due
+  expect checked(exercise, "", :every_number).outcome() == :unanswered
 }
 
 test "an exercise is unanswered even if the work runs out" {
-  expect checked("1. x^4 + 1", "", settings: Settings { limit: 0 }).outcome == :unanswered
-  expect checked("1. x^99999999999", "").lines
+  expect checked("1. x^4 + 1", "", limit: 0).outcome() == :unanswered
+  expect brief_lines("1. x^99999999999", "")
     == ["Undecided: it's too large to multiply out within the work limit.", "Verdict:  unanswered"]
 }
 
@@ -75,12 +80,12 @@ fn Written.on_one_line(self) -> Text { @text.replace(" |", "|").replace("|", " "
 
 test "a pair is reported as on the command line, however it's laid out" {
   (exercise, answer) = (each(Written.all), each(Written.all))
-  settings = Settings { limit: each(0, 1_000_000) }
+  limit: Limit = each(0, 1_000_000)
   (gap, end) = each((" ", ""), ("\n  ", ".  4. x"))
   typeset =
     [exercise, answer].map(side => "2. {side.text.replace(" |", "|").replace("|", gap)}{end}")
-  found = checked(typeset[0], "1. y;  {typeset[1]}", each(Coverage.all), settings)
-  alone = report.solve("{exercise.on_one_line()} = {answer.on_one_line()}", settings)
-  expect found.outcome == alone.outcome
-  expect found.lines == alone.lines or alone.outcome is :unreadable
+  found = checked(typeset[0], "1. y;  {typeset[1]}", each(Coverage.all), limit)
+  alone = report.solve("{exercise.on_one_line()} = {answer.on_one_line()}", limit)
+  expect found.outcome() == alone.outcome()
+  expect lines_of(found, :full) == lines_of(alone, :full) or alone.outcome() is :unreadable
 }

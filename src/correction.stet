@@ -13,12 +13,12 @@ const undecided_text =
 
 // Returns none unless the answer was wrong, unfinished or missing.
 pub fn text_for(solved: Report) -> Text? {
-  claim (result is not none) == (solved.outcome is :wrong | :unfinished | :unanswered)
+  claim (result is not none) == (solved.outcome() is :wrong | :unfinished | :unanswered)
 
-  if solved.outcome is not :wrong | :unfinished | :unanswered { return none }
+  if solved.outcome() is not :wrong | :unfinished | :unanswered { return none }
 
   // An unanswered exercise may have been too large to multiply out.
-  found = solved.found else return undecided_text
+  found = solved.found() else return undecided_text
   answer: Text = match correction_of(found) {
     :number(number) => number.text()
     :prime => "prime"

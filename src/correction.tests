@@ -1,11 +1,10 @@
-import ./report { Settings }
 import ./work
 
 const undecided = "undecided, since the work limit ran out before the problem was fully factored"
 
 // No problem here has the letter w.
 fn corrected(problem: Str, limit: work.Limit = work.default_limit) -> Text {
-  text_for(report.solve("{problem} = w", Settings { limit })) else "nothing"
+  text_for(report.solve("{problem} = w", limit)) else "nothing"
 }
 
 test "a problem that splits should read as it's factored" {
@@ -38,7 +37,7 @@ test "a problem that multiplies out to a number should read that number" {
 test "nothing is guessed when the work runs out, even after a split" {
   expect corrected(each("x^4 + 1", "-x^4 - 1", "2x^4 + 2"), limit: 3000) == undecided
   expect corrected("x^2 - 1", limit: 0) == undecided
-  expect text_for(Report { outcome: :unanswered, lines: [] }) == undecided
+  expect text_for(:unanswered(none)) == undecided
 }
 
 table Piece | text: Str {
@@ -60,8 +59,8 @@ test "an answer that's set as corrected is right, and less work never changes it
   text = corrected(problem)
   (shown, some(answer)) =
     text.trim_prefix("the answer to ").cut_text(" should read ") else panic("it has no correction")
-  expect report.solve("{problem} = {answer}", Settings {}).outcome == :right
-  expect report.solve("{shown} = {answer}", Settings {}).outcome == :right
+  expect report.solve("{problem} = {answer}").outcome() == :right
+  expect report.solve("{shown} = {answer}").outcome() == :right
 
   hurried = corrected(problem, limit: 1 << (Int(work_bits) % 20))
   expect hurried == text or hurried == undecided

@@ -7,9 +7,10 @@ import ./entries { Item, Sections }
 import ./matching
 import ./outcome { Outcome }
 import ./printer { Form, Printer }
-import ./report { Settings }
+import ./report
 import ./tally { Tally }
-import ./work
+import ./work { Limit }
+import ./write_up { Detail }
 
 // Factors polynomials with whole-number coefficients, shows why, and checks a book's answers.
 data Options {
@@ -20,7 +21,7 @@ data Options {
   odd: Bool,  // that book's even-numbered exercises need no answers
   corrections: Bool,  // list what each faulty answer in a key or a book should read
   brief: Bool,  // leave out the moves and the evidence
-  work: work.Limit = work.default_limit,  // give up on a problem after this many steps
+  work: Limit = work.default_limit,  // give up on a problem after this many steps
 }
   where not corrections or problem is none, "--corrections is for a key or a book, not a PROBLEM",
     (exercises is none) == (answers is none), "--exercises and --answers are both needed",
@@ -36,19 +37,19 @@ Options is cli.Cli {
   work as "--work STEPS"
 }
 
-fn solve_one(problem: Str, settings: Settings) -> u8 {
-  solved = report.solve(problem, settings)
-  text = solved.lines.join("\n")
-  if solved.outcome is :unreadable { return complain(text) }
+fn solve_one(problem: Str, limit: Limit, detail: Detail) -> u8 {
+  solved = report.solve(problem, limit)
+  text = write_up.lines_of(solved, detail).join("\n")
+  if solved.outcome() is :unreadable { return complain(text) }
   Console.print(text)
-  solved.outcome.exit_code
+  solved.outcome().exit_code
 }
 
-fn check_key(path: Path?, settings: Settings, form: Form) -> u8 {
+fn check_key(path: Path?, limit: Limit, form: Form) -> u8 {
   var tally = Tally<Int>(), output = Printer(form), number = 0
   io.reader_or_stdin(path).each_line(line => {
     number += 1
-    if answer_key.check_line(edit tally, number, line, settings) is some(checked) {
+    if answer_key.check_line(edit tally, number, line, limit) is some(checked) {
       output.print(checked)
     }
   }) catch e {
@@ -78,14 +79,14 @@ fn check_book(
   exercises: cli.File,
   answers: cli.File,
   coverage: Coverage,
-  settings: Settings,
+  limit: Limit,
   form: Form,
 ) -> u8 {
   var sections = Sections(), tally = Tally<Text>(), output = Printer(form)
   asked = read_items(exercises, edit sections) catch e { return complain("{e}") }
   answered = read_items(answers, edit sections) catch e { return complain("{e}") }
   for block in matching.blocks_of(asked, answered) {
-    output.print(book.check_block(edit tally, block, coverage, settings))
+    output.print(book.check_block(edit tally, block, coverage, limit))
   }
 
   worst = tally.worst() else panic("each file has an entry")
@@ -99,16 +100,16 @@ fn complain(message: Str) -> u8 {
 
 fn run() -> u8 {
   options = cli.read<Options>("factorit", reject_repeats: true) catch e { return cli.report(e) }
-  settings = Settings { limit: options.work, is_brief: options.brief }
-  if options.problem is some(problem) { return solve_one(problem.text(), settings) }
+  detail: Detail = if options.brief { :brief } else { :full }
+  if options.problem is some(problem) { return solve_one(problem.text(), options.work, detail) }
 
-  form: Form = if options.corrections { :corrections } else { :blocks }
+  form: Form = if options.corrections { :corrections } else { :blocks(detail) }
   if options.exercises is some(exercises) and options.answers is some(answers) {
     coverage: Coverage = if options.odd { :odd_numbers } else { :every_number }
-    return check_book(exercises, answers, coverage, settings, form)
+    return check_book(exercises, answers, coverage, options.work, form)
   }
 
-  check_key(options.key?.path(), settings, form)
+  check_key(options.key?.path(), options.work, form)
 }
 
 // The runtime uses the same codes, but it only looks for lost output if main returns 0.

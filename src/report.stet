@@ -1,4 +1,4 @@
-// Works one problem, and writes out what was found.
+// Works one problem.
 import ./expansion
 import ./factoring { Factorization }
 import ./file_lines { Place }
@@ -8,19 +8,39 @@ import ./points { Point }
 import ./product
 import ./question { Answer }
 import ./verdict { PrimeVerdict, Verdict }
-import ./work { Budget, OutOfWork }
-import ./write_up
+import ./work { Budget, Limit, OutOfWork }
 
-// Run-wide choices. With `is_brief`, the moves and the evidence are left out.
-pub data Settings { limit: work.Limit = work.default_limit, is_brief: Bool = false }
+// All that was found about a problem, or about a name or a stray line in a book. A Factorization
+// is always the problem's, and an `answer` is as the book wrote it.
+pub type Report =
+  | judged(Factorization, answer: Text, Judgment)
+  | factored(Factorization)         // It came without an answer.
+  | partly_factored(Factorization)  // It came without an answer, and the work ran out on a piece.
+  | too_large                       // It couldn't be multiplied out.
+  | unreadable(Refusal)
+  | repeated
+  | unmatched(answer: Text)
+  | unanswered(Factorization?)  // none if it couldn't be multiplied out
 
-// `mistake` is why a problem's text was unreadable. `found` is there if the problem was factored,
-// even in part.
-pub data Report {
-  outcome: Outcome,
-  lines: List<Text>,
-  mistake: Unreadable? = none,
-  found: Factorization? = none,
+pub fn Report.outcome(self) -> Outcome {
+  match self {
+    :judged(_, _, judgment) => judgment.outcome()
+    :factored(_) => :factored
+    :partly_factored(_) | :too_large => :undecided
+    :unreadable(_) => :unreadable
+    :repeated => :repeated
+    :unmatched(_) => :unmatched
+    :unanswered(_) => :unanswered
+  }
+}
+
+// The problem's factorization, if it has one, even in part.
+pub fn Report.found(self) -> read Factorization? {
+  match self {
+    :judged(found, _, _) | :factored(found) | :partly_factored(found) => found
+    :unanswered(some(found)) => found
+    :too_large | :unreadable(_) | :repeated | :unmatched(_) | :unanswered(none) => none
+  }
 }
 
 // What was made of a book's answer. It's `too_large` if it couldn't be multiplied out.
@@ -35,42 +55,31 @@ pub fn Judgment.outcome(self) -> Outcome {
   }
 }
 
-pub fn solve(text: Str, settings: Settings) -> Report {
-  claim every work_out returned worked { result == worked }
-  claim result.outcome is not :repeated | :unanswered | :unmatched
-  claim (result.mistake is not none) == (result.outcome is :unreadable)
-
-  work_through(text, settings) catch e {
-    match e {
-      Unreadable(mistake) => refused(:at_column(mistake))
-      OutOfWork(_) => Report {
-        outcome: :undecided,
-        lines: ["Undecided: it's too large to multiply out within the work limit."],
-      }
-    }
-  }
-}
-
 // Why something is unreadable, and where.
 pub type Refusal =
   | at_column(Unreadable)       // in the text that was given as the problem and its answer
   | in_file(Place, Unreadable)  // in one of a book's files
   | whole_line(reason: Text)
 
-pub fn refused(refusal: Refusal) -> Report {
-  Report {
-    outcome: :unreadable,
-    lines: [write_up.refusal_line(refusal)],
-    mistake: if refusal is :at_column(mistake) { mistake } else { none },
+pub fn solve(text: Str, limit: Limit = work.default_limit) -> Report {
+  claim every work_out returned worked { result == worked }
+  claim result.outcome() is not :repeated | :unanswered | :unmatched
+  claim (result is :unreadable(:at_column(_))) == (result.outcome() is :unreadable)
+
+  work_through(text, limit) catch e {
+    match e {
+      Unreadable(mistake) => :unreadable(:at_column(mistake))
+      OutOfWork(_) => :too_large
+    }
   }
 }
 
 // A low limit cuts the search short, but shouldn't stop what was written from being multiplied out.
-fn Settings.reading_budget(self) -> Budget { Budget(max(@limit, work.default_limit)) }
+fn reading_budget(limit: Limit) -> Budget { Budget(max(limit, work.default_limit)) }
 
-fn work_through(text: Str, settings: Settings) -> Report {
+fn work_through(text: Str, limit: Limit) -> Report {
   asked = question.read(text)
-  work_out(asked.problem, asked.answer, settings)
+  work_out(asked.problem, asked.answer, limit)
 }
 
 spec fn are_equal(a: Expression, b: Expression) -> Bool {
@@ -89,10 +98,10 @@ spec fn is_fair_to_prime(outcome: Outcome, found: Factorization) -> Bool {
   }
 }
 
-fn work_out(problem: Expression, given: Answer?, settings: Settings) -> Report {
+fn work_out(problem: Expression, given: Answer?, limit: Limit) -> Report {
   // The verdict is about the two sides as they were read, and an answer always gets one.
   claim if succeeds and given?.statement is some(:equals(answer)) {
-    match result.outcome {
+    match result.outcome() {
       :wrong => not are_equal(problem, answer)
       :right | :unfinished => are_equal(problem, answer)
       :undecided => true
@@ -103,35 +112,37 @@ fn work_out(problem: Expression, given: Answer?, settings: Settings) -> Report {
   // "Prime" is judged by the problem as it was read, multiplied out.
   claim if succeeds and given?.statement is some(:prime(_)) {
     any found: Factorization {
-      expansion.is_expansion(found.original, problem) and is_fair_to_prime(result.outcome, found)
+      expansion.is_expansion(found.original, problem) and is_fair_to_prime(result.outcome(), found)
     }
   }
 
   // The outcome is the verdict that this answer was given against this problem, unchanged.
   claim if succeeds {
     every judge_answer(found, answer, used) returned judged {
-      result.outcome == judged.outcome()
+      result.outcome() == judged.outcome()
         and expansion.is_expansion(found.original, problem)
         and given?.statement is some(:equals(written))
         and written == answer
-        and used == settings
+        and used == limit
     }
   }
 
-  claim if succeeds and given?.statement is some(:equals(_)) and result.outcome is not :undecided {
+  claim if succeeds
+      and given?.statement is some(:equals(_))
+      and result.outcome() is not :undecided {
     judge_answer returned _
   }
 
   claim if succeeds {
     every judge_prime(found, _) returned judged {
-      result.outcome == judged.outcome() and expansion.is_expansion(found.original, problem)
+      result.outcome() == judged.outcome() and expansion.is_expansion(found.original, problem)
     }
   }
 
   claim if succeeds and given?.statement is some(:prime(_)) { judge_prime returned _ }
 
   // A problem with no answer counts as factored only with a proof for every piece.
-  claim if succeeds and result.outcome is :factored {
+  claim if succeeds and result.outcome() is :factored {
     any found: Factorization {
       expansion.is_expansion(found.original, problem) and every factor in found.factors {
         factoring.is_plain(factor.base) or factoring.has_proof(found.steps, factor.base)
@@ -141,32 +152,21 @@ fn work_out(problem: Expression, given: Answer?, settings: Settings) -> Report {
 
   // The factorization that's passed on is that of the problem, and never that of its answer.
   claim if succeeds {
-    result.found is some(found) and expansion.is_expansion(found.original, problem)
+    result.found() is some(found) and expansion.is_expansion(found.original, problem)
   }
 
-  var reading = settings.reading_budget(), search = Budget(settings.limit)
+  var reading = reading_budget(limit), search = Budget(limit)
   found = factoring.factor(expansion.expand(problem, edit reading), edit search)
-  lines = write_up.factorization_lines(found, settings)
-  answer = given else return Report {
-    outcome: if found.undecided().is_empty() { :factored } else { :undecided },
-    lines,
-    found,
+  answer = given else {
+    return if found.undecided().is_empty() { :factored(found) } else { :partly_factored(found) }
   }
 
   judgment: Judgment = match answer.statement {
-    :equals(expression) => judge_answer(found, expression, settings) catch OutOfWork {} {
-      :too_large
-    }
+    :equals(expression) => judge_answer(found, expression, limit) catch OutOfWork {} { :too_large }
     :prime(column) => judge_prime(found, column)
   }
 
-  heading: List<Text> = [write_up.book_line(answer.text), write_up.verdict_line(judgment.outcome())]
-  reasons = write_up.judgment_lines(found, judgment, settings)
-  Report {
-    outcome: judgment.outcome(),
-    lines: lines + heading + reasons.map(line => "  {line}"),
-    found,
-  }
+  :judged(found, answer.text, judgment)
 }
 
 spec fn outcome_of(judged: Verdict) -> Outcome {
@@ -178,7 +178,7 @@ spec fn outcome_of(judged: Verdict) -> Outcome {
   }
 }
 
-fn judge_answer(found: Factorization, answer: Expression, settings: Settings) -> Judgment {
+fn judge_answer(found: Factorization, answer: Expression, limit: Limit) -> Judgment {
   // An answer is called wrong exactly when, as it's written, it differs from the problem.
   claim if succeeds {
     (result.outcome() is :wrong) == not expansion.is_expansion(found.original, answer)
@@ -186,13 +186,13 @@ fn judge_answer(found: Factorization, answer: Expression, settings: Settings) ->
 
   claim if succeeds {
     any judged: Verdict {
-      verdict.is_due_as_written(judged, found, answer, settings.limit)
+      verdict.is_due_as_written(judged, found, answer, limit)
         and result.outcome() == outcome_of(judged)
     }
   }
 
-  var reading = settings.reading_budget()
-  :on_expression(verdict.judge_as_written(found, answer, settings.limit, edit reading))
+  var reading = reading_budget(limit)
+  :on_expression(verdict.judge_as_written(found, answer, limit, edit reading))
 }
 
 fn judge_prime(found: Factorization, column: Int) -> Judgment {

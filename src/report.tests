@@ -1,4 +1,5 @@
 import random
+import ./write_up
 
 table Phrase     | text: Str {
   prime          | "prime"
@@ -50,26 +51,25 @@ test "however prime is said, it's right of one piece and wrong of more" (
     :wrong
   }
 
-  expect solve(text, Settings {}).outcome == due
+  expect solve(text).outcome() == due
 
   // Too little work may leave it undecided, but never turns the verdict around.
-  hurried = solve(text, Settings { limit: 1 << (Int(work_bits) % 20) }).outcome
+  hurried = solve(text, limit: 1 << (Int(work_bits) % 20)).outcome()
   expect hurried == due or (hurried is :undecided and due is not :unreadable)
 }
 
 fn brief_lines(text: Str, limit: work.Limit = work.default_limit) -> List<Text> {
-  solve(text, Settings { limit, is_brief: true }).lines
+  write_up.lines_of(solve(text, limit), :brief)
 }
 
 test "prime is judged by the problem multiplied out" {
-  expect solve("(x + 1)^2 - 2x = prime", Settings {}).outcome == :right
-  expect solve("x(x + 1) + x + 1 = prime", Settings {}).outcome == :wrong
-  expect solve("{each("0", "x - x", "x + 7 - x", "x^0")} = prime", Settings {}).outcome
-    == :unreadable
+  expect solve("(x + 1)^2 - 2x = prime").outcome() == :right
+  expect solve("x(x + 1) + x + 1 = prime").outcome() == :wrong
+  expect solve("{each("0", "x - x", "x + 7 - x", "x^0")} = prime").outcome() == :unreadable
 }
 
 test "a letter is prime with either sign, and with no work" {
-  expect solve("{each("x", "-x", "-θ")} = prime", Settings { limit: 0 }).outcome == :right
+  expect solve("{each("x", "-x", "-θ")} = prime", limit: 0).outcome() == :right
 }
 
 test "prime is wrong once there's a split, even with a part left undecided" {
@@ -94,8 +94,8 @@ test "prime stays undecided if only a minus sign was taken out" {
 
 test "any other word is letters, and so is prime in a problem or in part of an answer" {
   word = each("primes", "not prime", "(prime)", "2 prime", "prime + 1", "p rime", "notfactorable")
-  expect solve("{word} = {word}", Settings {}).outcome == :right
-  expect solve("x^2 + 1 = {word}", Settings {}).outcome == :wrong
+  expect solve("{word} = {word}").outcome() == :right
+  expect solve("x^2 + 1 = {word}").outcome() == :wrong
   expect brief_lines("prime") == ["Problem:  eimpr", "Factored: eimpr"]
-  expect solve("x = {each("prime..", ".prime", "prime = x")}", Settings {}).outcome == :unreadable
+  expect solve("x = {each("prime..", ".prime", "prime = x")}").outcome() == :unreadable
 }

@@ -1,14 +1,34 @@
 // Puts a report into words.
+import printf
 import ./difference { Difference }
 import ./evidence { Unsplittable }
 import ./factoring { Factorization, Step }
-import ./outcome { Outcome }
 import ./poly { Poly }
 import ./product
-import ./report { Judgment, Refusal, Settings }
+import ./report { Judgment, Refusal, Report }
 import ./wording
 
-pub fn refusal_line(refusal: Refusal) -> Text {
+// A brief report leaves out the moves and the evidence.
+pub type Detail = full | brief
+
+const too_large_line = "Undecided: it's too large to multiply out within the work limit."
+
+pub fn lines_of(solved: Report, detail: Detail) -> List<Text> {
+  match solved {
+    :judged(found, answer, judgment) => factorization_lines(found, detail)
+      + [book_line(answer), verdict_line(solved)]
+      + judgment_lines(found, judgment, detail).map(line => "  {line}")
+    :factored(found) | :partly_factored(found) => factorization_lines(found, detail)
+    :too_large => [too_large_line]
+    :unreadable(refusal) => [refusal_line(refusal)]
+    :repeated => [verdict_line(solved)]
+    :unmatched(answer) => [book_line(printf.replace_control_chars(answer)), verdict_line(solved)]
+    :unanswered(some(found)) => factorization_lines(found, detail) + [verdict_line(solved)]
+    :unanswered(none) => [too_large_line, verdict_line(solved)]
+  }
+}
+
+fn refusal_line(refusal: Refusal) -> Text {
   (position, reason): (Text, Text) = match refusal {
     :at_column(mistake) => (" at column {mistake.column}", mistake.message)
     :in_file(place, mistake) => (" at {place.text()}, column {mistake.column}", mistake.message)
@@ -18,16 +38,16 @@ pub fn refusal_line(refusal: Refusal) -> Text {
   "Unreadable{position}: {reason}"
 }
 
-pub fn book_line(answer: Str) -> Text { "Book:     {answer}" }
+fn book_line(answer: Str) -> Text { "Book:     {answer}" }
 
-pub fn verdict_line(outcome: Outcome) -> Text { "Verdict:  {outcome.name}" }
+fn verdict_line(solved: Report) -> Text { "Verdict:  {solved.outcome().name}" }
 
-pub fn judgment_lines(found: Factorization, judgment: Judgment, settings: Settings) -> List<Text> {
+fn judgment_lines(found: Factorization, judgment: Judgment, detail: Detail) -> List<Text> {
   match judgment {
-    :on_expression(:right(proofs)) => if settings.is_brief {
-      []
-    } else {
+    :on_expression(:right(proofs)) => if detail is :full {
       further_evidence(found, proofs)
+    } else {
+      []
     }
     :on_expression(:unfinished(splits)) => splits.map(
       split => "{split.original.text()} still splits, into {product.text(split.factors)}."
@@ -68,9 +88,9 @@ fn difference_lines(problem: Poly, multiplied: Poly, values: Difference?) -> Lis
   lines
 }
 
-pub fn factorization_lines(found: Factorization, settings: Settings) -> List<Text> {
+fn factorization_lines(found: Factorization, detail: Detail) -> List<Text> {
   var lines: List<Text> = ["Problem:  {found.original.text()}"]
-  if not settings.is_brief { lines.append(working_lines(found.steps)) }
+  if detail is :full { lines.append(working_lines(found.steps)) }
   lines.push("Factored: {product.text(found.factors)}")
   for piece in found.undecided() {
     lines.push("  Undecided, and may split further: {piece.text()}")
@@ -84,7 +104,7 @@ fn working_lines(steps: [Step]) -> List<Text> {
   for at, step in steps {
     (title, details) = described(step)
     lines.push("{"{at + 1}.".pad_start(4)} {title}")
-    for detail in details { lines.push("       {detail}") }
+    for line in details { lines.push("       {line}") }
   }
 
   lines
