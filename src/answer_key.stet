@@ -4,6 +4,7 @@ import ./file_lines { is_blank_or_comment, looks_like_two_lines }
 import ./key_labels
 import ./printer { Checked }
 import ./report { Report }
+import ./solver
 import ./tally { Tally, counts_once }
 import ./work { Limit }
 
@@ -19,7 +20,7 @@ pub fn check_line(edit tally: Tally<Int>, number: Int, line: [u8], limit: Limit)
     none => identical(tally, old tally)
   }
 
-  claim every report.solve returned solved { result is some(checked) and checked.solved == solved }
+  claim every solver.solve returned solved { result is some(checked) and checked.solved == solved }
 
   // A byte that isn't UTF-8 becomes a character that no polynomial has, so it's refused there.
   text = line.utf8_lossy()
@@ -30,7 +31,7 @@ pub fn check_line(edit tally: Tally<Int>, number: Int, line: [u8], limit: Limit)
   solved: Report = if stray is some(mistake) {
     :unreadable(:at_column(mistake))
   } else {
-    report.solve(exercise.problem, limit)
+    solver.solve(exercise.problem, limit)
   }
 
   tally.add(number, solved.outcome())

@@ -1,4 +1,5 @@
 import ./outcome { Outcome }
+import ./solver
 import ./write_up
 
 fn outcome_of(line: Str) -> Outcome? {
@@ -166,7 +167,7 @@ test "labels are named in order, and leave the problem as it is on the command l
   heading = if names.is_blank() { "Line 1" } else { "Line 1, exercise {names.trim()}" }
 
   // It's indented, so that any column is counted from the line's start.
-  alone = report.solve(" ".repeat(labels.char_count()) + problem.text)
+  alone = solver.solve(" ".repeat(labels.char_count()) + problem.text)
   expect printed(labels + problem.text)
     == "{heading}\n{write_up.lines_of(alone, :full).join("\n")}\n"
 }

@@ -5,6 +5,7 @@ import ./matching { Block, Group }
 import ./notation { Unreadable }
 import ./printer { Checked }
 import ./report { Report }
+import ./solver
 import ./tally { Tally, counts_once }
 import ./work { Limit }
 
@@ -101,7 +102,7 @@ fn check_group(group: Group, coverage: Coverage, limit: Limit) -> Report {
 
 fn solve_pair(exercise: Entry, answer: Entry?, limit: Limit) -> Report {
   // It's worked by the function that works the command line, from just the same text.
-  claim before report.solve(text, used) {
+  claim before solver.solve(text, used) {
     used == limit
       and text
         == if answer is some(given) {
@@ -112,8 +113,8 @@ fn solve_pair(exercise: Entry, answer: Entry?, limit: Limit) -> Report {
   }
 
   // That report is passed on unchanged, unless it has a mistake to place.
-  claim if result.outcome() is not :unreadable { report.solve returned _ }
-  claim every report.solve returned solved {
+  claim if result.outcome() is not :unreadable { solver.solve returned _ }
+  claim every solver.solve returned solved {
     result.outcome() == solved.outcome() and (solved.outcome() is :unreadable or result == solved)
   }
 
@@ -121,8 +122,8 @@ fn solve_pair(exercise: Entry, answer: Entry?, limit: Limit) -> Report {
   problem = exercise.text()
   if notation.first_mistake(problem) is some(mistake) { return refused_entry(exercise, mistake) }
 
-  given = answer else return report.solve(problem, limit)
-  solved = report.solve("{problem} = {given.text()}", limit)
+  given = answer else return solver.solve(problem, limit)
+  solved = solver.solve("{problem} = {given.text()}", limit)
   :unreadable(:at_column(mistake)) = solved else return solved
   column = mistake.column - "{problem} = ".char_count()
   refused_entry(given, Unreadable { ..mistake, column })

@@ -1,4 +1,5 @@
 import ./outcome { Outcome }
+import ./solver
 import ./write_up { lines_of }
 
 fn blocks_in(exercises: Str, answers: Str) -> List<Block> {
@@ -85,7 +86,7 @@ test "a pair is reported as on the command line, however it's laid out" {
   typeset =
     [exercise, answer].map(side => "2. {side.text.replace(" |", "|").replace("|", gap)}{end}")
   found = checked(typeset[0], "1. y;  {typeset[1]}", each(Coverage.all), limit)
-  alone = report.solve("{exercise.on_one_line()} = {answer.on_one_line()}", limit)
+  alone = solver.solve("{exercise.on_one_line()} = {answer.on_one_line()}", limit)
   expect found.outcome() == alone.outcome()
   expect lines_of(found, :full) == lines_of(alone, :full) or alone.outcome() is :unreadable
 }

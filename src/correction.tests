@@ -1,10 +1,11 @@
+import ./solver
 import ./work
 
 const undecided = "undecided, since the work limit ran out before the problem was fully factored"
 
 // No problem here has the letter w.
 fn corrected(problem: Str, limit: work.Limit = work.default_limit) -> Text {
-  text_for(report.solve("{problem} = w", limit)) else "nothing"
+  text_for(solver.solve("{problem} = w", limit)) else "nothing"
 }
 
 test "a problem that splits should read as it's factored" {
@@ -59,8 +60,8 @@ test "an answer that's set as corrected is right, and less work never changes it
   text = corrected(problem)
   (shown, some(answer)) =
     text.trim_prefix("the answer to ").cut_text(" should read ") else panic("it has no correction")
-  expect report.solve("{problem} = {answer}").outcome() == :right
-  expect report.solve("{shown} = {answer}").outcome() == :right
+  expect solver.solve("{problem} = {answer}").outcome() == :right
+  expect solver.solve("{shown} = {answer}").outcome() == :right
 
   hurried = corrected(problem, limit: 1 << (Int(work_bits) % 20))
   expect hurried == text or hurried == undecided

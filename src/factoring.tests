@@ -1,5 +1,5 @@
 import ./helpers { poly_of }
-import ./report
+import ./solver
 import ./write_up
 
 fn factorization_of(text: Str, limit: work.Limit = work.default_limit) -> Factorization {
@@ -204,7 +204,7 @@ test "what's printed reads back as the problem, and is judged right" (sums: List
 
   printed = factored(problem)
   expect poly_of(printed) == poly_of(problem)
-  expect report.solve("{problem} = {printed}").outcome() == :right
+  expect solver.solve("{problem} = {printed}").outcome() == :right
 }
 
 test "each equation in the working is true as it's printed" (sums: List<List<Sample>>) {
@@ -215,7 +215,7 @@ test "each equation in the working is true as it's printed" (sums: List<List<Sam
     problem.add("(1{terms.join("")})")
   }
 
-  for line in write_up.lines_of(report.solve(problem), :full) {
+  for line in write_up.lines_of(solver.solve(problem), :full) {
     (left, some(right)) = line.cut_text(" = ") else continue
 
     // The other lines with an = in them are sentences, or identities in A and B.

@@ -7,7 +7,7 @@ import ./entries { Item, Sections }
 import ./matching
 import ./outcome { Outcome }
 import ./printer { Form, Printer }
-import ./report
+import ./solver
 import ./tally { Tally }
 import ./work { Limit }
 import ./write_up { Detail }
@@ -38,7 +38,7 @@ Options is cli.Cli {
 }
 
 fn solve_one(problem: Str, limit: Limit, detail: Detail) -> u8 {
-  solved = report.solve(problem, limit)
+  solved = solver.solve(problem, limit)
   text = write_up.lines_of(solved, detail).join("\n")
   if solved.outcome() is :unreadable { return complain(text) }
   Console.print(text)
