@@ -3,6 +3,17 @@ import server/scenarios { CommandResult, run_command, write_file }
 
 fn with_tool(scene: fn()) { scenarios.run(main, autostart: false, scene) }
 
+fn run_key(options: Str, key: [u8]) -> CommandResult {
+  write_file("key.txt", key)
+  run_command("{options} --key key.txt")
+}
+
+fn run_book(options: Str, exercises: [u8], answers: [u8]) -> CommandResult {
+  write_file("ex.txt", exercises)
+  write_file("ans.txt", answers)
+  run_command("{options} --exercises ex.txt --answers ans.txt")
+}
+
 test "each move is written out" with scenarios {
   stdout = """
     Problem:  -4x^2 + 6x
@@ -183,8 +194,7 @@ test "every line of a key is accounted for" with scenarios {
 
     """
   with_tool(() => {
-    write_file("key.txt", key)
-    expect run_command("--brief --key key.txt") == CommandResult { exit_code: 2, stdout }
+    expect run_key("--brief", key) == CommandResult { exit_code: 2, stdout }
     expect run_command("--brief --key -", input: key.replace("\n", "\r\n"))
       == CommandResult { exit_code: 2, stdout }
   })
@@ -375,8 +385,7 @@ test "a common number or a repeat isn't prime, but a minus sign is no split" wit
 
     """
   with_tool(() => {
-    write_file("key.txt", key)
-    expect run_command("--brief --key key.txt") == CommandResult { exit_code: 1, stdout }
+    expect run_key("--brief", key) == CommandResult { exit_code: 1, stdout }
   })
 }
 
@@ -456,8 +465,7 @@ test "a label in brackets, or a number with a tab, isn't part of the problem" wi
 
     """
   with_tool(() => {
-    write_file("key.txt", key)
-    expect run_command("--brief --key key.txt") == CommandResult { exit_code: 1, stdout }
+    expect run_key("--brief", key) == CommandResult { exit_code: 1, stdout }
   })
 }
 
@@ -490,10 +498,7 @@ test "a product isn't taken for a label, and nor is anything in an answer" with 
       3 right
 
     """
-  with_tool(() => {
-    write_file("key.txt", key)
-    expect run_command("--brief --key key.txt") == CommandResult { stdout }
-  })
+  with_tool(() => { expect run_key("--brief", key) == CommandResult { stdout } })
 }
 
 test "a problem on the command line has no label" with scenarios {
@@ -507,12 +512,6 @@ test "a problem on the command line has no label" with scenarios {
   with_tool(() => {
     expect run_command("--brief '(2) (x + 1) = 2(x + 1)'") == CommandResult { stdout }
   })
-}
-
-fn run_book(options: Str, exercises: [u8], answers: [u8]) -> CommandResult {
-  write_file("ex.txt", exercises)
-  write_file("ans.txt", answers)
-  run_command("{options} --exercises ex.txt --answers ans.txt")
 }
 
 test "a book needs both its files, and goes with nothing else" with scenarios {
@@ -1032,8 +1031,7 @@ test "a key's faulty answers are listed with what they should read" with scenari
 
     """
   with_tool(() => {
-    write_file("key.txt", key)
-    expect run_command("--corrections --key key.txt") == CommandResult { exit_code: 1, stdout }
+    expect run_key("--corrections", key) == CommandResult { exit_code: 1, stdout }
   })
 }
 
@@ -1058,9 +1056,7 @@ test "a correction may be prime, or a number" with scenarios {
 
     """
   with_tool(() => {
-    write_file("key.txt", key)
-    expect run_command("--brief --corrections --key key.txt")
-      == CommandResult { exit_code: 1, stdout }
+    expect run_key("--brief --corrections", key) == CommandResult { exit_code: 1, stdout }
   })
 }
 
@@ -1076,8 +1072,7 @@ test "with nothing to correct, only the summary is printed" with scenarios {
 
     """
   with_tool(() => {
-    write_file("key.txt", key)
-    expect run_command("--corrections --key key.txt") == CommandResult { stdout }
+    expect run_key("--corrections", key) == CommandResult { stdout }
   })
 }
 
@@ -1204,13 +1199,11 @@ test "a key's list has just its faulty blocks, with the same summary and exit co
   others: List<Pair>,
 ) with scenarios {
   pairs = [first] + others
-  key = pairs.map(
-    pair => "1. {pair.problem}{if pair.answer == "" { "" } else { " = " }}{pair.answer}"
-  )
+  key = pairs
+    .map(pair => "1. {pair.problem}{if pair.answer == "" { "" } else { " = " }}{pair.answer}")
+    .join("\n")
   with_tool(() => {
-    write_file("key.txt", key.join("\n"))
-    expect run_command("--corrections --key key.txt")
-      == as_listed(run_command("--key key.txt"), pairs)
+    expect run_key("--corrections", key) == as_listed(run_key("", key), pairs)
   })
 }
 
@@ -1370,20 +1363,21 @@ table Addition | text: Str {
 }
 
 // No problem here has the letter w.
+fn run_with_wrong_answer(options: Str, lines: [Text], is_book: Bool) -> CommandResult {
+  if is_book { return run_book(options, lines.join("\n"), "1. w") }
+  run_key(options, "{lines.join(" ")} = w")
+}
+
 test "each correction can be checked from its own line, however the problem was read" (
   additions: List<Addition>,
   is_book: Bool,
 ) with scenarios {
   lines = ["1. x^2 - 9"] + additions.first_items(5).map(addition => "{addition.text}")
   with_tool(() => {
-    write_file("key.txt", "{lines.join(" ")} = w")
-    write_file("ex.txt", lines.join("\n"))
-    write_file("ans.txt", "1. w")
-    files = if is_book { "--exercises ex.txt --answers ans.txt" } else { "--key key.txt" }
-    block = run_command(files).stdout.lines().map(line => "{line}")
+    block = run_with_wrong_answer("", lines, is_book).stdout.lines().map(line => "{line}")
     shown = block.filter_map(line => line.strip_prefix("Problem:  "))[0]
 
-    listed = run_command("--corrections {files}").stdout
+    listed = run_with_wrong_answer("--corrections", lines, is_book).stdout
     (start, some(answer)) =
       listed.lines()[0].cut_text(" should read ") else panic("it isn't listed")
     expect start == "{block[0]}: the answer to {shown}"
@@ -1451,8 +1445,7 @@ test "a label keeps its closing bracket, unless that closes nothing" with scenar
 
     """
   with_tool(() => {
-    write_file("key.txt", key)
-    expect run_command("--corrections --key key.txt") == CommandResult { exit_code: 1, stdout }
+    expect run_key("--corrections", key) == CommandResult { exit_code: 1, stdout }
   })
 }
 
@@ -1471,8 +1464,6 @@ test "only a line that gives an answer shows its problem" with scenarios {
 
     """
   with_tool(() => {
-    write_file("key.txt", key)
-    expect run_command("--corrections --work 0 --key key.txt")
-      == CommandResult { exit_code: 1, stdout }
+    expect run_key("--corrections --work 0", key) == CommandResult { exit_code: 1, stdout }
   })
 }
