@@ -1,159 +1,17 @@
-// These tests run the real main on a simulated machine.
+// Runs the real main on a simulated machine, for the tests in command/.
 import server/scenarios { CommandResult, run_command, write_file }
 
-fn with_tool(scene: fn()) { scenarios.run(main, autostart: false, scene) }
+pub fn with_tool(scene: fn()) { scenarios.run(main, autostart: false, scene) }
 
-fn run_key(options: Str, key: [u8]) -> CommandResult {
+pub fn run_key(options: Str, key: [u8]) -> CommandResult {
   write_file("key.txt", key)
   run_command("{options} --key key.txt")
 }
 
-fn run_book(options: Str, exercises: [u8], answers: [u8]) -> CommandResult {
+pub fn run_book(options: Str, exercises: [u8], answers: [u8]) -> CommandResult {
   write_file("ex.txt", exercises)
   write_file("ans.txt", answers)
   run_command("{options} --exercises ex.txt --answers ans.txt")
-}
-
-test "each move is written out" with scenarios {
-  stdout = """
-    Problem:  -4x^2 + 6x
-      1. Take out the common factor -2x
-           -4x^2 + 6x = -2x(2x - 3)
-      2. 2x - 3 is unsplittable
-           It has degree 1, and no common factor.
-    Factored: -2x(2x - 3)
-
-    """
-  with_tool(() => {
-    expect run_command("'-4x^2 + 6x'") == CommandResult { stdout }
-  })
-}
-
-test "a piece is marked undecided when the work runs out" with scenarios {
-  stdout = """
-    Problem:  x^2 - 1
-      1. x^2 - 1 is undecided
-           The work limit ran out before a split or a proof was found.
-    Factored: x^2 - 1
-      Undecided, and may split further: x^2 - 1
-
-    """
-  with_tool(() => {
-    expect run_command("--work 0 x^2-1") == CommandResult { exit_code: 3, stdout }
-  })
-}
-
-test "a problem that's too large to multiply out is undecided" with scenarios {
-  stdout = "Undecided: it's too large to multiply out within the work limit.\n"
-  with_tool(() => {
-    expect run_command("x^99999999999") == CommandResult { exit_code: 3, stdout }
-  })
-}
-
-test "a problem that can't be read is refused" with scenarios {
-  stderr = "factorit: Unreadable at column 5: expected ')'\n"
-  with_tool(() => {
-    expect run_command("'(x+1'") == CommandResult { exit_code: 2, stderr }
-    expect run_command("'x = '").exit_code == 2
-    expect run_command("'x = x = x'").exit_code == 2
-    expect run_command("").exit_code == 2
-    expect run_command("--work -1 x").exit_code == 2
-  })
-}
-
-test "a right answer" with scenarios {
-  stdout = """
-    Problem:  x^2 - 4
-    Factored: (x - 2)(x + 2)
-    Book:     -(2 + x)(2 - x)
-    Verdict:  right
-
-    """
-  with_tool(() => {
-    expect run_command("--brief 'x^2 - 4 = -(2 + x)(2 - x)'") == CommandResult { stdout }
-  })
-}
-
-test "an unfinished answer" with scenarios {
-  stdout = """
-    Problem:  2x^4 - 2
-    Factored: 2(x - 1)(x + 1)(x^2 + 1)
-    Book:     (2x² + 2)(x² − 1)
-    Verdict:  unfinished
-      x^2 - 1 still splits, into (x - 1)(x + 1).
-      2x^2 + 2 still splits, into 2(x^2 + 1).
-
-    """
-  with_tool(() => {
-    expect run_command("--brief '2x⁴ − 2 = (2x² + 2)(x² − 1)'")
-      == CommandResult { exit_code: 1, stdout }
-  })
-}
-
-test "a wrong answer" with scenarios {
-  stdout = """
-    Problem:  x^2 - x - 6
-    Factored: (x - 3)(x + 2)
-    Book:     (x - 2)(x + 3)
-    Verdict:  wrong
-      It multiplies out to x^2 + x - 6, which is off by 2x.
-      At x = 1 it is -4, but the problem is -6.
-
-    """
-  with_tool(() => {
-    expect run_command("--brief 'x^2 - x - 6 = (x - 2)(x + 3)'")
-      == CommandResult { exit_code: 1, stdout }
-  })
-}
-
-test "a wrong answer that agrees at 1 is shown at other numbers" with scenarios {
-  stdout = """
-    Problem:  x^2 - y^2
-    Factored: (x - y)(x + y)
-    Book:     (x - y)^2
-    Verdict:  wrong
-      It multiplies out to x^2 - 2xy + y^2, which is off by -2xy + 2y^2.
-      At x = 3, y = 1 it is 4, but the problem is 8.
-
-    """
-  with_tool(() => {
-    expect run_command("--brief 'x^2 - y^2 = (x - y)^2'") == CommandResult { exit_code: 1, stdout }
-  })
-}
-
-test "a book's answer is proved right even where the search for it ran out" with scenarios {
-  stdout = """
-    Problem:  x^4 + x^3 + 3x^2 + x + 2
-      1. x^4 + x^3 + 3x^2 + x + 2 is undecided
-           The work limit ran out before a split or a proof was found.
-    Factored: x^4 + x^3 + 3x^2 + x + 2
-      Undecided, and may split further: x^4 + x^3 + 3x^2 + x + 2
-    Book:     (x^2 + 1)(x^2 + x + 2)
-    Verdict:  right
-        1. x^2 + 1 is unsplittable
-             Its discriminant b^2 - 4ac is -4, which is negative.
-        2. x^2 + x + 2 is unsplittable
-             Its discriminant b^2 - 4ac is -7, which is negative.
-
-    """
-  with_tool(() => {
-    arguments = "--work 5000 'x^4 + x^3 + 3x^2 + x + 2 = (x^2 + 1)(x^2 + x + 2)'"
-    expect run_command(arguments) == CommandResult { stdout }
-  })
-}
-
-test "an answer that can't be judged within the limit is undecided" with scenarios {
-  with_tool(() => {
-    stubborn = run_command("--work 1000 'x^4 + 1 = x^4 + 1'")
-    expect stubborn.exit_code == 3
-    expect stubborn.stdout.ends_with(
-      "undecided\n  It multiplies back, but the work limit ran out on x^4 + 1.\n"
-    )
-
-    huge = run_command("'x = x^99999999999'")
-    expect huge.exit_code == 3
-    expect huge.stdout.ends_with("undecided\n  It's too large to compare within the work limit.\n")
-  })
 }
 
 test "every line of a key is accounted for" with scenarios {
@@ -297,121 +155,6 @@ test "a key that's pasted from a page may have no-break spaces" with scenarios {
   })
 }
 
-test "a wrong answer is wrong even if its values are too large to work out" with scenarios {
-  with_tool(() => {
-    run = run_command("--brief --work 0 'x^10000000 - x = x^10000000 - 1'")
-    expect run.exit_code == 1
-    expect run.stdout.ends_with(
-      "Verdict:  wrong\n  It multiplies out to x^10000000 - 1, which is off by x - 1.\n"
-    )
-  })
-}
-
-test "prime is right for a problem that's proved unsplittable" with scenarios {
-  stdout = """
-    Problem:  x^2 + 1
-      1. x^2 + 1 is unsplittable
-           Its discriminant b^2 - 4ac is -4, which is negative.
-    Factored: x^2 + 1
-    Book:     prime
-    Verdict:  right
-
-    """
-  with_tool(() => {
-    expect run_command("'x^2 + 1 = prime'") == CommandResult { stdout }
-  })
-}
-
-test "prime is wrong for a problem that splits" with scenarios {
-  stdout = """
-    Problem:  x^4 + 4
-    Factored: (x^2 - 2x + 2)(x^2 + 2x + 2)
-    Book:     Not factorable.
-    Verdict:  wrong
-      It splits, into (x^2 - 2x + 2)(x^2 + 2x + 2).
-
-    """
-  with_tool(() => {
-    expect run_command("--brief 'x^4 + 4 = Not factorable.'")
-      == CommandResult { exit_code: 1, stdout }
-  })
-}
-
-test "a common number or a repeat isn't prime, but a minus sign is no split" with scenarios {
-  key = """
-    1. 2x + 2 = PRIME
-    2. x^2 + 2x + 1 = irreducible
-    3. -x^2 - 9 = cannot be factored
-    4. 6x^2 = prime
-    5. x = does not factor
-    """
-  stdout = """
-    Line 1, exercise 1
-    Problem:  2x + 2
-    Factored: 2(x + 1)
-    Book:     PRIME
-    Verdict:  wrong
-      It splits, into 2(x + 1).
-
-    Line 2, exercise 2
-    Problem:  x^2 + 2x + 1
-    Factored: (x + 1)^2
-    Book:     irreducible
-    Verdict:  wrong
-      It splits, into (x + 1)^2.
-
-    Line 3, exercise 3
-    Problem:  -x^2 - 9
-    Factored: -(x^2 + 9)
-    Book:     cannot be factored
-    Verdict:  right
-
-    Line 4, exercise 4
-    Problem:  6x^2
-    Factored: 6x^2
-    Book:     prime
-    Verdict:  wrong
-      It splits, into 6x^2.
-
-    Line 5, exercise 5
-    Problem:  x
-    Factored: x
-    Book:     does not factor
-    Verdict:  right
-
-    Summary of 5 problems
-      3 wrong: lines 1, 2, 4
-      2 right
-
-    """
-  with_tool(() => {
-    expect run_key("--brief", key) == CommandResult { exit_code: 1, stdout }
-  })
-}
-
-test "prime is undecided when the work runs out" with scenarios {
-  stdout = """
-    Problem:  x^4 + 1
-    Factored: x^4 + 1
-      Undecided, and may split further: x^4 + 1
-    Book:     prime
-    Verdict:  undecided
-      The work limit ran out on x^4 + 1.
-
-    """
-  with_tool(() => {
-    expect run_command("--brief --work 10 'x^4 + 1 = prime'")
-      == CommandResult { exit_code: 3, stdout }
-  })
-}
-
-test "a number isn't tested for being prime" with scenarios {
-  stderr = "factorit: Unreadable at column 5: numbers aren't tested for being prime\n"
-  with_tool(() => {
-    expect run_command("'7 = prime'") == CommandResult { exit_code: 2, stderr }
-  })
-}
-
 test "a label in brackets, or a number with a tab, isn't part of the problem" with scenarios {
   key = """
     (a) x^2 - 1 = (x - 1)(x + 1)
@@ -511,29 +254,6 @@ test "a problem on the command line has no label" with scenarios {
     """
   with_tool(() => {
     expect run_command("--brief '(2) (x + 1) = 2(x + 1)'") == CommandResult { stdout }
-  })
-}
-
-test "a book needs both its files, and goes with nothing else" with scenarios {
-  both = "--exercises ex.txt --answers ans.txt"
-  with_tool(() => {
-    expect run_book("--odd", "1. x", "1. x").exit_code == 0
-    mistaken: List<Text> = [
-      "--exercises ex.txt",
-      "--answers ans.txt",
-      "--answers ans.txt x",
-      "--odd",
-      "--odd x",
-      "--odd --key ex.txt",
-      "--key ex.txt --answers ans.txt",
-      "{both} x",
-      "{both} --key ex.txt",
-      "{both} --key ex.txt x",
-    ]
-    for options in mistaken {
-      refused = run_command(options)
-      expect refused.exit_code == 2 and refused.stdout == "" and refused.stderr.contains("--help")
-    }
   })
 }
 
@@ -1138,14 +858,6 @@ test "what's unreadable, repeated or unmatched gets no correction" with scenario
   })
 }
 
-test "a problem on the command line has no list of corrections" with scenarios {
-  with_tool(() => {
-    refused = run_command("--corrections {each("", "--key -", "--odd")} 'x^2 - 1 = (x - 1)^2'")
-    expect refused.exit_code == 2 and refused.stdout == ""
-    expect refused.stderr.contains("--corrections is for a key or a book")
-  })
-}
-
 test "an answer stays on the list when its correction is undecided" with scenarios {
   stdout = """
     #1: undecided, since the work limit ran out before the problem was fully factored
@@ -1382,42 +1094,6 @@ test "each correction can be checked from its own line, however the problem was 
       listed.lines()[0].cut_text(" should read ") else panic("it isn't listed")
     expect start == "{block[0]}: the answer to {shown}"
     expect run_command("'{shown} = {answer}'").stdout.contains("Verdict:  right\n")
-  })
-}
-
-test "a second key isn't checked in place of the first" with scenarios {
-  stderr = "factorit: --key was given twice (see --help)\n"
-  with_tool(() => {
-    write_file("ch1.txt", "1. x^2 - 1 = (x - 1)^2\n")
-    write_file("ch2.txt", "1. x^2 - 1 = (x - 1)(x + 1)\n")
-    expect run_command("--key ch1.txt --key ch2.txt") == CommandResult { exit_code: 2, stderr }
-  })
-}
-
-test "no option takes a value twice, even the same one" with scenarios {
-  (name, value, others) = each(
-    ("--key", "ex.txt", ""),
-    ("--key", "-", ""),
-    ("--exercises", "ex.txt", "--answers ans.txt"),
-    ("--answers", "ans.txt", "--exercises ex.txt"),
-    ("--work", "1000000000", "x"),
-  )
-  stderr = "factorit: {name} was given twice (see --help)\n"
-  with_tool(() => {
-    write_file("ex.txt", "1. x^2 - 1\n")
-    write_file("ans.txt", "1. (x - 1)(x + 1)\n")
-    expect run_command("{name} {value} {others}", input: "x").exit_code == 0
-    for again in ["{name} {value}", "{name}={value}"] {
-      expect run_command("{name} {value} {others} {again}", input: "x")
-        == CommandResult { exit_code: 2, stderr }
-    }
-  })
-}
-
-test "an option that takes no value may be repeated" with scenarios {
-  flag = each("--brief", "--odd", "--corrections")
-  with_tool(() => {
-    expect run_book("{flag} {flag}", "1. x 2. y", "1. y") == run_book(flag, "1. x 2. y", "1. y")
   })
 }
 
