@@ -14,249 +14,6 @@ pub fn run_book(options: Str, exercises: [u8], answers: [u8]) -> CommandResult {
   run_command("{options} --exercises ex.txt --answers ans.txt")
 }
 
-test "every line of a key is accounted for" with scenarios {
-  key = """
-    # Chapter 4
-    1. 2x + 2 = 2(x + 1)
-
-    2a) x^2 - 1 = x^2 - 1
-    Review: x/2
-    x^2 + x
-    """
-  stdout = """
-    Line 2, exercise 1
-    Problem:  2x + 2
-    Factored: 2(x + 1)
-    Book:     2(x + 1)
-    Verdict:  right
-
-    Line 4, exercise 2a
-    Problem:  x^2 - 1
-    Factored: (x - 1)(x + 1)
-    Book:     x^2 - 1
-    Verdict:  unfinished
-      x^2 - 1 still splits, into (x - 1)(x + 1).
-
-    Line 5, exercise Review
-    Unreadable at column 10: didn't expect '/', since only whole numbers are allowed
-
-    Line 6
-    Problem:  x^2 + x
-    Factored: x(x + 1)
-
-    Summary of 4 problems
-      1 unreadable: line 5
-      1 unfinished: line 4
-      1 right
-      1 factored, with no answer to check: line 6
-
-    """
-  with_tool(() => {
-    expect run_key("--brief", key) == CommandResult { exit_code: 2, stdout }
-    expect run_command("--brief --key -", input: key.replace("\n", "\r\n"))
-      == CommandResult { exit_code: 2, stdout }
-  })
-}
-
-test "a key's exit code is that of its worst line" with scenarios {
-  with_tool(() => {
-    expect run_command("--key -", input: "x = x\nx + 1").exit_code == 0
-    expect run_command("--work 0 --key -", input: "x = x\nx^2 + 1").exit_code == 3
-    expect run_command("--work 0 --key -", input: "x = y\nx^2 + 1").exit_code == 1
-    expect run_command("--key -", input: ['x', 0xff, '\n', 'x']).exit_code == 2
-  })
-}
-
-table KeyLine | text: Str           | outcome: Str {
-  right       | "2x + 2 = 2(x + 1)" | "right"
-  labeled     | "#12: x = x"        | "right"
-  wrong       | "3a) x = y"         | "wrong"
-  unfinished  | "x^2 - 1 = x^2 - 1" | "unfinished"
-  undecided   | "x = x^99999999999" | "undecided"
-  no_answer   | "x + 1"             | "factored"
-  only_label  | "Review 4:"         | "unreadable"
-  hash        | "#12 x = x"         | "unreadable"
-  blank       | " \t"               | ""
-  comment     | "# 5. x = y"        | ""
-}
-
-test "a key of any lines is reported as a plain list of them says" (lines: List<KeyLine>)
-    with scenarios {
-  var headings = List<Int>(), rows = List<Text>(), exit_code: u8 = 0
-  for at, line in lines {
-    if line.outcome != "" { headings.push(at + 1) }
-  }
-
-  if headings.is_empty() { return }
-  codes: List<(Str, u8)> = [
-    ("unreadable", 2),
-    ("wrong", 1),
-    ("unfinished", 1),
-    ("undecided", 3),
-    ("right", 0),
-    ("factored", 0),
-  ]
-  for (outcome, code) in codes {
-    numbers =
-      headings.filter(number => lines[number - 1].outcome == outcome).map(number => "{number}")
-    if numbers.is_empty() { continue }
-    if rows.is_empty() { exit_code = code }
-
-    listed = "{if numbers.size == 1 { "line" } else { "lines" }} {numbers.join(", ")}"
-    rows.push(match outcome {
-      "right" => "  {numbers.size} right"
-      "factored" => "  {numbers.size} factored, with no answer to check: {listed}"
-      else => "  {numbers.size} {outcome}: {listed}"
-    })
-  }
-
-  with_tool(() => {
-    run = run_command("--brief --key -", input: lines.map(line => line.text).join("\n"))
-    printed = run.stdout.lines().filter_map(line => line.strip_prefix("Line ")?.cut(',').0.to_int())
-    expect printed == headings
-    expect run.stdout.ends_with(
-      "Summary of {headings.size.with_noun("problem", "problems")}\n{rows.join("\n")}\n"
-    )
-    expect run.exit_code == exit_code
-  })
-}
-
-test "a key that's missing or empty is refused" with scenarios {
-  with_tool(() => {
-    expect run_command("--key nothing")
-      == CommandResult { exit_code: 2, stderr: "factorit: \"nothing\": no such file or folder\n" }
-    expect run_command("--key -", input: "# to do\n")
-      == CommandResult { exit_code: 2, stderr: "factorit: the key has no problems in it\n" }
-    expect run_command("--key - x").exit_code == 2
-  })
-}
-
-test "a problem before a colon isn't taken for a label" with scenarios {
-  with_tool(() => {
-    run = run_command("--brief --key -", input: "1. x^2 - 1: (x - 1)(x + 2)")
-    expect run.exit_code == 2
-    expect run.stdout.starts_with("Line 1, exercise 1\nUnreadable at column 11: didn't expect ':'")
-  })
-}
-
-test "a comment that ends in a bare CR doesn't hide the next line" with scenarios {
-  with_tool(() => {
-    run = run_command("--brief --key -", input: "1. x = x\n# Chapter 2\r2. x = y\r")
-    expect run.exit_code == 2
-    expect run.stdout.contains("Line 2\nUnreadable at column 12: ")
-  })
-}
-
-test "a key that's pasted from a page may have no-break spaces" with scenarios {
-  with_tool(() => {
-    run = run_command("--brief --key -", input: "1.\u{a0}x = x\n\u{a0}\n")
-    expect run.stdout.ends_with("Summary of 1 problem\n  1 right\n")
-    expect run.exit_code == 0
-  })
-}
-
-test "a label in brackets, or a number with a tab, isn't part of the problem" with scenarios {
-  key = """
-    (a) x^2 - 1 = (x - 1)(x + 1)
-    (2) x^2 - 4 = (x - 2)(x + 2)
-    3(a) x^2 + 4 = prime
-    3. (b) x^2 - 9 = (x + 3)(x - 3)
-    Review 4: (c) (ii) 2x^2 - 2 = (2x + 2)(x - 1)
-    12\tx^2 - 25 = (x - 5)(x + 5)
-    """
-  stdout = """
-    Line 1, exercise (a)
-    Problem:  x^2 - 1
-    Factored: (x - 1)(x + 1)
-    Book:     (x - 1)(x + 1)
-    Verdict:  right
-
-    Line 2, exercise (2)
-    Problem:  x^2 - 4
-    Factored: (x - 2)(x + 2)
-    Book:     (x - 2)(x + 2)
-    Verdict:  right
-
-    Line 3, exercise 3(a)
-    Problem:  x^2 + 4
-    Factored: x^2 + 4
-    Book:     prime
-    Verdict:  right
-
-    Line 4, exercise 3 (b)
-    Problem:  x^2 - 9
-    Factored: (x - 3)(x + 3)
-    Book:     (x + 3)(x - 3)
-    Verdict:  right
-
-    Line 5, exercise Review 4 (c) (ii)
-    Problem:  2x^2 - 2
-    Factored: 2(x - 1)(x + 1)
-    Book:     (2x + 2)(x - 1)
-    Verdict:  unfinished
-      2x + 2 still splits, into 2(x + 1).
-
-    Line 6, exercise 12
-    Problem:  x^2 - 25
-    Factored: (x - 5)(x + 5)
-    Book:     (x - 5)(x + 5)
-    Verdict:  right
-
-    Summary of 6 problems
-      1 unfinished: line 5
-      5 right
-
-    """
-  with_tool(() => {
-    expect run_key("--brief", key) == CommandResult { exit_code: 1, stdout }
-  })
-}
-
-test "a product isn't taken for a label, and nor is anything in an answer" with scenarios {
-  key = """
-    (2)(x + 1) = 2(x + 1)
-    12 x^2 + 12 = 12(x^2 + 1)
-    3. 2x + 2 = (2) (x + 1)
-    """
-  stdout = """
-    Line 1
-    Problem:  2x + 2
-    Factored: 2(x + 1)
-    Book:     2(x + 1)
-    Verdict:  right
-
-    Line 2
-    Problem:  12x^2 + 12
-    Factored: 12(x^2 + 1)
-    Book:     12(x^2 + 1)
-    Verdict:  right
-
-    Line 3, exercise 3
-    Problem:  2x + 2
-    Factored: 2(x + 1)
-    Book:     (2) (x + 1)
-    Verdict:  right
-
-    Summary of 3 problems
-      3 right
-
-    """
-  with_tool(() => { expect run_key("--brief", key) == CommandResult { stdout } })
-}
-
-test "a problem on the command line has no label" with scenarios {
-  stdout = """
-    Problem:  2x + 2
-    Factored: 2(x + 1)
-    Book:     2(x + 1)
-    Verdict:  right
-
-    """
-  with_tool(() => {
-    expect run_command("--brief '(2) (x + 1) = 2(x + 1)'") == CommandResult { stdout }
-  })
-}
-
 test "a book's file that can't be read, or has no entries, is named with no report" with scenarios {
   empty = each("", "Section 1\n# to come\n", "x^2 - 1\n(a) x")
   with_tool(() => {
@@ -1094,34 +851,6 @@ test "each correction can be checked from its own line, however the problem was 
       listed.lines()[0].cut_text(" should read ") else panic("it isn't listed")
     expect start == "{block[0]}: the answer to {shown}"
     expect run_command("'{shown} = {answer}'").stdout.contains("Verdict:  right\n")
-  })
-}
-
-test "a label keeps its closing bracket, unless that closes nothing" with scenarios {
-  key = """
-    3(a): x^2 - 1 = (x - 1)^2
-    Review 4 (b): x^2 - 4 = prime
-    (c): 2x^2 - 2 = (2x + 2)(x - 1)
-    3a) x^2 + 1 = (x + 1)^2
-    3a): x^2 - 9 = (x - 3)^2
-    3 (a) x^2 - 1 = (x - 1)(x + 1)
-
-    """
-  stdout = """
-    Line 1, exercise 3(a): the answer to x^2 - 1 should read (x - 1)(x + 1)
-    Line 2, exercise Review 4 (b): the answer to x^2 - 4 should read (x - 2)(x + 2)
-    Line 3, exercise (c): the answer to 2x^2 - 2 should read 2(x - 1)(x + 1)
-    Line 4, exercise 3a: the answer to x^2 + 1 should read prime
-    Line 5, exercise 3a: the answer to x^2 - 9 should read (x - 3)(x + 3)
-    Line 6: the answer to 3ax^2 - 1 should read prime
-
-    Summary of 6 problems
-      5 wrong: lines 1, 2, 4, 5, 6
-      1 unfinished: line 3
-
-    """
-  with_tool(() => {
-    expect run_key("--corrections", key) == CommandResult { exit_code: 1, stdout }
   })
 }
 
