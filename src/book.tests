@@ -1,13 +1,7 @@
+import ./helpers { blocks_in }
 import ./outcome { Outcome }
 import ./solver
 import ./write_up { lines_of }
-
-fn blocks_in(exercises: Str, answers: Str) -> List<Block> {
-  var sections = entries.Sections()
-  asked = entries.read_items("ex", exercises.lines().map(line => "{line}"), edit sections)
-  answered = entries.read_items("ans", answers.lines().map(line => "{line}"), edit sections)
-  matching.blocks_of(asked, answered)
-}
 
 // The report on the first name.
 fn checked(

@@ -1,7 +1,4 @@
-fn items_of(text: Str) -> List<Item> {
-  var sections = Sections()
-  read_items("file", text.lines().map(line => "{line}"), edit sections)
-}
+import ./helpers { items_of }
 
 fn outline(text: Str) -> List<Text> {
   items_of(text).map(item => match item {

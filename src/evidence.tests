@@ -1,4 +1,4 @@
-import ./helpers { poly_of }
+import ./helpers { coefficients_of, poly_of }
 import ./recombination
 
 fn is_believed(text: Str, reason: Reason) -> Bool {
@@ -76,7 +76,7 @@ test "two primes may rule out what neither does alone" {
 // split.
 fn by_recombination(text: Str, prime: Int, target: Int, stated_bound: Int? = none) -> Reason {
   var budget = Budget()
-  f = dense.of(poly_of(text), edit budget)
+  f = coefficients_of(text)
   start = remainders.find(f, prime, edit budget) else panic("choose another prime")
   lifts = lifting.lift(f, start, numbers.whole(target), edit budget)
   bound = if stated_bound is some(n) {
@@ -140,7 +140,7 @@ test "a repeated factor modulo the prime proves nothing" {
   start = Remainders { prime: 3, factors: [[2, 1], [2, 1]] }
   lift = lift_of(6561, [[-1 - 2187, 1], [-4 + 2187, 1]])
   var budget = Budget()
-  expect lift.is_true_of(dense.of(poly_of("(x - 1)(x - 4)"), edit budget), start, edit budget)
+  expect lift.is_true_of(coefficients_of("(x - 1)(x - 4)"), start, edit budget)
   expect not is_believed("(x - 1)(x - 4)", :no_recombination(start, [lift], numbers.whole(28)))
 }
 
@@ -164,7 +164,7 @@ fn planted(coefficients: [i8], leading: Int) -> Text {
 test "no prime vouches for a product" (first: List<i8>, second: List<i8>) {
   text = planted(first, each(1, 6)) + planted(second, 1)
   var budget = Budget(), all = List<Remainders>()
-  f = dense.of(poly_of(text), edit budget)
+  f = coefficients_of(text)
   for prime in [2, 3, 5, 7, 13] {
     all.push(remainders.find(f, prime, edit budget) else continue)
     expect not is_believed(text, :degrees(all))

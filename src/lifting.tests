@@ -1,9 +1,8 @@
-import ./dense
-import ./helpers { poly_of }
+import ./helpers { coefficients_of }
 
 fn lifted(text: Str, prime: Int, target: Int) -> (List<Integer>, Remainders, List<Lift>) {
   var budget = Budget()
-  f = dense.of(poly_of(text), edit budget)
+  f = coefficients_of(text)
   start = remainders.find(f, prime, edit budget) else panic("choose another prime")
   lifts = lift(f, start, whole(target), edit budget)
   (f, start, lifts)

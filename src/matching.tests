@@ -1,8 +1,7 @@
+import ./helpers { blocks_in }
+
 fn outline(exercises: [Text], answers: [Text]) -> List<Text> {
-  var sections = entries.Sections()
-  asked = entries.read_items("ex", exercises, edit sections)
-  answered = entries.read_items("ans", answers, edit sections)
-  blocks_of(asked, answered).map(block => match block {
+  blocks_in(exercises.join("\n"), answers.join("\n")).map(block => match block {
     :group(group) => "{texts(group.exercises)}|{texts(group.answers)}"
     :stray(stray) => "{stray.place.file}:{stray.place.line}"
   })

@@ -1,4 +1,4 @@
-import ./helpers { poly_of }
+import ./helpers { coefficients_of, poly_of }
 
 test "every choice comes up once" {
   var chosen: List<Size> = [0, 1], seen: List<List<Size>> = [copy chosen]
@@ -8,7 +8,7 @@ test "every choice comes up once" {
 
 test "the bound doubles with each degree" {
   var budget = Budget()
-  expect coefficient_bound(dense.of(poly_of("x^4 + 1"), edit budget), edit budget) == whole(2 * 16)
+  expect coefficient_bound(coefficients_of("x^4 + 1"), edit budget) == whole(2 * 16)
 }
 
 // The norm of x^30 - 1 is below 2, yet its divisors have second coefficients of up to 4.
@@ -26,8 +26,8 @@ test "every true divisor gets through the screen" {
   ]
   expect poly_of("({cyclotomic.join(")(")})") == poly_of("x^30 - 1")
 
-  factors = cyclotomic.map(text => dense.of(poly_of(text), edit budget))
-  f = dense.of(poly_of("x^30 - 1"), edit budget)
+  factors = cyclotomic.map(text => coefficients_of(text))
+  f = coefficients_of("x^30 - 1")
   screen = Screen.new(f, Lift { modulus: whole(7).pow(16), factors }, edit budget)
   for bits in 1..256 {
     chosen = List.filled_by(8, at => Size(at)).filter(at => (bits >> at) & 1 == 1)

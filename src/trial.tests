@@ -1,15 +1,10 @@
-import ./helpers { poly_of }
-
-fn list_of(text: Str) -> List<Integer> {
-  var budget = Budget()
-  dense.of(poly_of(text), edit budget)
-}
+import ./helpers { coefficients_of }
 
 // The factors stand in for lifted ones. The trial doesn't ask where they came from.
 fn finds_nothing(text: Str, factors: [Str]) -> Bool {
   var budget = Budget()
-  lift = Lift { modulus: whole(3).pow(64), factors: factors.map(factor => list_of(factor)) }
-  finds_no_factor(list_of(text), lift, whole(2).pow(90), edit budget)
+  lift = Lift { modulus: whole(3).pow(64), factors: factors.map(factor => coefficients_of(factor)) }
+  finds_no_factor(coefficients_of(text), lift, whole(2).pow(90), edit budget)
 }
 
 test "a factor is found wherever its parts stand in the list" {
