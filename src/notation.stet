@@ -72,7 +72,19 @@ pub data Unreadable { column: Int, message: Text }
 
 const digits = ascii_set("0123456789")
 const raised_digits: List<Char> = "⁰¹²³⁴⁵⁶⁷⁸⁹".char_list()
+
+// Each sign is spelled only here, so that a book's lines are cut by the same signs that are read.
+const plus_signs: [Str] = ["+"]
+const minus_signs: [Str] = ["-", "−", "–"]
+const times_signs: [Str] = ["*", "·", "⋅", "×"]
+const power_signs: [Str] = ["^", "**"]
 const brackets: List<(Text, Text)> = [("(", ")"), ("[", "]"), ("\{", "}")]
+
+const operators: List<Char> =
+  (plus_signs + minus_signs + times_signs + power_signs).join("").char_list()
+
+const openers: List<Char> = brackets.flat_map(((opener, _)) => opener.char_list())
+const closers: List<Char> = brackets.flat_map(((_, closer)) => closer.char_list())
 
 // Reads one expression, and stops at the first thing that can't continue it.
 pub fn read_expression(edit input: Scanner) -> Expression {
@@ -143,8 +155,6 @@ pub fn eat(edit input: Scanner, spellings: [Str]) -> Bool {
   false
 }
 
-fn eat_minus(edit input: Scanner) -> Bool { eat(edit input, ["-", "−", "–"]) }
-
 fn negated(take expression: Expression) -> Expression { :product([:number(whole(-1)), expression]) }
 
 fn read_sum(edit input: Scanner) -> Expression {
@@ -152,9 +162,9 @@ fn read_sum(edit input: Scanner) -> Expression {
 
   var terms: List<Expression> = [read_product(edit input)]
   loop {
-    if eat(edit input, ["+"]) {
+    if eat(edit input, plus_signs) {
       terms.push(read_product(edit input))
-    } else if eat_minus(edit input) {
+    } else if eat(edit input, minus_signs) {
       terms.push(negated(read_product(edit input)))
     } else {
       return if terms.size == 1 { terms.remove(0) } else { :sum(terms) }
@@ -165,7 +175,7 @@ fn read_sum(edit input: Scanner) -> Expression {
 fn read_product(edit input: Scanner) -> Expression {
   var factors: List<Expression> = [read_signed(edit input)]
   loop {
-    if eat(edit input, ["*", "·", "⋅", "×"]) {
+    if eat(edit input, times_signs) {
       factors.push(read_signed(edit input))
     } else if input.peek() is some(next)
         and (is_letter(next) or next is '0'..='9' or is_opener(next)) {
@@ -177,14 +187,14 @@ fn read_product(edit input: Scanner) -> Expression {
 }
 
 fn read_signed(edit input: Scanner) -> Expression {
-  if eat_minus(edit input) { return negated(read_power(edit input)) }
-  _ = eat(edit input, ["+"])
+  if eat(edit input, minus_signs) { return negated(read_power(edit input)) }
+  _ = eat(edit input, plus_signs)
   read_power(edit input)
 }
 
 fn read_power(edit input: Scanner) -> Expression {
   base = read_atom(edit input)
-  if eat(edit input, ["^", "**"]) { return :power(base, read_exponent(edit input)) }
+  if eat(edit input, power_signs) { return :power(base, read_exponent(edit input)) }
 
   raised = input.eat_chars_while(c => raised_digits.has(c))
   if raised.is_empty() { return base }
@@ -212,13 +222,13 @@ fn to_exponent(written: Str, input: Scanner) -> Size {
 
 fn is_letter(c: Char) -> Bool { c is 'a'..='z' | 'A'..='Z' | 'α'..='ω' }
 
-pub fn is_operator(c: Char) -> Bool { c is '+' | '-' | '−' | '–' | '*' | '·' | '⋅' | '×' | '^' }
+pub fn is_operator(c: Char) -> Bool { operators.has(c) }
 
 pub fn is_raised_digit(c: Char) -> Bool { raised_digits.has(c) }
 
-pub fn is_opener(c: Char) -> Bool { c is '(' | '[' | '{' }
+pub fn is_opener(c: Char) -> Bool { openers.has(c) }
 
-pub fn is_bracket(c: Char) -> Bool { is_opener(c) or c is ')' | ']' | '}' }
+pub fn is_bracket(c: Char) -> Bool { is_opener(c) or closers.has(c) }
 
 fn is_at_digit(input: Scanner) -> Bool { input.peek() is some('0'..='9') }
 

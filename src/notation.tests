@@ -33,6 +33,14 @@ test "what can't be read is refused, with its column" {
   expect complaint("(".repeat(5000)).ends_with("the brackets are nested too deeply")
 }
 
+test "the operators and the brackets are just those that are read" {
+  chars = List.filled_by(0x3000, code => code).filter_map(code => Char.of(u32(code)))
+  expect chars.filter(c => is_operator(c)) == "*+-^·×–−⋅".char_list()
+  expect chars.filter(c => is_opener(c)) == "([\{".char_list()
+  expect chars.filter(c => is_bracket(c)) == "()[]\{}".char_list()
+  expect complaint("x{each(operators)}2") == "none"
+}
+
 test "any text is either read or refused" (text: Text) { _ = complaint(text) }
 
 test "factors are found inside brackets and powers, and put in order" {
