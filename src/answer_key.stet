@@ -31,7 +31,7 @@ pub fn check_line(edit tally: Tally<Int>, number: Int, line: [u8], limit: Limit)
   solved: Report = if stray is some(mistake) {
     :unreadable(:at_column(mistake))
   } else {
-    solver.solve(exercise.problem, limit)
+    solver.solve(exercise.text, limit)
   }
 
   tally.add(number, solved.outcome())

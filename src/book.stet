@@ -52,7 +52,7 @@ fn report_on(block: Block, coverage: Coverage, limit: Limit) -> Report {
 
   match block {
     :group(group) => check_group(group, coverage, limit)
-    :stray(Stray { place, fault }) => :unreadable(match fault {
+    :stray(Stray { place, reason }) => :unreadable(match reason {
       :no_label => :whole_line("it isn't a heading, and has no exercise number")
       :entry_in_heading => :whole_line("this heading seems to hold an entry")
       :break_in_middle(mistake) => :in_file(place, mistake)

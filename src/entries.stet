@@ -27,10 +27,9 @@ pub type Entry {
   spans: List<Span> = [],
 }
 
-// Why a line is stray.
-pub type Fault = no_label | entry_in_heading | break_in_middle(Unreadable)
+pub type StrayReason = no_label | entry_in_heading | break_in_middle(Unreadable)
 
-pub data Stray { place: Place, fault: Fault }
+pub data Stray { place: Place, reason: StrayReason }
 
 pub type Item = entry(Entry) | stray(Stray)
 
@@ -172,9 +171,9 @@ fn Reader.end_exercise(edit self) {
   @previous = :nothing
 }
 
-fn Reader.add_stray(edit self, line: Int, take fault: Fault) {
+fn Reader.add_stray(edit self, line: Int, take reason: StrayReason) {
   @end_exercise()
-  @items.push(:stray(Stray { place: Place { file: @file, line }, fault }))
+  @items.push(:stray(Stray { place: Place { file: @file, line }, reason }))
 }
 
 // The name that the word would give an entry, or none if it isn't a label here.

@@ -2,9 +2,9 @@
 import unicode
 import ./notation
 
-// In `problem` the labels have turned into spaces, so that a mistake's column is counted from the
+// In `text` the labels have turned into spaces, so that a mistake's column is counted from the
 // line's start.
-pub data Exercise { name: Text, problem: Text }
+pub data Exercise { name: Text, text: Text }
 
 // Labels in brackets may follow any label, and the other kinds can only come first.
 pub fn exercise_of(line: Str) -> Exercise {
@@ -21,7 +21,7 @@ pub fn exercise_of(line: Str) -> Exercise {
   name = without_lone_closer(first.trim().trim_suffix(":").trim_suffix("."))
   Exercise {
     name: if bracketed.is_empty() { name } else { "{name.trim()} {bracketed.join(" ")}".trim() },
-    problem: " ".repeat(plain.char_count() - rest.char_count()) + rest,
+    text: " ".repeat(plain.char_count() - rest.char_count()) + rest,
   }
 }
 

@@ -89,7 +89,7 @@ const closers: List<Char> = brackets.flat_map(((_, closer)) => closer.char_list(
 // Reads one expression, and stops at the first thing that can't continue it.
 pub fn read_expression(edit input: Scanner) -> Expression {
   read_sum(edit input) catch TooDeep {} {
-    fail problem(input, "the brackets are nested too deeply")
+    fail mistake_at(input, "the brackets are nested too deeply")
   }
 }
 
@@ -119,12 +119,12 @@ pub fn eat_prime(edit input: Scanner) -> Int? {
 pub fn expect_end(edit input: Scanner) {
   skip_spaces(edit input)
   next = input.peek() else return
-  fail problem(input, "didn't expect {described(next)}")
+  fail mistake_at(input, "didn't expect {described(next)}")
 }
 
 fn column(input: Scanner) -> Int { input.text_since(0).char_count() + 1 }
 
-fn problem(input: Scanner, message: Str) -> Unreadable {
+fn mistake_at(input: Scanner, message: Str) -> Unreadable {
   Unreadable { column: column(input), message }
 }
 
@@ -207,7 +207,7 @@ fn read_exponent(edit input: Scanner) -> Size {
   closer = eat_opener(edit input)
   written = input.eat_word(digits)
   if written.is_empty() {
-    fail problem(input, "expected an exponent that's a whole number, 0 or more")
+    fail mistake_at(input, "expected an exponent that's a whole number, 0 or more")
   }
 
   exponent = to_exponent(written, input)
@@ -217,7 +217,7 @@ fn read_exponent(edit input: Scanner) -> Size {
 
 fn to_exponent(written: Str, input: Scanner) -> Size {
   if written.to_int() is some(n) and Size.of(n) is some(exponent) { return exponent }
-  fail problem(input, "the exponent is too large")
+  fail mistake_at(input, "the exponent is too large")
 }
 
 fn is_letter(c: Char) -> Bool { c is 'a'..='z' | 'A'..='Z' | 'α'..='ω' }
@@ -243,19 +243,19 @@ fn read_atom(edit input: Scanner) -> Expression {
     // "1 000" could be a thousand or a product, so it isn't guessed at.
     skip_spaces(edit input)
     if is_at_digit(input) {
-      fail problem(input, "expected an operator between two numbers")
+      fail mistake_at(input, "expected an operator between two numbers")
     }
 
     return :number(number)
   }
 
-  next = input.peek() else fail problem(input, "expected a number, a letter or a bracket")
-  if not is_letter(next) { fail problem(input, "didn't expect {described(next)}") }
+  next = input.peek() else fail mistake_at(input, "expected a number, a letter or a bracket")
+  if not is_letter(next) { fail mistake_at(input, "didn't expect {described(next)}") }
 
   // "x2" is more likely to be a lost exponent or a subscript than a product.
   _ = input.next()
   if is_at_digit(input) {
-    fail problem(input, "expected ^ or * between a letter and a number")
+    fail mistake_at(input, "expected ^ or * between a letter and a number")
   }
 
   :letter(next)
@@ -273,6 +273,6 @@ fn eat_opener(edit input: Scanner) -> Text? {
 fn expect_closer(edit input: Scanner, closer: Str) {
   if eat(edit input, [closer]) { return }
 
-  next = input.peek() else fail problem(input, "expected '{closer}'")
-  fail problem(input, "expected '{closer}' and not {described(next)}")
+  next = input.peek() else fail mistake_at(input, "expected '{closer}'")
+  fail mistake_at(input, "expected '{closer}' and not {described(next)}")
 }
