@@ -5,9 +5,9 @@ import ./coprime
 import ./dense
 import ./grounds
 import ./lifting { Lift }
+import ./modular { ModularFactorization }
 import ./numbers
 import ./poly { Poly }
-import ./remainders { Remainders }
 import ./roots { Fraction }
 import ./substitution { Replacement }
 import ./trial
@@ -18,8 +18,8 @@ pub type Reason =
   | discriminant(Integer)                    // A quadratic's discriminant isn't a square.
   | no_rational_root(tried: List<Fraction>)  // A cubic that splits has a factor of degree 1.
   | eisenstein(prime: Int)
-  | degrees(List<Remainders>)  // No degree of a factor is allowed by all of these primes.
-  | no_recombination(start: Remainders, lifts: List<Lift>, bound: Integer)
+  | degrees(List<ModularFactorization>)  // No degree of a factor is allowed by all of these primes.
+  | no_recombination(start: ModularFactorization, lifts: List<Lift>, bound: Integer)
   | linear_in(Char)
   | after_substituting(List<Replacement>, image: Poly, Reason)  // The reason is about the image.
 
@@ -101,7 +101,7 @@ pub fn meets_eisenstein(piece: Poly, prime: Int, edit budget: Budget) -> Bool {
     and not numbers.divides(prime * prime, piece.coefficient(0))
 }
 
-fn has_no_allowed_degree(piece: Poly, all: [Remainders], edit budget: Budget) -> Bool {
+fn has_no_allowed_degree(piece: Poly, all: [ModularFactorization], edit budget: Budget) -> Bool {
   claim if succeeds and result {
     piece.is_in_one_letter() and grounds.has_no_allowed_degree(piece.as_list(), all)
   }
@@ -109,13 +109,12 @@ fn has_no_allowed_degree(piece: Poly, all: [Remainders], edit budget: Budget) ->
   if piece.letters().size != 1 or all.is_empty() { return false }
 
   f = dense.of(piece, edit budget)
-  all.all(found => found.is_true_of(f, edit budget))
-    and remainders.degrees_allowed_by(all).is_empty()
+  all.all(found => found.is_true_of(f, edit budget)) and modular.degrees_allowed_by(all).is_empty()
 }
 
 fn has_no_recombination(
   piece: Poly,
-  start: Remainders,
+  start: ModularFactorization,
   lifts: [Lift],
   bound: Integer,
   edit budget: Budget,

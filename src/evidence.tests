@@ -38,13 +38,13 @@ test "Eisenstein's criterion" {
 }
 
 fn by_degrees(all: [(Int, List<List<Int>>)]) -> Reason {
-  :degrees(all.map(((prime, factors)) => Remainders { prime, factors }))
+  :degrees(all.map(((prime, factors)) => ModularFactorization { prime, factors }))
 }
 
 test "the degrees of the factors modulo primes" {
   expect is_believed("x^4 + x + 1", by_degrees([(2, [[1, 1, 0, 0, 1]])]))
 
-  // These are another piece's remainders, and x^4 + 1 splits modulo 3.
+  // These are another piece's factors, and x^4 + 1 splits modulo 3.
   expect not is_believed("x^4 - 1", by_degrees([(2, [[1, 1, 0, 0, 1]])]))
   expect not is_believed("x^4 + 1", by_degrees([(3, [[1, 0, 0, 0, 1]])]))
 
@@ -77,7 +77,7 @@ test "two primes may rule out what neither does alone" {
 fn by_recombination(text: Str, prime: Int, target: Int, stated_bound: Int? = none) -> Reason {
   var budget = Budget()
   f = coefficients_of(text)
-  start = remainders.find(f, prime, edit budget) else panic("choose another prime")
+  start = modular.find(f, prime, edit budget) else panic("choose another prime")
   lifts = lifting.lift(f, start, numbers.whole(target), edit budget)
   bound = if stated_bound is some(n) {
     numbers.whole(n)
@@ -137,7 +137,7 @@ fn lift_of(modulus: Int, factors: [List<Int>]) -> Lift {
 
 // Both factors are x + 2 modulo 3, so they lift in many ways, and this way hides the split.
 test "a repeated factor modulo the prime proves nothing" {
-  start = Remainders { prime: 3, factors: [[2, 1], [2, 1]] }
+  start = ModularFactorization { prime: 3, factors: [[2, 1], [2, 1]] }
   lift = lift_of(6561, [[-1 - 2187, 1], [-4 + 2187, 1]])
   var budget = Budget()
   expect lift.is_true_of(coefficients_of("(x - 1)(x - 4)"), start, edit budget)
@@ -159,14 +159,14 @@ fn planted(coefficients: [i8], leading: Int) -> Text {
   "({text})"
 }
 
-// The theorems behind these two reasons aren't proved, so this tries them on true remainders and
+// The theorems behind these two reasons aren't proved, so this tries them on true factors and
 // true lifts of a piece that's known to split.
 test "no prime vouches for a product" (first: List<i8>, second: List<i8>) {
   text = planted(first, each(1, 6)) + planted(second, 1)
-  var budget = Budget(), all = List<Remainders>()
+  var budget = Budget(), all = List<ModularFactorization>()
   f = coefficients_of(text)
   for prime in [2, 3, 5, 7, 13] {
-    all.push(remainders.find(f, prime, edit budget) else continue)
+    all.push(modular.find(f, prime, edit budget) else continue)
     expect not is_believed(text, :degrees(all))
     for target in [1, 1000, 1 << 60] {
       expect not is_believed(text, by_recombination(text, prime, target))
@@ -175,7 +175,7 @@ test "no prime vouches for a product" (first: List<i8>, second: List<i8>) {
 }
 
 test "lifts have to be there, and to be those of the factors modulo the prime" {
-  start = Remainders { prime: 3, factors: [[2, 1, 1], [2, 2, 1]] }
+  start = ModularFactorization { prime: 3, factors: [[2, 1, 1], [2, 2, 1]] }
   bound = numbers.whole(32)
   true_lift = lift_of(81, [[-1, 22, 1], [-1, -22, 1]])
   expect is_believed("x^4 + 1", :no_recombination(start, [true_lift], bound))

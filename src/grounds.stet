@@ -10,6 +10,7 @@ import ./combinations
 import ./dense
 import ./evidence { Reason }
 import ./lifting { Lift }
+import ./modular { ModularFactorization }
 import ./monomial
 import ./numbers { Whole, divides_exactly }
 import ./points { Point }
@@ -17,7 +18,6 @@ import ./poly { Poly }
 import ./proofs/classroom
 import ./proofs/lines
 import ./proofs/products
-import ./remainders { Remainders }
 import ./roots { Fraction }
 import ./substitution { Replacement }
 
@@ -120,7 +120,7 @@ pub spec fn meets_eisenstein(f: [Int], prime: Int) -> Bool {
 // - By Hensel's lemma and Mignotte's bound, any split gives a `Recombination`.
 
 // The prime keeps the degree, and modulo it `f` is a number times these factors.
-pub spec fn factors_modulo_prime(f: [Int], found: Remainders) -> Bool {
+pub spec fn factors_modulo_prime(f: [Int], found: ModularFactorization) -> Bool {
   leading = f.last() else return false
   numbers.has_no_divisor(found.prime)
     and not divides_exactly(found.prime, leading)
@@ -139,14 +139,14 @@ pub spec fn are_distinct_and_unsplittable(factors: [List<Int>], prime: Int) -> B
     }
 }
 
-pub spec fn has_no_allowed_degree(f: [Int], all: [Remainders]) -> Bool {
+pub spec fn has_no_allowed_degree(f: [Int], all: [ModularFactorization]) -> Bool {
   (every found in all { factors_modulo_prime(f, found) }) and every degree: Int {
     any found in all { not allows(found, degree) }
   }
 }
 
 // Some of the factors, but not none or all of them, have degrees that add up to this one.
-pub spec fn allows(found: Remainders, degree: Int) -> Bool {
+pub spec fn allows(found: ModularFactorization, degree: Int) -> Bool {
   0 < degree < total_degree(found.factors) and add_up_to(found.factors, degree)
 }
 
@@ -160,7 +160,7 @@ pub spec fn add_up_to(factors: [List<Int>], degree: Int) -> Bool {
 
 // The modulus is a power of the prime. Modulo it `f` is a number times the lifted factors, and
 // modulo the prime those are the factors of `start`.
-pub spec fn is_lift(f: [Int], start: Remainders, lift: Lift) -> Bool {
+pub spec fn is_lift(f: [Int], start: ModularFactorization, lift: Lift) -> Bool {
   leading = f.last() else return false
   factors = dense.values_of_each(lift.factors)
   (any k: Whole {
@@ -170,13 +170,18 @@ pub spec fn is_lift(f: [Int], start: Remainders, lift: Lift) -> Bool {
     and agree_modulo(f, product_of(leading, factors), lift.modulus.value())
 }
 
-pub spec fn are_lifted(factors: [List<Int>], start: Remainders) -> Bool {
+pub spec fn are_lifted(factors: [List<Int>], start: ModularFactorization) -> Bool {
   factors.size == start.factors.size and every at, factor in factors {
     is_monic(factor) and agree_modulo(factor, start.factors[at], start.prime)
   }
 }
 
-pub spec fn lifts_show_no_factor(f: [Int], start: Remainders, lifts: [Lift], bound: Int) -> Bool {
+pub spec fn lifts_show_no_factor(
+  f: [Int],
+  start: ModularFactorization,
+  lifts: [Lift],
+  bound: Int,
+) -> Bool {
   last = lifts.last() else return false
   factors_modulo_prime(f, start)
     and (every lift in lifts { is_lift(f, start, lift) })

@@ -4,8 +4,8 @@ import ./coefficients { agree_modulo, are_congruent, item, partial_product, prod
 import ./dense { values, values_of_each }
 import ./field { Field }
 import ./grounds
+import ./modular { ModularFactorization }
 import ./numbers { Whole, whole }
-import ./remainders { Remainders }
 import ./work { Budget }
 
 // Each factor has a leading coefficient of 1.
@@ -167,7 +167,12 @@ fn Ring.add_product_mod(
 data Approximation { factor: List<Integer>, inverse: List<Integer> }
 
 // Lifts the factors until the modulus is above `target`, and returns each stage, from the prime on.
-pub fn lift(f: [Integer], start: Remainders, target: Integer, edit budget: Budget) -> List<Lift> {
+pub fn lift(
+  f: [Integer],
+  start: ModularFactorization,
+  target: Integer,
+  edit budget: Budget,
+) -> List<Lift> {
   field = Field { prime: start.prime }
   reduced = field.reduce(f, edit budget)
   var ring = Ring { modulus: whole(start.prime) }, lifts = List<Lift>()
@@ -198,7 +203,12 @@ fn improved(ring: Ring, f: [Integer], last: Approximation, edit budget: Budget) 
 
 // Tests that the modulus is a power of the prime, that the factors are those of `start` when
 // they're taken modulo the prime, and that they multiply to `f`.
-pub fn Lift.is_true_of(self, f: [Integer], start: Remainders, edit budget: Budget) -> Bool {
+pub fn Lift.is_true_of(
+  self,
+  f: [Integer],
+  start: ModularFactorization,
+  edit budget: Budget,
+) -> Bool {
   claim if succeeds and result { grounds.is_lift(values(f), start, self) }
 
   var power = whole(start.prime)
@@ -225,7 +235,7 @@ pub fn Lift.is_true_of(self, f: [Integer], start: Remainders, edit budget: Budge
   true
 }
 
-fn are_lifted(factors: [List<Integer>], start: Remainders, edit budget: Budget) -> Bool {
+fn are_lifted(factors: [List<Integer>], start: ModularFactorization, edit budget: Budget) -> Bool {
   claim if succeeds and result { grounds.are_lifted(values_of_each(factors), start) }
 
   if factors.size != start.factors.size { return false }
@@ -241,5 +251,5 @@ fn are_lifted(factors: [List<Integer>], start: Remainders, edit budget: Budget) 
 
 pub fn Lift.text(self, leading: Integer, letter: Char) -> Text {
   scale = Ring { modulus: @modulus }.reduce(leading)
-  "Lifted to modulo {@modulus}, it is {remainders.scaled_product_text(scale, @factors, letter)}"
+  "Lifted to modulo {@modulus}, it is {modular.scaled_product_text(scale, @factors, letter)}"
 }

@@ -1,9 +1,9 @@
 import ./helpers { coefficients_of }
 
-fn lifted(text: Str, prime: Int, target: Int) -> (List<Integer>, Remainders, List<Lift>) {
+fn lifted(text: Str, prime: Int, target: Int) -> (List<Integer>, ModularFactorization, List<Lift>) {
   var budget = Budget()
   f = coefficients_of(text)
-  start = remainders.find(f, prime, edit budget) else panic("choose another prime")
+  start = modular.find(f, prime, edit budget) else panic("choose another prime")
   lifts = lift(f, start, whole(target), edit budget)
   (f, start, lifts)
 }
@@ -19,7 +19,7 @@ test "the square root of 2 modulo 7 gains digits" {
 test "every stage multiplies back" (coefficients: List<i16>) {
   var budget = Budget()
   f = coefficients.first_items(10).map(n => whole(n)) + [whole(5), whole(-77)]
-  start = remainders.find(f, each(2, 3, 13), edit budget) else return
+  start = modular.find(f, each(2, 3, 13), edit budget) else return
   for stage in lift(f, start, whole(10).pow(40), edit budget) {
     expect stage.is_true_of(f, start, edit budget)
   }

@@ -2,11 +2,11 @@
 import ./dense
 import ./evidence
 import ./lifting
+import ./modular { ModularFactorization }
 import ./moves { Finding }
 import ./numbers
 import ./poly { Poly }
 import ./recombination
-import ./remainders { Remainders }
 import ./repeated
 import ./roots
 import ./work { Budget }
@@ -34,14 +34,12 @@ pub fn examine(piece: Poly, letter: Char, edit budget: Budget) -> Finding {
 
 fn examine_modulo_primes(piece: Poly, letter: Char, edit budget: Budget) -> Finding {
   f = dense.of(piece, edit budget)
-  var all = List<Remainders>(), prime = 1, useless = 0
+  var all = List<ModularFactorization>(), prime = 1, useless = 0
   while all.size < primes_to_compare {
     prime = next_prime(prime, edit budget)
-    if remainders.find(f, prime, edit budget) is some(found) {
+    if modular.find(f, prime, edit budget) is some(found) {
       all.push(found)
-      if remainders.degrees_allowed_by(all).is_empty() {
-        return :reason(:degrees(those_needed(all)))
-      }
+      if modular.degrees_allowed_by(all).is_empty() { return :reason(:degrees(those_needed(all))) }
 
       continue
     }
@@ -76,10 +74,10 @@ fn next_prime(after: Int, edit budget: Budget) -> Int {
 }
 
 // Leaves out the primes that the proof can do without.
-fn those_needed(take all: List<Remainders>) -> List<Remainders> {
+fn those_needed(take all: List<ModularFactorization>) -> List<ModularFactorization> {
   for at in reverse 0..all.size - 1 {
     others = all[..at] + all[at + 1..]
-    if remainders.degrees_allowed_by(others).is_empty() { all = others }
+    if modular.degrees_allowed_by(others).is_empty() { all = others }
   }
 
   all

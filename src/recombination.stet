@@ -6,10 +6,10 @@
 import big { Integer }
 import ./dense
 import ./lifting { Lift, Ring }
+import ./modular { ModularFactorization }
 import ./moves { Move }
 import ./numbers { whole }
 import ./poly { Poly }
-import ./remainders { Remainders }
 import ./work { Budget }
 
 // The square root of the sum of the squared coefficients, rounded up.
@@ -114,7 +114,7 @@ fn Screen.lets_through(self, chosen: [Size], edit budget: Budget) -> Bool {
 pub fn split(
   piece: Poly,
   letter: Char,
-  start: Remainders,
+  start: ModularFactorization,
   lifts: [Lift],
   edit budget: Budget,
 ) -> Move? {
@@ -137,7 +137,7 @@ pub fn split(
 }
 
 fn Divisor.text(self, leading: Integer, lift: Lift, letter: Char) -> Text {
-  picked = remainders.scaled_product_text(leading, @chosen.map(at => lift.factors[at]), letter)
+  picked = modular.scaled_product_text(leading, @chosen.map(at => lift.factors[at]), letter)
   if picked == @factor.text() { return "{picked} divides it exactly." }
   if @scaled == @factor {
     return "{picked} leaves {@factor.text()}, which divides it exactly."
@@ -146,7 +146,7 @@ fn Divisor.text(self, leading: Integer, lift: Lift, letter: Char) -> Text {
   "{picked} leaves {@scaled.text()}, a multiple of {@factor.text()}, which divides it exactly."
 }
 
-pub fn lifting_lines(piece: Poly, start: Remainders, lifts: [Lift]) -> List<Text> {
+pub fn lifting_lines(piece: Poly, start: ModularFactorization, lifts: [Lift]) -> List<Text> {
   (leading, letter) = (piece.terms[0].coefficient, piece.letters()[0])
   ["{start.text(leading, letter)}."] + lifts[1..].map(lift => "{lift.text(leading, letter)}.")
 }

@@ -1,9 +1,9 @@
 // Puts the reasons why a piece can't be split into words, with enough numbers to check them by
 // hand.
 import ./evidence { Reason }
+import ./modular { ModularFactorization }
 import ./poly { Poly }
 import ./recombination
-import ./remainders { Remainders }
 import ./roots
 import ./substitution
 
@@ -42,7 +42,7 @@ pub fn explain(piece: Poly, reason: Reason) -> List<Text> {
   }
 }
 
-fn explain_degrees(piece: Poly, all: [Remainders]) -> List<Text> {
+fn explain_degrees(piece: Poly, all: [ModularFactorization]) -> List<Text> {
   (leading, letter) = (piece.terms[0].coefficient, piece.letters()[0])
   if all is [only] {
     return ["{only.text(leading, letter)}, which has no factors there, by Ben-Or's test."]

@@ -11,18 +11,18 @@ import ./product { Factor }
 import ./work { Budget }
 
 // Each factor has a leading coefficient of 1.
-pub data Remainders { prime: Int, factors: List<Residues> }
+pub data ModularFactorization { prime: Int, factors: List<Residues> }
 
 // Returns none if the prime is no use, because it lowers the degree or gives a repeated factor.
-pub fn find(f: [Integer], prime: Int, edit budget: Budget) -> Remainders? {
+pub fn find(f: [Integer], prime: Int, edit budget: Budget) -> ModularFactorization? {
   field = Field { prime }
   reduced = field.monic(field.reduce(f, edit budget))
   if reduced.size != f.size or field.has_repeated_factor(reduced, edit budget) { return none }
-  Remainders { prime, factors: berlekamp.factor(field, reduced, edit budget) }
+  ModularFactorization { prime, factors: berlekamp.factor(field, reduced, edit budget) }
 }
 
 // Tests that the factors are unsplittable, that they all differ, and that they multiply to `f`.
-pub fn Remainders.is_true_of(self, f: [Integer], edit budget: Budget) -> Bool {
+pub fn ModularFactorization.is_true_of(self, f: [Integer], edit budget: Budget) -> Bool {
   claim if succeeds and result { grounds.factors_modulo_prime(dense.values(f), self) }
 
   if not numbers.is_prime(@prime) { return false }
@@ -63,7 +63,7 @@ pub fn Remainders.is_true_of(self, f: [Integer], edit budget: Budget) -> Bool {
 }
 
 // The degrees that a product of some of the factors can have, apart from none or all of them.
-pub fn Remainders.degrees(self) -> List<Int> {
+pub fn ModularFactorization.degrees(self) -> List<Int> {
   claim every degree: Int {
     if 0 < degree < grounds.total_degree(@factors) and grounds.add_up_to(@factors, degree) {
       result.has(degree)
@@ -94,7 +94,7 @@ pub fn Remainders.degrees(self) -> List<Int> {
 }
 
 // The degrees that every one of the primes allows a factor to have.
-pub fn degrees_allowed_by(all: [Remainders]) -> List<Int> {
+pub fn degrees_allowed_by(all: [ModularFactorization]) -> List<Int> {
   require not all.is_empty()
   claim every degree: Int {
     if every found in all { grounds.allows(found, degree) } { result.has(degree) }
@@ -109,7 +109,7 @@ pub fn degrees_allowed_by(all: [Remainders]) -> List<Int> {
   allowed
 }
 
-pub fn Remainders.text(self, leading: Integer, letter: Char) -> Text {
+pub fn ModularFactorization.text(self, leading: Integer, letter: Char) -> Text {
   lists = @factors.map(factor => factor.map(n => whole(n)))
   "Modulo {@prime} it is {scaled_product_text(numbers.remainder(leading, whole(@prime)), lists, letter)}"
 }
