@@ -1,8 +1,8 @@
 // Polynomials in one letter whose coefficients are remainders modulo a prime.
 import big { Integer }
 import ./coefficients { agree_modulo, are_congruent, item, partial_product, plus, raised, times }
-import ./combinations { Ideal }
 import ./dense
+import ./ideals { Ideal }
 import ./numbers { whole }
 import ./work { Budget }
 
@@ -62,8 +62,8 @@ pub fn Field.monic(self, f: [Int]) -> Residues {
   prove every ideal: Ideal {
     if ideal.prime == @prime and ideal.has(f) { ideal.has(scaled) }
   } by {
-    combinations.equates_what_agrees(ideal, scaled, plus([], by, f))
-    combinations.has_what_it_equates(ideal, scaled, by, f)
+    ideals.equates_what_agrees(ideal, scaled, plus([], by, f))
+    ideals.has_what_it_equates(ideal, scaled, by, f)
   }
 
   scaled
@@ -179,10 +179,10 @@ pub fn Field.mul_mod(self, f: [Int], g: [Int], modulus: [Int], edit budget: Budg
   (_quotient, remainder) = @div_rem(product, modulus, edit budget)
   proof {
     ideal = Ideal { prime: @prime, f: modulus }
-    combinations.has_its_generators(ideal)
-    combinations.equates_remainder(ideal, product, _quotient, modulus, remainder)
-    combinations.equates_what_agrees(ideal, product, times(f, g))
-    combinations.equates_in_turn(ideal, remainder, product, times(f, g))
+    ideals.has_its_generators(ideal)
+    ideals.equates_remainder(ideal, product, _quotient, modulus, remainder)
+    ideals.equates_what_agrees(ideal, product, times(f, g))
+    ideals.equates_in_turn(ideal, remainder, product, times(f, g))
   }
 
   remainder
@@ -197,8 +197,8 @@ pub fn Field.frobenius(self, f: [Int], modulus: [Int], edit budget: Budget) -> R
   spec var done = 0
   spec var step = 1
   proof {
-    combinations.equates_equals(ideal, total, raised(f, 0))
-    combinations.equates_equals(ideal, square, raised(f, 1))
+    ideals.equates_equals(ideal, total, raised(f, 0))
+    ideals.equates_equals(ideal, square, raised(f, 1))
   }
 
   loop {
@@ -211,14 +211,14 @@ pub fn Field.frobenius(self, f: [Int], modulus: [Int], edit budget: Budget) -> R
     spec last_square = square
     if exponent % 2 == 1 {
       total = @mul_mod(total, square, modulus, edit budget)
-      proof combinations.powers_add(ideal, total, last_total, square, f, done, step)
+      proof ideals.powers_add(ideal, total, last_total, square, f, done, step)
       spec done += step
     }
 
     exponent /= 2
     if exponent == 0 { return total }
     square = @mul_mod(square, square, modulus, edit budget)
-    proof combinations.powers_add(ideal, square, last_square, last_square, f, step, step)
+    proof ideals.powers_add(ideal, square, last_square, last_square, f, step, step)
     spec step += step
   }
 }
@@ -241,8 +241,8 @@ pub fn Field.gcd(self, f: [Int], g: [Int], edit budget: Budget) -> Residues {
     prove every ideal: Ideal {
       if ideal.prime == @prime and ideal.has(a) and ideal.has(b) { ideal.has(remainder) }
     } by {
-      combinations.equates_remainder(ideal, a, _quotient, b, remainder)
-      combinations.has_what_it_equates(ideal, remainder, 1, a)
+      ideals.equates_remainder(ideal, a, _quotient, b, remainder)
+      ideals.has_what_it_equates(ideal, remainder, 1, a)
     }
 
     a = replace(edit b, remainder)
@@ -273,11 +273,11 @@ pub fn Field.has_repeated_factor(self, f: [Int], edit budget: Budget) -> Bool {
 // Ben-Or's test: x^(prime^d) - x is the product of all the unsplittable polynomials whose degree
 // divides d. It's a different method from the one that finds factors, so that it can check them.
 pub fn Field.is_unsplittable(self, f: [Int], edit budget: Budget) -> Bool {
-  claim if succeeds and result { f.size >= 2 and combinations.meets_ben_or(f, @prime) }
+  claim if succeeds and result { f.size >= 2 and ideals.meets_ben_or(f, @prime) }
 
   var power: Residues = [0, 1]
   spec ideal = Ideal { prime: @prime, f }
-  proof combinations.equates_equals(ideal, power, raised([0, 1], 1))
+  proof ideals.equates_equals(ideal, power, raised([0, 1], 1))
   for _done in 0..(f.size - 1) / 2 {
     // Modulo `f`, `power` is x^(prime^_done).
     invariant ideal.equates(power, raised([0, 1], @prime.power(_done)))
@@ -288,10 +288,10 @@ pub fn Field.is_unsplittable(self, f: [Int], edit budget: Budget) -> Bool {
     if @gcd(f, difference, edit budget) != [1] { return false }
 
     proof {
-      combinations.powers_multiply(ideal, last, [0, 1], @prime.power(_done), @prime)
+      ideals.powers_multiply(ideal, last, [0, 1], @prime.power(_done), @prime)
       exact = raised([0, 1], @prime.power(_done + 1))
-      combinations.equates_in_turn(ideal, power, raised(last, @prime), exact)
-      combinations.has_the_difference(ideal, difference, power, exact, [0, 1])
+      ideals.equates_in_turn(ideal, power, raised(last, @prime), exact)
+      ideals.has_the_difference(ideal, difference, power, exact, [0, 1])
     }
   }
 

@@ -6,9 +6,9 @@
 part proofs/grounds
 
 import ./coefficients { agree_modulo, is_monic, plus, product_of, times }
-import ./combinations
 import ./dense
 import ./evidence { Reason }
+import ./ideals
 import ./lifting { Lift }
 import ./modular { ModularFactorization }
 import ./monomial
@@ -130,9 +130,7 @@ pub spec fn factors_modulo_prime(f: [Int], found: ModularFactorization) -> Bool 
 
 pub spec fn are_distinct_and_unsplittable(factors: [List<Int>], prime: Int) -> Bool {
   (every factor in factors {
-    is_monic(factor)
-      and combinations.meets_ben_or(factor, prime)
-      and every n in factor { 0 <= n < prime }
+    is_monic(factor) and ideals.meets_ben_or(factor, prime) and every n in factor { 0 <= n < prime }
   })
     and every j in 0..factors.size {
       every i in 0..j { factors[i] != factors[j] }

@@ -1,5 +1,5 @@
-// Words for claims about arithmetic modulo a prime and a polynomial at once.
-part proofs/combinations
+// Ideals, as words for claims about arithmetic modulo a prime and a polynomial at once.
+part proofs/ideals
 
 import ./coefficients { agree_modulo, item, plus, raised, times, value }
 import ./numbers { Whole }

@@ -1,5 +1,5 @@
 // The laws of ideals.
-part of combinations
+part of ideals
 
 pub proof fn has_its_generators(ideal: Ideal) {
   claim ideal.has(ideal.f), ideal.has(ideal.g), ideal.has([ideal.prime])
