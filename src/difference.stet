@@ -58,12 +58,6 @@ fn evaluate_powers(powers: [Power], point: Map<Char, Int>, edit budget: Budget) 
   rest = evaluate_powers(powers[1..], point, edit budget)
   words = numbers.words(rest) + power.exponent / 32 * max(base.magnitude.bit_length() - 1, 0)
   budget.spend(words + 10, words / 8 + 10)
-  proof powers_agree(base.value(), power.exponent)
+  proof numbers.powers_agree(base.value(), power.exponent)
   base.pow(power.exponent).mul(rest)
-}
-
-proof fn powers_agree(base: Int, n: Int) {
-  claim big.power(base, n) == base.power(n)
-
-  if n > 0 { powers_agree(base, n - 1) }
 }

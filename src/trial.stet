@@ -31,7 +31,7 @@ pub fn finds_no_factor(f: [Integer], lift: Lift, bound: Integer, edit budget: Bu
   }
 
   proof {
-    powers_of_two_agree(degree)
+    numbers.powers_agree(2, degree)
     bound_is_enough(
       values(f),
       norm.value(),

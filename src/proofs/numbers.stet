@@ -1,4 +1,4 @@
-// The laws of divisibility.
+// The laws of divisibility, and of powers.
 part of numbers
 
 pub proof fn divides_multiple(d: Int, times: Int) {
@@ -36,3 +36,10 @@ pub proof fn no_square_between(root: Int, n: Int) {
 }
 
 pub proof fn makes_a_square(root: Whole) { claim is_square(root.value * root.value) }
+
+// The `big` library's claims have a power of their own.
+pub proof fn powers_agree(base: Int, n: Int) {
+  claim big.power(base, n) == base.power(n)
+
+  if n > 0 { powers_agree(base, n - 1) }
+}

@@ -158,12 +158,6 @@ proof fn same_remainders(a: [Int], b: [Int], exact: [Int], modulus: Int, x: Int)
   coefficients.value_of_items(a, b, 0, [], 0, x)
 }
 
-proof fn powers_of_two_agree(n: Int) {
-  claim big.power(2, n) == 2.power(n)
-
-  if n > 0 { powers_of_two_agree(n - 1) }
-}
-
 proof fn binomial_is_small(n: Int, k: Int) {
   require n >= 0
   claim 0 <= grounds.binomial(n, k) <= 2.power(n)
