@@ -55,6 +55,11 @@ test "a section is shown as it was first written" {
   expect outline(each("Sections 1", "Review: 1. x", "Unit Review", "Section6")) == ["stray 1"]
 }
 
+test "entries under a stray line belong to the heading before it" {
+  expect outline("Section 6.1\n1. x\nExercises 6.2\n3. y")
+    == ["Section 6.1#1 <x>", "stray 3", "Section 6.1#3 <y>"]
+}
+
 test "a line with a break in the middle is stray, however it starts" {
   expect outline("{each("1. x", "# note", "Section 1")}{each("\r", "\u{2028}")}2. y") == ["stray 1"]
   expect outline("\u{c}1. x\u{c}") == ["#1 <x>"]

@@ -126,6 +126,37 @@ test "a book's stray lines and mistakes are placed in their files" with scenario
   })
 }
 
+test "each kind of unreadable block says where it is" with scenarios {
+  exercises = "Review  1. x²\nLesson 3\n1. θ² −\n1   2. x^2 = 4   3.\n# aside\r4. x\n"
+  answers = "lesson 3\n1. (θ − 1)\n\t(θ + 1   2. x^2   3. x\n"
+  stdout = """
+    ex.txt:1
+    Unreadable: this heading seems to hold an entry
+
+    Lesson 3 #1
+    From:     ex.txt:3, ans.txt:2
+    Unreadable at ans.txt:3, column 8: expected ')'
+
+    Lesson 3 #2
+    From:     ex.txt:4, ans.txt:3
+    Unreadable at ex.txt:4, column 12: didn't expect '='
+
+    Lesson 3 #3
+    From:     ex.txt:4, ans.txt:3
+    Unreadable at ex.txt:4, column 20: expected a number, a letter or a bracket
+
+    ex.txt:5
+    Unreadable at ex.txt:5, column 8: a line has to end with LF or CR LF
+
+    Summary of 5 problems
+      5 unreadable: ex.txt:1, Lesson 3 #1, Lesson 3 #2, Lesson 3 #3, ex.txt:5
+
+    """
+  with_tool(() => {
+    expect run_book("--brief", exercises, answers) == CommandResult { exit_code: 2, stdout }
+  })
+}
+
 test "a book's file that can't be read, or has no entries, is named with no report" with scenarios {
   empty = each("", "Section 1\n# to come\n", "x^2 - 1\n(a) x")
   with_tool(() => {

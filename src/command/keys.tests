@@ -109,6 +109,51 @@ test "a key's exit code is that of its worst line" with scenarios {
   })
 }
 
+test "a key's unreadable and undecided lines don't stop the others" with scenarios {
+  lines = [
+    "# Chapter 2",
+    "1. 4x² − 9 = −[3 − 2x]·\{2x + 3}",
+    "",
+    "2a) 2x + 1 = 2(x + 1/2)",
+    "3. x^99999999999 = x",
+    "4. x = x^99999999999",
+    "# aside\r5. x = y",
+  ]
+  stdout = """
+    Line 2, exercise 1
+    Problem:  4x^2 - 9
+    Factored: (2x - 3)(2x + 3)
+    Book:     −[3 − 2x]·\{2x + 3}
+    Verdict:  right
+
+    Line 4, exercise 2a
+    Unreadable at column 21: expected ')' and not '/', since only whole numbers are allowed
+
+    Line 5, exercise 3
+    Undecided: it's too large to multiply out within the work limit.
+
+    Line 6, exercise 4
+    Problem:  x
+    Factored: x
+    Book:     x^99999999999
+    Verdict:  undecided
+      It's too large to compare within the work limit.
+
+    Line 7
+    Unreadable at column 8: a line has to end with LF or CR LF
+
+    Summary of 5 problems
+      2 unreadable: lines 4, 7
+      2 undecided: lines 5, 6
+      1 right
+
+    """
+  with_tool(() => {
+    expect run_command("--brief --key -", input: lines.join("\r\n") + "\r\n")
+      == CommandResult { exit_code: 2, stdout }
+  })
+}
+
 test "a comment that ends in a bare CR doesn't hide the next line" with scenarios {
   with_tool(() => {
     run = run_command("--brief --key -", input: "1. x = x\n# Chapter 2\r2. x = y\r")
@@ -122,6 +167,53 @@ test "a key that's pasted from a page may have no-break spaces" with scenarios {
     run = run_command("--brief --key -", input: "1.\u{a0}x = x\n\u{a0}\n")
     expect run.stdout.ends_with("Summary of 1 problem\n  1 right\n")
     expect run.exit_code == 0
+  })
+}
+
+test "a key's limits are as README.md gives them" with scenarios {
+  key = """
+    1. x^2 - 1 = (x - 1)(x + 1)
+    (x + 2)
+    2. x^2 - 9: x^2 - 4 = (x - 2)(x + 2)
+    3. x^2 + x + 1 = x(x + 1) + 1
+
+    """
+  stdout = """
+    Line 1, exercise 1
+    Problem:  x^2 - 1
+    Factored: (x - 1)(x + 1)
+    Book:     (x - 1)(x + 1)
+    Verdict:  right
+
+    Line 2
+    Problem:  x + 2
+    Factored: x + 2
+
+    Line 3, exercise 2. x^2 - 9
+    Problem:  x^2 - 4
+    Factored: (x - 2)(x + 2)
+    Book:     (x - 2)(x + 2)
+    Verdict:  right
+
+    Line 4, exercise 3
+    Problem:  x^2 + x + 1
+    Factored: x^2 + x + 1
+    Book:     x(x + 1) + 1
+    Verdict:  right
+
+    Summary of 4 problems
+      3 right
+      1 factored, with no answer to check: line 2
+
+    """
+  with_tool(() => { expect run_key("--brief", key) == CommandResult { stdout } })
+}
+
+test "an answer after a tab, with no =, is read as more of the problem" with scenarios {
+  with_tool(() => {
+    run = run_key("--brief", "12\tx^2 - 1\t(x - 1)(x + 2)\n")
+    expect run.exit_code == 0
+    expect run.stdout.ends_with("  1 factored, with no answer to check: line 1\n")
   })
 }
 

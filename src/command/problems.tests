@@ -17,6 +17,55 @@ test "each move is written out" with scenarios {
   })
 }
 
+test "lifting and recombining are written out" with scenarios {
+  stdout = """
+    Problem:  3x^7 - x^5 + 29x^4 + 36x^3 - 8x^2 + 28x + 60
+      1. Factor modulo 11, lift and recombine
+           Modulo 11 it is 3(x + 9)(x^3 + 7x + 9)(x^3 + 2x^2 + 4x + 5).
+           Lifted to modulo 121, it is 3(x - 13)(x^3 + 40x + 42)(x^3 + 13x^2 + 48x + 27).
+           Lifted to modulo 14641, it is 3(x + 7126)(x^3 + 4880x + 4882)(x^3 - 7126x^2 + 4888x - 941).
+           Lifted to modulo 214358881, it is 3(x + 105729787)(x^3 + 71452960x + 71452962)(x^3 - 105729787x^2 + 81569899x - 93278752).
+           3(x^3 + 71452960x + 71452962) leaves 3x^3 - x + 5, which divides it exactly.
+           3x^7 - x^5 + 29x^4 + 36x^3 - 8x^2 + 28x + 60 = (3x^3 - x + 5)(x^4 + 8x + 12)
+      2. 3x^3 - x + 5 is unsplittable
+           A cubic that splits has a rational root.
+           A rational root's top has to divide 5, and its bottom has to divide 3.
+           None of these is a root: ±1, ±5, ±1/3, ±5/3.
+      3. x^4 + 8x + 12 is unsplittable
+           Modulo 5 it is (x + 1)(x^3 + 4x^2 + x + 2), so a factor would have degree 1 or 3.
+           Modulo 17 it is (x^2 + 4x + 7)(x^2 + 13x + 9), so a factor would have degree 2.
+           No degree fits all of these primes.
+    Factored: (3x^3 - x + 5)(x^4 + 8x + 12)
+
+    """
+  with_tool(() => {
+    expect run_command("'3x^7 - x^5 + 29x^4 + 36x^3 - 8x^2 + 28x + 60'") == CommandResult { stdout }
+  })
+}
+
+test "putting numbers for letters is written out" with scenarios {
+  stdout = """
+    Problem:  a^3 - 3abc + b^3 + c^3
+      1. Put large numbers for letters, and read them back
+           Put b = 11, c = 10001. That leaves a^3 - 330033a + 1000300031332.
+           The methods for one letter factor that as (a + 10012)(a^2 - 10012a + 99910111).
+           a + 10012 reads back as a + b + c, which divides it exactly.
+           a^2 - 10012a + 99910111 reads back as a^2 - ab - ac + b^2 - bc + c^2, which divides it exactly.
+           a^3 - 3abc + b^3 + c^3 = (a + b + c)(a^2 - ab - ac + b^2 - bc + c^2)
+      2. a + b + c is unsplittable
+           It has degree 1, and no common factor.
+      3. a^2 - ab - ac + b^2 - bc + c^2 is unsplittable
+           Put b = 3, c = 2, and take out any common number. That leaves a^2 - 5a + 7.
+           The degree is still 2, so a split would split this too. But this is unsplittable:
+             Its discriminant b^2 - 4ac is -3, which is negative.
+    Factored: (a + b + c)(a^2 - ab - ac + b^2 - bc + c^2)
+
+    """
+  with_tool(() => {
+    expect run_command("'a^3 + b^3 + c^3 - 3abc'") == CommandResult { stdout }
+  })
+}
+
 test "a problem that can't be read is refused" with scenarios {
   stderr = "factorit: Unreadable at column 5: expected ')'\n"
   with_tool(() => {
@@ -38,6 +87,30 @@ test "a right answer" with scenarios {
     """
   with_tool(() => {
     expect run_command("--brief 'x^2 - 4 = -(2 + x)(2 - x)'") == CommandResult { stdout }
+  })
+}
+
+test "a right answer comes with the evidence for each piece" with scenarios {
+  stdout = """
+    Problem:  2x^5 - 3x^4 + 2x - 3
+      1. Group the terms
+           (2x^5 - 3x^4) + (2x - 3) = x^4(2x - 3) + (2x - 3)
+           2x^5 - 3x^4 + 2x - 3 = (2x - 3)(x^4 + 1)
+      2. 2x - 3 is unsplittable
+           It has degree 1, and no common factor.
+      3. x^4 + 1 is unsplittable
+           Modulo 3 it is (x^2 + x + 2)(x^2 + 2x + 2).
+           Lifted to modulo 9, it is (x^2 + 4x - 1)(x^2 - 4x - 1).
+           Lifted to modulo 81, it is (x^2 + 22x - 1)(x^2 - 22x - 1).
+           By Mignotte's bound, a factor that's scaled to the same leading coefficient has no coefficient beyond ±32, which is under half the modulus.
+           So any split would show among the products of up to 1 of these 2 factors. All were tried, and none divides it.
+    Factored: (2x - 3)(x^4 + 1)
+    Book:     (x^4 + 1)(2x - 3)
+    Verdict:  right
+
+    """
+  with_tool(() => {
+    expect run_command("'2x^5 - 3x^4 + 2x - 3 = (x^4 + 1)(2x - 3)'") == CommandResult { stdout }
   })
 }
 
@@ -69,6 +142,32 @@ test "a wrong answer" with scenarios {
     """
   with_tool(() => {
     expect run_command("--brief 'x^2 - x - 6 = (x - 2)(x + 3)'")
+      == CommandResult { exit_code: 1, stdout }
+  })
+}
+
+test "a wrong answer in two letters comes with the problem's working" with scenarios {
+  stdout = """
+    Problem:  6x^4 + 7x^2y - 3y^2
+      1. Split the middle term
+           9 and -2 multiply to -18 and add up to 7.
+           6x^4 + 9x^2y - 2x^2y - 3y^2 = 3x^2(2x^2 + 3y) - y(2x^2 + 3y)
+           6x^4 + 7x^2y - 3y^2 = (2x^2 + 3y)(3x^2 - y)
+      2. 2x^2 + 3y is unsplittable
+           It has degree 1 in y, so one part of a split would have no y, and would divide both the terms with y and those without.
+           One of those groups is a single term, and the terms have no common factor.
+      3. 3x^2 - y is unsplittable
+           It has degree 1 in y, so one part of a split would have no y, and would divide both the terms with y and those without.
+           One of those groups is a single term, and the terms have no common factor.
+    Factored: (2x^2 + 3y)(3x^2 - y)
+    Book:     (3x^2 + y)(2x^2 - 3y)
+    Verdict:  wrong
+      It multiplies out to 6x^4 - 7x^2y - 3y^2, which is off by -14x^2y.
+      At x = 1, y = 1 it is -4, but the problem is 10.
+
+    """
+  with_tool(() => {
+    expect run_command("'6x^4 + 7x^2y - 3y^2 = (3x^2 + y)(2x^2 - 3y)'")
       == CommandResult { exit_code: 1, stdout }
   })
 }
