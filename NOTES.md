@@ -23,13 +23,9 @@
 ## Other rules
 - Signs may sit anywhere in an answer, and a repeated factor may be written out: `-(1 - x)(x - 1)`
   is as right as `(x - 1)^2`. A factor that still splits is named with its first term positive.
-- Each sum in an answer is judged once it's simplified, so `(x + 1 + 1)` counts as `(x + 2)`. An
-  answer that's a sum, such as `x(x + 1) + 2(x + 1)`, is one factor.
+- An answer that's a sum, such as `x(x + 1) + 2(x + 1)`, is one factor.
 - A factor with a number left in it still splits, so `(2x + 2)(x - 1)` is unfinished. A number on
   its own is never split, so `6(x + 1)` is right.
-- An answer is unfinished if one factor splits, even if another is undecided.
-- Undecided is a fourth verdict, for when none of the other three can be shown. An answer that's too
-  large to multiply out gets it too.
 - A fraction, as in `2(x + 1/2)`, is unreadable, and gets no verdict.
 - An answer of `prime` is always the word, and never five factors, so `eimpr = prime` is wrong. In a
   problem or in part of an answer, as in `(prime)`, it's letters.
@@ -41,11 +37,10 @@
 - On a line of a key that has no `=`, what comes before a colon isn't a label if it has a sum, a
   product sign or a power in it. So `x^2 - 1: (x - 1)(x + 1)` and `Warm-up: x + 1` are unreadable,
   but `Lesson 4-2: x + 1` is read.
-- Only labels in brackets may follow another label, so `(a) 3. x` is unreadable. A label that ends
-  in a colon takes in all that's before it. The letters in brackets may be of any alphabet.
+- Only labels in brackets may follow another label, so `(a) 3. x` is unreadable. The letters in
+  brackets may be of any alphabet.
 - A key's label is shown without its closing colon or full stop, and without a last `)` that closes
   nothing. So `3(a):` is `3(a)`, while `3a)` and `3a):` are `3a`.
-- `# 12. x = y` is a comment, since that's how an editor sets an exercise aside.
 - A key's lines end with LF or CR LF. A line with any other kind of break in the middle of it, such
   as a bare CR, is unreadable, even if it starts as a comment.
 - An unreadable line of a key doesn't stop the others. A key with no problems in it is an error.
@@ -57,18 +52,16 @@
   `prime`.
 
 ### In a book's two files
-- The operators are `+`, `-`, `*` and `^`, in any of their spellings. `/`, `=` and a raised digit
-  aren't, so `x² 2.` has a label.
+- `/`, `=` and a raised digit aren't operators, so `x² 2.` has a label.
 - An operator at a line's end keeps the next line's first word from being a label only if it ends an
   entry, and not a heading, a comment or a stray line.
-- A blank line stops an entry from carrying on, but doesn't cut a part off from its number. A number
-  that's followed straight by a part has no entry even if the part is on a later line.
+- A blank line doesn't cut a part off from its number. A number that's followed straight by a part
+  has no entry even if the part is on a later line.
 - The closing mark is dropped once an entry's lines are joined, so one in the middle is a mistake.
 - What's missing at an entry's end is placed just after its text, or after its label if it has none.
 - A line with a break in the middle, such as a bare CR, is stray, and its block gives that reason.
 - A section is shown as first written in either file, exercises first, even by a heading that has no
   entries under it. Each file starts outside any section.
-- An exercise that needs an answer and has none is unanswered even if its factoring is undecided.
 - A file that has only stray lines has no entries. Neither file can be `-`, for standard input.
 - Control characters, and bytes that aren't UTF-8, are shown as U+FFFD. In a heading, all such bytes
   count as the same letter.
